@@ -1,0 +1,18 @@
+// One cat: its genes, and the chance that lays out its patches.
+import ./coat { Coat, coat_of }
+import ./genes { Genes }
+import ./wording { Description, describe }
+
+pub const seed_count = 10_000
+
+pub type Seed = Int where 0 <= it < seed_count, "Use a whole number from 0 to 9999."
+
+pub data Cat { genes: Genes, seed: Seed }
+
+pub fn Cat.coat(self) -> Coat { coat_of(@genes) }
+
+pub fn Cat.description(self) -> Description { describe(@coat()) }
+
+pub proof fn same_genes_give_same_description(genes: Genes, seed: Seed, other_seed: Seed) {
+  claim Cat { genes, seed }.description() == Cat { genes, seed: other_seed }.description()
+}

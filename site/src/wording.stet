@@ -1,0 +1,68 @@
+// How a coat is put into words.
+import ./coat { Coat }
+
+pub data Description { title: Text, detail: Text }
+
+pub fn describe(coat: Coat) -> Description {
+  Description { title: capitalized("{color_name(coat)} {coat.length.name}"), detail: detail(coat) }
+}
+
+// The name that a vet or a breeder would use.
+fn color_name(coat: Coat) -> Text {
+  if coat.is_tortoiseshell() { return tortoiseshell_name(coat) }
+  with_white = if coat.white == :no_patches { "" } else { " and white" }
+  pattern = coat.pattern else {
+    return if coat.white == :no_patches {
+      "solid {coat.color.name}"
+    } else {
+      "{coat.color.name}{with_white}"
+    }
+  }
+
+  // A black tabby looks brown between its stripes, and is named for that.
+  color = if coat.color == :black { "brown" } else { coat.color.name }
+  "{color} {pattern.name} tabby{with_white}"
+}
+
+fn tortoiseshell_name(coat: Coat) -> Text {
+  shade = match coat.color {
+    :blue_and_cream => "dilute "
+    :chocolate_and_orange => "chocolate "
+    :lilac_and_cream => "lilac "
+    else => ""
+  }
+
+  kind = if coat.white == :no_patches { "tortoiseshell" } else { "calico" }
+  if coat.striping == :all_over and coat.pattern is some(pattern) {
+    return "{shade}{kind} {pattern.name} tabby"
+  }
+
+  "{shade}{kind}"
+}
+
+fn detail(coat: Coat) -> Text {
+  white = match coat.white {
+    :no_patches => ""
+    :little => " White covers less than half, starting at the paws and chest."
+    :much => " White covers more than half, and leaves color mainly on the head, back and tail."
+  }
+
+  "{coat.length.label} fur, {colors(coat)}{marks(coat)}.{white}"
+}
+
+fn colors(coat: Coat) -> Text {
+  dark = coat.color.dark else return coat.color.ginger?.name else "white all over"
+  shade = if dark == :blue { "blue-gray" } else { dark.name }
+  if coat.color.ginger is some(ginger) { "in patches of {shade} and {ginger.name}" } else { shade }
+}
+
+fn marks(coat: Coat) -> Text {
+  pattern = coat.pattern else return ", with no stripes"
+  if coat.striping == :in_orange and coat.color.ginger is some(ginger) {
+    return ", with {pattern.marks} only in the {ginger.name}"
+  }
+
+  ", with {pattern.marks} on a paler ground"
+}
+
+fn capitalized(words: Str) -> Text { "{words[..1].upper_ascii()}{words[1..]}" }
