@@ -1,0 +1,107 @@
+// The model run in reverse, from one coat to all the settings that give it.
+import ./coat { Coat, coat_of }
+import ./genes { Dose, Gene, Genes, Sex }
+
+// Whether any genes give this coat.
+pub fn is_possible(coat: Coat) -> Bool {
+  if (coat.pattern is none) != (coat.striping == :nowhere) { return false }
+  if coat.color == :white {
+    return coat.striping == :nowhere and coat.white == :no_patches
+  }
+
+  match coat.striping {
+    :nowhere => coat.color.ginger is none
+    :in_orange => coat.is_tortoiseshell()
+    :all_over => true
+  }
+}
+
+// A recipe lets each switch take certain positions, and they may be combined in any way.
+pub data Recipe { key coat: Coat, only_sex: Sex? }
+  where is_possible(coat) and (only_sex == :female or not coat.is_tortoiseshell())
+
+pub fn Recipe.suits(self, sex: Sex) -> Bool { @only_sex is none or @only_sex == sex }
+
+pub fn Recipe.sexes(self) -> List<Sex> { Sex.all.filter(sex => @suits(sex)) }
+
+pub fn Recipe.doses(self, gene: Gene, sex: Sex) -> List<Dose> {
+  claim every dose: Dose {
+    result.has(dose) == (sex.can_have(gene, dose) and allows(@coat, sex, gene, dose))
+  }
+
+  sex.doses(gene).filter(dose => allows(@coat, sex, gene, dose))
+}
+
+pub spec fn Recipe.includes(self, genes: Genes) -> Bool {
+  @suits(genes.sex) and every gene: Gene { allows(@coat, genes.sex, gene, genes.dose(gene)) }
+}
+
+pub proof fn a_recipe_is_exact(recipe: Recipe, genes: Genes) {
+  claim recipe.includes(genes) == (coat_of(genes) == recipe.coat and recipe.suits(genes.sex))
+  claim is_possible(coat_of(genes))
+}
+
+fn allows(coat: Coat, sex: Sex, gene: Gene, dose: Dose) -> Bool {
+  has_dominant = dose != :zero
+  match gene {
+    :hair_length => has_dominant == (coat.length == :shorthair)
+    :all_white => has_dominant == (coat.color == :white)
+    _ if coat.color == :white => true
+    :orange => dose == orange_dose(coat, sex)
+    :black => coat.color.dark?.is_chocolate != has_dominant
+    :dilution =>
+      coat.color.dark?.is_dilute != has_dominant and coat.color.ginger?.is_dilute != has_dominant
+    :tabby => coat.color.dark is none or has_dominant == (coat.striping == :all_over)
+    :spots => coat.pattern is none or has_dominant == (coat.pattern == :spotted)
+    :stripe_shape => if has_dominant { coat.pattern != :classic } else { coat.pattern != :mackerel }
+    :white_patches => dose == white_dose(coat)
+  }
+}
+
+fn orange_dose(coat: Coat, sex: Sex) -> Dose {
+  if coat.color.ginger is none { return :zero }
+  if coat.is_tortoiseshell() or sex == :male { :one } else { :two }
+}
+
+fn white_dose(coat: Coat) -> Dose {
+  match coat.white {
+    :no_patches => :zero
+    :little => :one
+    :much => :two
+  }
+}
+
+pub fn Recipe.setting_count(self) -> Int {
+  @sexes().sum(sex => {
+    var count = 1
+    for gene in Gene.all { count *= @doses(gene, sex).size }
+    count
+  })
+}
+
+// The recipe's setting that leaves as many switches as it can where `start` has them.
+pub fn Recipe.nearest(self, start: Genes) -> Genes {
+  claim coat_of(result) == @coat and @suits(result.sex)
+  claim if @includes(start) { result == start }
+
+  sex = @only_sex else start.sex
+  Genes {
+    sex,
+    orange: @nearest_dose(:orange, sex, start),
+    black: @nearest_dose(:black, sex, start),
+    dilution: @nearest_dose(:dilution, sex, start),
+    tabby: @nearest_dose(:tabby, sex, start),
+    stripe_shape: @nearest_dose(:stripe_shape, sex, start),
+    spots: @nearest_dose(:spots, sex, start),
+    white_patches: @nearest_dose(:white_patches, sex, start),
+    all_white: @nearest_dose(:all_white, sex, start),
+    hair_length: @nearest_dose(:hair_length, sex, start),
+  }
+}
+
+fn Recipe.nearest_dose(self, gene: Gene, sex: Sex, start: Genes) -> Dose {
+  dose = start.dose(gene)
+  if sex.can_have(gene, dose) and allows(@coat, sex, gene, dose) { return dose }
+  if allows(@coat, sex, gene, :one) { return :one }
+  if allows(@coat, sex, gene, :zero) { :zero } else { :two }
+}

@@ -1,0 +1,19 @@
+import ./helpers { genes_like }
+
+fn recipe_like(formula: Str, only_sex: Sex?) -> Recipe {
+  Recipe { coat: coat_of(genes_like(formula)), only_sex }
+}
+
+test "a recipe counts every mix of the positions that it allows" {
+  // Black, dilution and length have two positions each, and the two hidden genes have three.
+  expect recipe_like("aa", :male).setting_count() == 2 * 2 * 2 * 3 * 3
+  expect recipe_like("aa", none).setting_count() == 144
+
+  // There are five ways to set sex and orange, and two to be white. Six more genes are free.
+  expect recipe_like("WW ll", none).setting_count() == 5 * 2 * 729
+}
+
+test "following a recipe moves only the switches that it has to" {
+  start = genes_like("Oo bb dd Mcmc SS")
+  expect recipe_like("OO", :male).nearest(start).formula() == "OY bb Dd aa Mcmc spsp ss ww LL"
+}
