@@ -1,0 +1,66 @@
+// Where a seed puts the white, the orange and the dark fur. Nothing here knows about poses.
+import ./anatomy { Spot }
+import ./cat { Seed, seed_count }
+import ./coat { Coat }
+import ./geometry { ramp }
+import ./noise { hills, scatter }
+
+pub type Patch = white | ginger | dark
+
+pub fn patch_at(coat: Coat, seed: Seed, spot: Spot) -> Patch {
+  // No seed can grow a color that the description doesn't have.
+  claim if result == :white { coat.color == :white or coat.white != :no_patches }
+  claim if result == :ginger { coat.color.ginger is not none }
+  claim if result == :dark { coat.color.dark is not none }
+
+  if coat.color == :white or is_in_white_patch(coat, seed, spot) { return :white }
+  if coat.color.dark is none { return :ginger }
+  if coat.is_tortoiseshell() and is_in_orange_patch(coat, seed, spot) { :ginger } else { :dark }
+}
+
+// Each use of a seed gets noise of its own, which no other seed shares.
+pub fn stream(seed: Seed, use: Int) -> Int { use * seed_count + seed }
+
+fn is_in_white_patch(coat: Coat, seed: Seed, spot: Spot) -> Bool {
+  if coat.white == :no_patches { return false }
+  point = spot.on_chart()
+  luck = 0.25 * hills(stream(seed, 0), point, 105) + 0.06 * hills(stream(seed, 1), point, 36)
+  remoteness(spot) + luck > if coat.white == :little { 0.74 } else { 0.33 }
+}
+
+// Pigment cells spread down from an embryo's back, and fur is white where they don't arrive. So
+// the paws, the chest and the muzzle are the first to be white.
+fn remoteness(spot: Spot) -> F64 {
+  match spot.part {
+    :head => {
+      face = spot.on_face()
+      0.74 + face.y / 250.0 - face.x.abs() / 250.0
+    }
+    :left_ear | :right_ear | :tail => 0.05
+    :chest => 1.08 - 0.66 * spot.off_center()
+    :left_leg | :right_leg => 0.48 + 0.58 * spot.along * spot.along
+    :flank => 0.72 - 0.48 * spot.across
+    :haunch => 0.3 + 0.3 * spot.along
+    :hind_paw => 0.7 + 0.4 * spot.along
+  }
+}
+
+// A tortoiseshell's colors are finely mingled, and the more white she has, the more they separate.
+fn is_in_orange_patch(coat: Coat, seed: Seed, spot: Spot) -> Bool {
+  mingling = match coat.white {
+    :no_patches => 0.7
+    :little => 0.25
+    :much => 0.12
+  }
+
+  point = spot.on_chart()
+  flecks = hills(stream(seed, 2), point, 34) + 0.7 * hills(stream(seed, 3), point, 9)
+  hills(stream(seed, 4), point, 105) + mingling * flecks + face_split(seed, spot) > 0.0
+}
+
+// The two sides of a face are colored separately, so they often meet in a line down the nose.
+fn face_split(seed: Seed, spot: Spot) -> F64 {
+  if spot.part != :head { return 0.0 }
+  x = spot.on_face().x
+  (2.0 * scatter(stream(seed, 5), 0, 0) - 1.0) * x.sign() * ramp(x.abs(), 160, 20)
+}

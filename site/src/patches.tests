@@ -1,0 +1,47 @@
+import ./anatomy { Part }
+import ./coat { coat_of }
+import ./helpers { genes_like }
+
+fn grid(part: Part) -> List<Spot> {
+  List.filled_by(100, i => Spot {
+    part,
+    along: (F64(i / 10) + 0.5) / 10.0,
+    across: (F64(i % 10) + 0.5) / 10.0,
+  })
+}
+
+// How much of the skin a kind of patch covers, from 0 to 1.
+fn share(formula: Str, seed: Seed, patch: Patch) -> F64 {
+  coat = coat_of(genes_like(formula))
+  var covered = 0.0, whole = 0.0
+  for part in Part.all {
+    area = part.width * part.length
+    covered += area * F64(grid(part).count(spot => patch_at(coat, seed, spot) == patch)) / 100.0
+    whole += area
+  }
+
+  covered / whole
+}
+
+test "there's as much white as the description says" (seed: Seed) {
+  expect 0.05 < share("Ss", seed, :white) < 0.5
+  expect 0.5 < share("SS", seed, :white) < 0.9
+}
+
+test "a tortoiseshell or a calico always has both of her colors" (seed: Seed) {
+  for formula in ["Oo", "Oo Ss", "Oo SS"] {
+    expect share(formula, seed, :ginger) > 0.01 and share(formula, seed, :dark) > 0.01
+  }
+}
+
+test "another seed moves the patches" {
+  coat = coat_of(genes_like(each("Oo", "SS")))
+  expect grid(:flank).count(spot => patch_at(coat, 1, spot) != patch_at(coat, 2, spot)) > 10
+}
+
+test "a little white is on the chest and the toes, and not on the tail" (seed: Seed) {
+  coat = coat_of(genes_like("Ss"))
+  expect patch_at(coat, seed, Spot { part: :chest, along: 0.5, across: 0.5 }) == :white
+  expect patch_at(coat, seed, Spot { part: :left_leg, along: 1.0, across: 0.5 }) == :white
+  expect grid(:tail).all(spot => patch_at(coat, seed, spot) == :dark)
+}
