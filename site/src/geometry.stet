@@ -10,7 +10,9 @@ pub fn Point.minus(self, other: Point) -> Point { Point(@x - other.x, @y - other
 
 pub fn Point.times(self, factor: F64) -> Point { Point(@x * factor, @y * factor) }
 
-pub fn Point.length(self) -> F64 { (@x * @x + @y * @y).sqrt() }
+pub fn Point.dot(self, other: Point) -> F64 { @x * other.x + @y * other.y }
+
+pub fn Point.length(self) -> F64 { @dot(self).sqrt() }
 
 pub fn Point.distance(self, other: Point) -> F64 { @minus(other).length() }
 

@@ -1,0 +1,90 @@
+// Grows a cat's hairs on its skin. Nothing here knows about poses.
+import ./anatomy { Part, Spot, nose }
+import ./cat { Cat, Seed }
+import ./coat { Coat, Dark, Ginger }
+import ./geometry { Point, mix, ramp }
+import ./noise { cell, scatter }
+import ./patches { Patch, patch_at }
+import ./stripes { stripe_at }
+
+// Red, green and blue, each from 0 to 255.
+pub data Tint { red: F64, green: F64, blue: F64 }
+
+pub fn Tint.new(red: F64, green: F64, blue: F64) -> Tint { Tint { red, green, blue } }
+
+pub fn Tint.toward(self, other: Tint, share: F64) -> Tint {
+  Tint(mix(@red, other.red, share), mix(@green, other.green, share), mix(@blue, other.blue, share))
+}
+
+// `quirk`, from 0 to 1, makes a hair lie and shine a little differently from its neighbors.
+pub data Hair { spot: Spot, patch: Patch, tint: Tint, quirk: F64 }
+
+// One part's hairs, about `spacing` apart. Each comes after the ones that its tip lies over.
+pub fn grow(cat: Cat, part: Part, spacing: F64) -> List<Hair> {
+  claim every hair in result {
+    hair.spot.part == part and hair.patch == patch_at(cat.coat(), cat.seed, hair.spot)
+  }
+
+  coat = cat.coat()
+  (rows, columns) = (max(cell(part.length / spacing), 1), max(cell(part.width / spacing), 1))
+  var hairs = List.filled_by(rows * columns, i => {
+    (row, column) = (i / columns, i % columns)
+    along = 1.0 - (F64(row) + scatter(1, column, row)) / F64(rows)
+    across = (F64(column) + scatter(2, column, row)) / F64(columns)
+    hair_at(coat, cat.seed, Spot { part, along, across }, scatter(3, column, row))
+  })
+
+  if part == :head {
+    hairs.sort_by(hair => -cell(hair.spot.on_face().distance(nose)))
+  }
+
+  hairs
+}
+
+fn hair_at(coat: Coat, seed: Seed, spot: Spot, quirk: F64) -> Hair {
+  patch = patch_at(coat, seed, spot)
+  Hair { spot, patch, tint: tint_at(coat, seed, spot, patch), quirk }
+}
+
+const white_fur = Tint(250, 246, 238)
+
+// The color of solid fur or a stripe, and then of a tabby's paler ground.
+table dark_tints(dark: Dark) -> (Tint, Tint) {
+  :black     => (Tint(43, 38, 40), Tint(158, 130, 94))
+  :blue      => (Tint(104, 113, 130), Tint(184, 185, 188))
+  :chocolate => (Tint(98, 61, 43), Tint(196, 156, 116))
+  :lilac     => (Tint(162, 144, 148), Tint(222, 209, 202))
+}
+
+table ginger_tints(ginger: Ginger) -> (Tint, Tint) {
+  :orange => (Tint(198, 98, 32), Tint(240, 164, 82))
+  :cream  => (Tint(226, 176, 124), Tint(248, 220, 180))
+}
+
+fn tint_at(coat: Coat, seed: Seed, spot: Spot, patch: Patch) -> Tint {
+  (deep, ground) = match (patch, coat.color.dark, coat.color.ginger) {
+    (:dark, some(dark), _) => dark_tints(dark)
+    (:ginger, _, some(ginger)) => ginger_tints(ginger)
+    else => return white_fur
+  }
+
+  pattern = coat.pattern else return deep
+  if patch == :dark and coat.striping != :all_over { return deep }
+  ground
+    .toward(Tint(250, 234, 208), 0.7 * paleness(spot))
+    .toward(deep, stripe_at(pattern, seed, spot))
+}
+
+// A tabby is palest on its muzzle, round its eyes and down its front.
+fn paleness(spot: Spot) -> F64 {
+  match spot.part {
+    :head => {
+      face = spot.on_face()
+      eye_distance = Point(face.x.abs(), 1.15 * face.y).distance(Point(64, -6))
+      max(ramp(face.distance(Point(0, 92)), 72, 36), 0.9 * ramp(eye_distance, 48, 36))
+    }
+    :chest => 0.65 * ramp(spot.off_center(), 0.7, 0.1)
+    :left_leg | :right_leg | :hind_paw => 0.4 * ramp(spot.along, 0.7, 1)
+    else => 0
+  }
+}
