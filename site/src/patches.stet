@@ -39,8 +39,8 @@ fn remoteness(spot: Spot) -> F64 {
     :left_ear | :right_ear | :tail => 0.05
     :chest => 1.08 - 0.66 * spot.off_center()
     :left_leg | :right_leg => 0.48 + 0.58 * spot.along * spot.along
-    :flank => 0.72 - 0.48 * spot.across
-    :haunch => 0.3 + 0.3 * spot.along
+    :flank => 0.76 - 0.58 * spot.across
+    :haunch => 0.24 + 0.36 * spot.along - 0.14 * spot.across
     :hind_paw => 0.7 + 0.4 * spot.along
   }
 }

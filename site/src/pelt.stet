@@ -16,6 +16,10 @@ pub fn Tint.toward(self, other: Tint, share: F64) -> Tint {
   Tint(mix(@red, other.red, share), mix(@green, other.green, share), mix(@blue, other.blue, share))
 }
 
+pub fn Tint.css(self) -> Text { "rgb({byte(@red)},{byte(@green)},{byte(@blue)})" }
+
+fn byte(level: F64) -> Int { level.to_int_clamped(0, 255) }
+
 // `quirk`, from 0 to 1, makes a hair lie and shine a little differently from its neighbors.
 pub data Hair { spot: Spot, patch: Patch, tint: Tint, quirk: F64 }
 
@@ -81,7 +85,10 @@ fn paleness(spot: Spot) -> F64 {
     :head => {
       face = spot.on_face()
       eye_distance = Point(face.x.abs(), 1.15 * face.y).distance(Point(64, -6))
-      max(ramp(face.distance(Point(0, 92)), 72, 36), 0.9 * ramp(eye_distance, 48, 36))
+      max(
+        ramp(face.distance(Point(0, 92)), 72, 36),
+        0.8 * ramp(eye_distance, 52, 30) * ramp(face.y, -50, 20),
+      )
     }
     :chest => 0.65 * ramp(spot.off_center(), 0.7, 0.1)
     :left_leg | :right_leg | :hind_paw => 0.4 * ramp(spot.along, 0.7, 1)

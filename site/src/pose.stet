@@ -7,9 +7,10 @@ import ./pelt { Hair, grow }
 // A portrait is this many units wide and high, whatever its size in pixels.
 pub const scene_size = 1000.0
 
-pub table Pose | label: Str | head: Point     | head_tilt: F64 {
-  sitting      | "Sitting"  | Point(412, 312) | -0.08
-  sleeping     | "Sleeping" | Point(292, 664) | -0.2
+// `ground` is how far down the picture the cat rests.
+pub table Pose | label: Str | head: Point     | head_tilt: F64 | ground: F64 {
+  sitting      | "Sitting"  | Point(412, 312) | -0.08          | 880
+  sleeping     | "Sleeping" | Point(288, 554) | -0.2           | 745
 }
 
 // One body part as it's drawn, with its hairs on it.
@@ -39,7 +40,7 @@ fn back_to_front(pose: Pose) -> List<Part> {
 
   match pose {
     :sitting => [
-      :tail, :flank, :hind_paw, :haunch, :right_leg, :left_leg, :chest, :right_ear, :left_ear,
+      :tail, :flank, :haunch, :hind_paw, :right_leg, :left_leg, :chest, :right_ear, :left_ear,
       :head,
     ]
     :sleeping => [
@@ -89,7 +90,7 @@ fn sitting_joints(part: Part) -> List<Joint> {
       (662, 636, 30), (662, 660, 78), (664, 720, 118), (668, 790, 124), (672, 850, 98),
       (674, 882, 44),
     ]
-    :hind_paw => [(716, 860, 26), (650, 868, 30), (584, 872, 33), (556, 875, 28), (544, 877, 12)]
+    :hind_paw => [(740, 852, 28), (676, 868, 30), (606, 876, 33), (578, 880, 28), (566, 882, 12)]
     :tail => [
       (720, 846, 36), (812, 836, 38), (872, 766, 40), (872, 676, 40), (836, 594, 39),
       (838, 520, 36), (864, 480, 28), (878, 468, 10),
@@ -100,27 +101,27 @@ fn sitting_joints(part: Part) -> List<Joint> {
 
 fn sleeping_joints(part: Part) -> List<Joint> {
   match part {
-    :chest => [(310, 630, 110), (334, 700, 140), (366, 760, 136), (396, 806, 80), (410, 826, 20)]
+    :chest => [(306, 520, 110), (330, 590, 140), (362, 650, 136), (392, 696, 80), (406, 716, 20)]
     :left_leg => [
-      (480, 720, 52), (468, 786, 52), (414, 826, 44), (350, 834, 40), (308, 836, 43),
-      (284, 837, 36), (274, 838, 18),
+      (476, 610, 52), (464, 676, 52), (410, 716, 44), (346, 724, 40), (304, 726, 43),
+      (280, 727, 36), (270, 728, 18),
     ]
     :right_leg => [
-      (400, 770, 50), (310, 788, 48), (236, 802, 42), (186, 810, 43), (160, 814, 36),
-      (150, 816, 18),
+      (396, 660, 50), (306, 678, 48), (232, 692, 42), (182, 700, 43), (156, 704, 36),
+      (146, 706, 18),
     ]
     :flank => [
-      (270, 690, 70), (340, 668, 140), (460, 644, 186), (600, 636, 204), (730, 656, 186),
-      (830, 690, 132), (872, 708, 50),
+      (266, 580, 70), (336, 558, 140), (456, 534, 186), (596, 526, 204), (726, 546, 186),
+      (826, 580, 132), (868, 598, 50),
     ]
     :haunch => [
-      (790, 570, 36), (772, 592, 90), (728, 650, 136), (682, 716, 138), (644, 776, 104),
-      (626, 804, 44),
+      (786, 460, 36), (768, 482, 90), (724, 540, 136), (678, 606, 138), (640, 666, 104),
+      (622, 694, 44),
     ]
-    :hind_paw => [(690, 796, 28), (620, 794, 31), (552, 786, 34), (524, 783, 28), (512, 782, 12)]
+    :hind_paw => [(686, 686, 28), (616, 684, 31), (548, 676, 34), (520, 673, 28), (508, 672, 12)]
     :tail => [
-      (846, 680, 34), (876, 750, 42), (838, 822, 44), (742, 858, 44), (630, 868, 43),
-      (530, 866, 39), (474, 856, 29), (456, 851, 10),
+      (842, 570, 34), (872, 640, 42), (834, 712, 44), (738, 748, 44), (626, 758, 43),
+      (526, 756, 39), (470, 746, 29), (452, 741, 10),
     ]
     else => panic("the head and the ears have shapes of their own")
   }

@@ -14,7 +14,7 @@ pub fn stripe_at(pattern: Pattern, seed: Seed, spot: Spot) -> F64 {
   // A band sags in the middle, as a ring round a limb does when it's seen from above.
   level = point.y + 0.14 * spot.part.width * spot.off_center().powi(2) + 13.0 * wobble
   boldness =
-    (if pattern == :classic { 0.1 } else { -0.25 }) + 0.45 * hills(stream(seed, 8), point, 55)
+    (if pattern == :classic { 0.1 } else { -0.25 }) + 0.6 * hills(stream(seed, 8), point, 45)
   match spot.part {
     :head => face_stripe(spot.on_face(), wobble, if pattern == :classic { 1.35 } else { 1.0 })
     :left_ear | :right_ear => 0.3 + 0.7 * spot.along
@@ -37,11 +37,14 @@ fn bands(level: F64, period: F64, boldness: F64) -> F64 {
   ramp((tau * level / period).cos() + boldness, -0.3, 0.3)
 }
 
-// A classic tabby has a bullseye on its side, and another on its thigh.
+// A classic tabby has a whorl on its side, and another on its thigh.
 fn swirls(spot: Spot, wobble: F64) -> F64 {
   (along, across) = if spot.part == :flank { (0.42, 0.72) } else { (0.5, 0.55) }
-  bullseye = Spot { part: spot.part, along, across }.on_chart()
-  bands(spot.on_chart().distance(bullseye) + 20.0 * wobble, 76, 0.25)
+  offset = spot.on_chart().minus(Spot { part: spot.part, along, across }.on_chart())
+
+  // Gaining one band in each full turn joins the rings into a spiral.
+  period = 80.0
+  bands(offset.length() + period * offset.y.atan2(offset.x) / tau + 26.0 * wobble, period, 0.25)
 }
 
 // There's a spot somewhere in each cell of a grid that's laid like bricks.

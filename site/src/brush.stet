@@ -1,0 +1,74 @@
+// Turns a hair into a brush stroke: where it lies on a bent body part, and how the light catches
+// it.
+import ./anatomy { Spot, nose }
+import ./coat { Length }
+import ./geometry { Point, Rib, Tube, mix, ramp }
+import ./noise { hills }
+import ./pelt { Hair, Tint }
+
+// A stroke tapers from its root to its tip.
+pub data Stroke { root: Point, tip: Point, tint: Tint, opacity: F64 }
+
+pub fn stroke(hair: Hair, shape: Tube, length: Length) -> Stroke {
+  spot = hair.spot
+  rib = shape.rib(spot.along)
+
+  // Neighboring hairs lean together, in tufts.
+  lean = 0.3 * hills(4, spot.on_chart(), 26) + 0.3 * (hair.quirk - 0.5)
+  span = grain(spot, rib).rotated(lean).times(reach(spot, length) * mix(0.75, 1.25, hair.quirk))
+  root = rib.at(spot.across).minus(span.times(0.3))
+  Stroke { root, tip: root.plus(span), tint: lit(hair, rib), opacity: opacity(spot) }
+}
+
+// Fur lies away from the nose, and then down the body toward the paws and the tail's tip.
+fn grain(spot: Spot, rib: Rib) -> Point {
+  way = if spot.part == :head {
+    spot.on_face().minus(nose)
+  } else {
+    Point(0.45 * (2.0 * spot.across - 1.0).powi(3), 1)
+  }
+
+  rib.heading.sideways().times(way.x).plus(rib.heading.times(way.y)).unit()
+}
+
+fn reach(spot: Spot, length: Length) -> F64 {
+  (short, long) = match spot.part {
+    :head => {
+      cheek = ramp(spot.off_center(), 0.6, 1) * ramp(spot.along, 0.25, 0.6)
+      (11.0 + 9.0 * cheek, 13.0 + 42.0 * cheek)
+    }
+    :left_ear | :right_ear => (10.0, 15.0)
+    :left_leg | :right_leg | :hind_paw => (mix(20, 8, spot.along), mix(48, 9, spot.along))
+    :chest => (26.0, 66.0)
+    :flank | :haunch => (18.0, 38.0)
+    :tail => (20.0, 62.0)
+  }
+
+  if length == :longhair { long } else { short }
+}
+
+// A part fades in from its root, so that it grows out of the one beneath it without a seam.
+fn opacity(spot: Spot) -> F64 {
+  match spot.part {
+    :left_leg | :right_leg | :haunch | :hind_paw => ramp(spot.along, 0, 0.25)
+    :chest => ramp(spot.along, 1.05, 0.7)
+    else => 1
+  }
+}
+
+const toward_lamp = Point(-0.6, -0.8)
+
+fn lit(hair: Hair, rib: Rib) -> Tint {
+  (side, end) = (2.0 * hair.spot.across - 1.0, 2.0 * hair.spot.along - 1.0)
+  roundness = if hair.spot.part is :head | :haunch | :flank { 0.7 } else { 0.3 }
+  slope = rib.heading.sideways().times(side).plus(rib.heading.times(roundness * end * end.abs()))
+  light = 0.98 + 0.1 * slope.dot(toward_lamp) - 0.09 * slope.dot(slope) + 0.1 * (hair.quirk - 0.5)
+
+  // Without a sheen, black fur would have no shape at all.
+  sheen = (light - 0.95) * 0.45 * (255.0 - hair.tint.red)
+  Tint(
+    hair.tint.red * light + sheen,
+    hair.tint.green * light + sheen,
+    hair.tint.blue * light + 1.1 * sheen,
+  )
+}

@@ -1,0 +1,72 @@
+// The large portrait, which regrows whenever it changes.
+import browser
+import math { tau }
+import ./face { paint_face }
+import ./fur { Pen }
+import ./portrait { Portrait }
+import ./pose { scene_size }
+import ./scene { new_sheet, paint_scene, scene_pen }
+
+const pixels = 1200
+const hair_spacing = 4.0
+const regrowth_ms = 550.0
+
+pub view Easel(portrait: Portrait) {
+  task paint {
+    restart on portrait
+
+    await next_draw()
+    pen = scene_pen(document.element("canvas#portrait"))
+    scene = await paint_scene(portrait, pixels, hair_spacing)
+    awake = with_face(scene, portrait, false)
+    is_lively = not Window.matches_media("(prefers-reduced-motion: reduce)")
+    if is_lively { await spread(pen, awake, portrait) }
+    show(pen, awake)
+    if is_lively and portrait.pose == :sitting {
+      await keep_blinking(pen, awake, with_face(scene, portrait, true))
+    }
+  }
+
+  <canvas
+    id="portrait"
+    width={pixels}
+    height={pixels}
+    role="img"
+    aria-label="{portrait.cat.description().title}, {portrait.pose.name}"
+  ></canvas>
+}
+
+fn with_face(scene: Pen, portrait: Portrait, is_blinking: Bool) -> Pen {
+  pen = new_sheet(pixels)
+  show(pen, scene)
+  paint_face(pen, portrait, is_blinking: is_blinking)
+  pen
+}
+
+fn show(pen: Pen, picture: Pen) { pen.draw_image(picture.canvas, 0, 0, scene_size, scene_size) }
+
+// The new coat spreads from the face over whatever was there. Each frame adds a thin layer of it,
+// which leaves the edge soft.
+fn spread(pen: Pen, picture: Pen, portrait: Portrait) {
+  start = await Window.next_frame()
+  loop {
+    progress = (await Window.next_frame() - start) / regrowth_ms
+    if progress >= 1.0 { return }
+    pen.save()
+    pen.begin_path()
+    pen.arc(portrait.pose.head.x, portrait.pose.head.y, 1.2 * scene_size * progress, 0, tau)
+    pen.clip()
+    pen.global_alpha = 0.3
+    show(pen, picture)
+    pen.restore()
+  }
+}
+
+fn keep_blinking(pen: Pen, open: Pen, closed: Pen) {
+  loop {
+    await sleep(6s)
+    show(pen, closed)
+    await sleep(160ms)
+    show(pen, open)
+  }
+}

@@ -1,0 +1,113 @@
+// Paints a cat's fur on a clear canvas, one body part at a time.
+import browser
+import ./brush { Stroke, stroke }
+import ./coat { Length }
+import ./geometry { Tube, mix }
+import ./pose { Layer }
+
+pub type Pen = CanvasRenderingContext2D
+
+pub fn paint_layer(pen: Pen, layer: Layer, length: Length, spacing: F64) {
+  cast_shadow(pen, layer)
+  strokes = layer.hairs.map(hair => stroke(hair, layer.shape, length))
+
+  // A few broad strokes make an undercoat, so that nothing shows between the fine ones.
+  for i in 0..strokes.size by 3 { paint_stroke(pen, strokes[i], 2.2 * spacing) }
+  for fine in strokes { paint_stroke(pen, fine, 0.5 * spacing) }
+  pen.global_alpha = 1
+
+  match layer.part {
+    :left_ear | :right_ear => paint_inner_ear(pen, layer.shape)
+    :left_leg | :right_leg | :hind_paw => paint_toes(pen, layer.shape)
+    else => {}
+  }
+}
+
+fn paint_stroke(pen: Pen, mark: Stroke, half_width: F64) {
+  side = mark.tip.minus(mark.root).unit().sideways().times(half_width)
+  widest = mark.root.toward(mark.tip, 0.3)
+  pen.global_alpha = mark.opacity
+  pen.fill_style = mark.tint.css()
+  pen.begin_path()
+  pen.move_to(mark.root.x, mark.root.y)
+  pen.line_to(widest.x + side.x, widest.y + side.y)
+  pen.line_to(mark.tip.x, mark.tip.y)
+  pen.line_to(widest.x - side.x, widest.y - side.y)
+  pen.fill()
+}
+
+// Darkens the fur that's already painted, round the part that's about to go over it. Many faint
+// outlines of different widths add up to a soft edge.
+fn cast_shadow(pen: Pen, layer: Layer) {
+  from = match layer.part {
+    :left_leg | :right_leg => 0.3
+    :haunch | :tail => 0.18
+    :hind_paw => 0.45
+    :head => 0.0
+    else => return
+  }
+
+  pen.save()
+  pen.global_composite_operation = :source_atop
+  pen.stroke_style = "rgb(30 18 20 / 0.035)"
+  pen.line_join = :round
+  pen.line_cap = :round
+  trace_strip(pen, layer.shape, from, 1, 0)
+  for width in 8..64 by 7 {
+    pen.line_width = width
+    pen.stroke()
+  }
+
+  pen.restore()
+}
+
+// Goes down one side of a tube and back up the other, `margin` of the way in from its edges.
+fn trace_strip(pen: Pen, shape: Tube, from: F64, to: F64, margin: F64) {
+  stops = List.filled_by(31, i => mix(from, to, F64(i) / 30.0))
+  down = stops.map(along => shape.at(along, margin))
+  up = stops.reversed().map(along => shape.at(along, 1.0 - margin))
+  pen.begin_path()
+  for point in down + up { pen.line_to(point.x, point.y) }
+}
+
+fn paint_inner_ear(pen: Pen, shape: Tube) {
+  (base, tip) = (shape.at(0.2, 0.5), shape.at(0.9, 0.5))
+  skin = pen.create_linear_gradient(base.x, base.y, tip.x, tip.y)
+  skin.add_color_stop(0, "rgb(140 78 76 / 0.9)")
+  skin.add_color_stop(0.5, "rgb(222 152 146 / 0.7)")
+  skin.add_color_stop(1, "rgb(222 152 146 / 0.1)")
+  pen.fill_style = skin
+  trace_strip(pen, shape, 0.1, 0.9, 0.18)
+  pen.fill()
+
+  pen.stroke_style = "rgb(255 246 232 / 0.55)"
+  pen.line_width = 1.3
+  pen.begin_path()
+  for i in 0..18 {
+    (along, edge) = (0.24 + 0.022 * F64(i), if i % 2 == 0 { 0.16 } else { 0.84 })
+    (root, bend, end) = (
+      shape.at(along, edge),
+      shape.at(along + 0.06, mix(edge, 0.5, 0.7)),
+      shape.at(along + 0.2, mix(edge, 0.5, 0.9)),
+    )
+    pen.move_to(root.x, root.y)
+    pen.quadratic_curve_to(bend.x, bend.y, end.x, end.y)
+  }
+
+  pen.stroke()
+}
+
+fn paint_toes(pen: Pen, shape: Tube) {
+  pen.stroke_style = "rgb(30 18 20 / 0.3)"
+  pen.line_width = 2.5
+  pen.line_cap = :round
+  pen.begin_path()
+  for side in [-1.0, 1.0] {
+    knuckle = shape.at(1.0 - 26.0 / shape.length, 0.5 + 0.16 * side)
+    tip = shape.at(1.0 - 1.0 / shape.length, 0.5 + 0.32 * side)
+    pen.move_to(knuckle.x, knuckle.y)
+    pen.line_to(tip.x, tip.y)
+  }
+
+  pen.stroke()
+}
