@@ -1,6 +1,44 @@
-import ./easel { Easel }
-import ./portrait { Portrait }
+import icons { Icon }
+import ./gene_panel { GenePanel }
+import ./stage { Stage }
+import ./studio
 
 view Page() {
-  <main><Easel portrait={Portrait {}}/></main>
+  <div class="studio">
+    <header>
+      <hgroup>
+        <h1>"The Cat Coat Studio"</h1>
+        <p>"Flip a gene, and watch the fur regrow."</p>
+      </hgroup>
+      <div class="row">
+        <button
+          class="ghost icon"
+          aria-label="Undo"
+          title="Undo"
+          disabled={not studio.history.can_undo()}
+          on.click={studio.step_back()}
+        >
+          <Icon name={icons.undo_2}/>
+        </button>
+        <button
+          class="ghost icon"
+          aria-label="Redo"
+          title="Redo"
+          disabled={not studio.history.can_redo()}
+          on.click={studio.step_forward()}
+        >
+          <Icon name={icons.redo_2}/>
+        </button>
+      </div>
+    </header>
+    <main>
+      <Stage portrait={studio.portrait}/>
+      <div class="bench">
+        <GenePanel genes={studio.portrait.cat.genes}/>
+      </div>
+    </main>
+    <footer>
+      "These genes are a simplified model. Real cats have many more, and this is no DNA test."
+    </footer>
+  </div>
 }

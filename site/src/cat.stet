@@ -5,7 +5,7 @@ import ./wording { Description, describe }
 
 pub const seed_count = 10_000
 
-pub type Seed = Int where 0 <= it < seed_count, "Use a whole number from 0 to 9999."
+pub type Seed = Int where 0 <= it < seed_count
 
 pub data Cat { genes: Genes, seed: Seed }
 

@@ -15,7 +15,8 @@ pub view Easel(portrait: Portrait) {
   task paint {
     restart on portrait
 
-    await next_draw()
+    // The switch that was pressed gets to move first.
+    await sleep(20ms)
     pen = scene_pen(document.element("canvas#portrait"))
     scene = await paint_scene(portrait, pixels, hair_spacing)
     awake = with_face(scene, portrait, false)
@@ -27,13 +28,15 @@ pub view Easel(portrait: Portrait) {
     }
   }
 
-  <canvas
-    id="portrait"
-    width={pixels}
-    height={pixels}
-    role="img"
-    aria-label="{portrait.cat.description().title}, {portrait.pose.name}"
-  ></canvas>
+  <div class="easel">
+    <canvas
+      id="portrait"
+      width={pixels}
+      height={pixels}
+      role="img"
+      aria-label="{portrait.cat.description().title}, {portrait.pose.name}"
+    ></canvas>
+  </div>
 }
 
 fn with_face(scene: Pen, portrait: Portrait, is_blinking: Bool) -> Pen {

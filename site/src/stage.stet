@@ -1,0 +1,60 @@
+// The portrait, with its label and the controls that don't change the genes.
+import icons { Icon }
+import ./cat { Seed, seed_count }
+import ./easel { Easel }
+import ./portrait { Portrait }
+import ./pose { Pose }
+import ./studio
+
+pub view Stage(portrait: Portrait) {
+  live description = portrait.cat.description()
+
+  <div class="stage">
+    <Easel portrait={portrait}/>
+    <div class="tools">
+      <div class="segmented" role="group" aria-label="Pose">
+        for pose in Pose.all {
+          <button
+            aria-pressed={portrait.pose == pose}
+            on.click={studio.change(Portrait { ..studio.portrait, pose })}
+          >
+            {pose.label}
+          </button>
+        }
+      </div>
+      <SeedPicker seed={portrait.cat.seed}/>
+    </div>
+    <section class="placard" aria-label="Coat description" aria-live="polite">
+      <h2>{@description.title}</h2>
+      <p>{@description.detail}</p>
+      <code>{portrait.cat.genes.formula()}</code>
+    </section>
+  </div>
+}
+
+view SeedPicker(seed: Seed) {
+  var typed = "{seed}"
+  live typed_seed = Seed.of(@typed.trim().to_int() else -1)
+
+  task follow_seed {
+    restart on seed
+
+    @typed = "{seed}"
+  }
+
+  <div class="seed">
+    <label>
+      "Seed"
+      <input
+        inputmode="numeric"
+        aria-invalid={@typed_seed is none}
+        value={edit @typed}
+        on.change={if @typed_seed is some(chosen) { studio.set_seed(chosen) }}
+      />
+    </label>
+    <button on.click={studio.shuffle()}><Icon name={icons.dices}/>"Shuffle"</button>
+  </div>
+  if @typed_seed is none {
+    <p class="danger" role="alert">"A seed is a whole number from 0 to {seed_count - 1}."</p>
+  }
+}
