@@ -13,7 +13,7 @@
 
 body { background: var(--wall) }
 h1, h2, h3, p { margin: 0 }
-h2 { font-size: 1.25rem }
+h2 { font-family: var(--font-heading); font-size: 1.3rem; letter-spacing: 0 }
 
 .studio { max-width: 1320px; margin: auto; padding: 0 28px }
 .studio > header { display: flex; flex-wrap: wrap; gap: 8px; align-items: center; justify-content: space-between; padding: 16px 0 }
@@ -27,6 +27,7 @@ h2 { font-size: 1.25rem }
 #portrait { display: block; width: 100%; height: auto; background: var(--rule); box-shadow: 0 10px 24px -6px rgb(40 22 8 / 0.5) }
 .tools { display: flex; flex-wrap: wrap; gap: 8px; justify-content: space-between }
 .seed, .seed label { display: flex; gap: 6px; align-items: center }
+.tools > .segmented, .seed button { background: var(--rule) }
 .seed input { width: 4.4em; text-align: center }
 .placard { display: grid; gap: 4px; text-align: center }
 .placard h2 { font-size: 1.5rem }
@@ -54,7 +55,7 @@ h2 { font-size: 1.25rem }
 .positions span { font-size: 0.75rem }
 .masked .positions { background: repeating-linear-gradient(-45deg, var(--wall) 0 6px, var(--paper) 6px 12px) }
 .masked .choice:has(:checked) { background: var(--muted-foreground); color: var(--paper) }
-.hiding { display: grid; gap: 6px; padding: 14px 16px; border-radius: 12px; background: var(--wall) }
+.hiding { display: grid; gap: 6px; margin-top: 10px; padding: 14px 16px; border-radius: 12px; background: var(--wall) }
 .hiding strong { color: var(--rust) }
 
 /* On a phone, the portrait stays in sight while the controls scroll under it. */

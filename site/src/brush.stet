@@ -25,7 +25,7 @@ fn grain(spot: Spot, rib: Rib) -> Point {
   way = if spot.part == :head {
     spot.on_face().minus(nose)
   } else {
-    Point(0.45 * (2.0 * spot.across - 1.0).powi(3), 1)
+    Point(0.3 * (2.0 * spot.across - 1.0).powi(3), 1)
   }
 
   rib.heading.sideways().times(way.x).plus(rib.heading.times(way.y)).unit()
@@ -38,7 +38,7 @@ fn reach(spot: Spot, length: Length) -> F64 {
       (11.0 + 9.0 * cheek, 13.0 + 42.0 * cheek)
     }
     :left_ear | :right_ear => (10.0, 15.0)
-    :left_leg | :right_leg | :hind_paw => (mix(20, 8, spot.along), mix(48, 9, spot.along))
+    :left_leg | :right_leg | :hind_paw => (mix(20, 11, spot.along), mix(48, 12, spot.along))
     :chest => (26.0, 66.0)
     :flank | :haunch => (18.0, 38.0)
     :tail => (20.0, 62.0)

@@ -1,5 +1,7 @@
 // Paints a cat's fur on a clear canvas, one body part at a time.
 import browser
+import math { tau }
+import ./anatomy { Spot }
 import ./brush { Stroke, stroke }
 import ./coat { Length }
 import ./geometry { Tube, mix }
@@ -10,10 +12,11 @@ pub type Pen = CanvasRenderingContext2D
 pub fn paint_layer(pen: Pen, layer: Layer, length: Length, spacing: F64) {
   cast_shadow(pen, layer)
   strokes = layer.hairs.map(hair => stroke(hair, layer.shape, length))
+  for i in 0..strokes.size by 2 {
+    paint_undercoat(pen, layer.shape, layer.hairs[i].spot, strokes[i], 1.8 * spacing)
+  }
 
-  // A few broad strokes make an undercoat, so that nothing shows between the fine ones.
-  for i in 0..strokes.size by 3 { paint_stroke(pen, strokes[i], 2.2 * spacing) }
-  for fine in strokes { paint_stroke(pen, fine, 0.5 * spacing) }
+  for mark in strokes { paint_stroke(pen, mark, 0.42 * spacing) }
   pen.global_alpha = 1
 
   match layer.part {
@@ -21,6 +24,19 @@ pub fn paint_layer(pen: Pen, layer: Layer, length: Length, spacing: F64) {
     :left_leg | :right_leg | :hind_paw => paint_toes(pen, layer.shape)
     else => {}
   }
+}
+
+// A dab of color under a hair, kept inside the outline, so that nothing shows between the hairs.
+fn paint_undercoat(pen: Pen, shape: Tube, spot: Spot, mark: Stroke, radius: F64) {
+  end = radius / shape.length
+  rib = shape.rib(spot.along.clamp(end, 1.0 - end))
+  edge = min(0.5 * radius / rib.radius, 0.5)
+  center = rib.at(spot.across.clamp(edge, 1.0 - edge))
+  pen.global_alpha = mark.opacity.powi(3)
+  pen.fill_style = mark.tint.css()
+  pen.begin_path()
+  pen.arc(center.x, center.y, radius, 0, tau)
+  pen.fill()
 }
 
 fn paint_stroke(pen: Pen, mark: Stroke, half_width: F64) {
