@@ -34,6 +34,7 @@ h2 { font-family: var(--font-heading); font-size: 1.3rem; letter-spacing: 0 }
 .placard code { background: none; color: var(--muted-foreground) }
 
 .bench { padding: 10px 22px 22px; border: 1px solid var(--rule); border-radius: 16px; background: var(--paper) }
+.bench [role=tabpanel] { padding: 10px 0 0 }
 
 /* A radio button that's drawn as its label. */
 .choice { position: relative; cursor: pointer; font-weight: 400; transition: background-color 0.15s, color 0.15s }
@@ -58,6 +59,31 @@ h2 { font-family: var(--font-heading); font-size: 1.3rem; letter-spacing: 0 }
 .hiding { display: grid; gap: 6px; margin-top: 10px; padding: 14px 16px; border-radius: 12px; background: var(--wall) }
 .hiding strong { color: var(--rust) }
 
+/* Working backward */
+.heading { display: flex; flex-wrap: wrap; gap: 8px; align-items: center; justify-content: space-between }
+.questions { display: grid; gap: 9px }
+.question { display: grid; grid-template-columns: 7.2em 1fr; gap: 6px; align-items: baseline }
+.chips { display: flex; flex-wrap: wrap; gap: 5px }
+.chips .choice { display: flex; gap: 6px; align-items: center; padding: 4px 10px; border: 1px solid var(--rule); border-radius: 99px }
+.swatch { width: 15px; height: 15px; border-radius: 50%; background: linear-gradient(120deg, var(--fur) 50%, var(--patch, var(--fur)) 50%); box-shadow: 0 0 0 1px rgb(150 140 130 / 0.7) }
+.fur-black, .fur-black_and_orange { --fur: #2b2628 }
+.fur-blue, .fur-blue_and_cream { --fur: #687182 }
+.fur-chocolate, .fur-chocolate_and_orange { --fur: #623d2b }
+.fur-lilac, .fur-lilac_and_cream { --fur: #a29094 }
+.fur-orange { --fur: #dc8339 }
+.fur-cream { --fur: #edc698 }
+.fur-white { --fur: #faf6ee }
+.fur-black_and_orange, .fur-chocolate_and_orange { --patch: #dc8339 }
+.fur-blue_and_cream, .fur-lilac_and_cream { --patch: #edc698 }
+.matches { padding-top: 14px; border-top: 1px solid var(--rule) }
+.thumbnail { display: block; width: 100%; height: auto; border-radius: 9px; background: var(--rule) }
+.recipes { display: grid; gap: 8px; margin: 0; padding: 0; list-style: none }
+.recipes li { display: grid; grid-template-columns: 112px 1fr auto; gap: 14px; align-items: center; margin: 0; padding: 8px 14px 8px 8px; border: 1px solid var(--rule); border-radius: 14px }
+.recipes .worn { border-color: var(--primary); box-shadow: 0 0 0 1px var(--primary) }
+.recipes .worn button { background: var(--primary); color: var(--primary-foreground) }
+.needs { display: flex; flex-wrap: wrap; gap: 4px; margin: 5px 0 }
+.needs code { padding: 1px 6px; border-radius: 5px; background: var(--wall) }
+
 /* On a phone, the portrait stays in sight while the controls scroll under it. */
 @media (max-width: 880px) {
   .studio { padding: 0 12px }
@@ -66,5 +92,8 @@ h2 { font-family: var(--font-heading); font-size: 1.3rem; letter-spacing: 0 }
   .easel { position: sticky; top: 0; z-index: 2; margin: 0 -12px; padding: 8px 0; background: var(--wall) }
   #portrait { width: min(92vw, 38vh); margin: auto }
   .bench { padding: 6px 12px 14px }
+  .question { grid-template-columns: 1fr }
+  .recipes li { grid-template-columns: 84px 1fr; gap: 8px 12px; padding: 8px }
+  .recipes button { grid-column: 1 / -1 }
   html { scroll-padding-top: 42vh }
 }

@@ -1,7 +1,14 @@
 import icons { Icon }
+import widgets/tabs
+import ./describe_panel { DescribePanel }
 import ./gene_panel { GenePanel }
 import ./stage { Stage }
 import ./studio
+
+table Tab  | label: Str {
+  genes    | "Genes"
+  describe | "Describe a cat"
+}
 
 view Page() {
   <div class="studio">
@@ -33,12 +40,32 @@ view Page() {
     </header>
     <main>
       <Stage portrait={studio.portrait}/>
-      <div class="bench">
-        <GenePanel genes={studio.portrait.cat.genes}/>
-      </div>
+      <Bench/>
     </main>
     <footer>
       "These genes are a simplified model. Real cats have many more, and this is no DNA test."
     </footer>
+  </div>
+}
+
+view Bench() {
+  var tab = Tab.genes
+
+  <div class="bench">
+    <tabs.Tabs
+      id="bench"
+      aria-label="Tools"
+      items={Tab.all}
+      selected={@tab}
+      on.select={@tab = value}
+    >
+      view label(item) { {item.label} }
+    </tabs.Tabs>
+    <tabs.Panel id="bench">
+      match @tab {
+        :genes => <GenePanel genes={studio.portrait.cat.genes}/>
+        :describe => <DescribePanel/>
+      }
+    </tabs.Panel>
   </div>
 }

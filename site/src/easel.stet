@@ -5,7 +5,7 @@ import ./face { paint_face }
 import ./fur { Pen }
 import ./portrait { Portrait }
 import ./pose { scene_size }
-import ./scene { new_sheet, paint_scene, scene_pen }
+import ./scene { new_sheet, paint_scene, scene_pen, show }
 
 const pixels = 1200
 const hair_spacing = 4.0
@@ -15,8 +15,7 @@ pub view Easel(portrait: Portrait) {
   task paint {
     restart on portrait
 
-    // The switch that was pressed gets to move first.
-    await sleep(20ms)
+    await next_draw()
     pen = scene_pen(document.element("canvas#portrait"))
     scene = await paint_scene(portrait, pixels, hair_spacing)
     awake = with_face(scene, portrait, false)
@@ -45,8 +44,6 @@ fn with_face(scene: Pen, portrait: Portrait, is_blinking: Bool) -> Pen {
   paint_face(pen, portrait, is_blinking: is_blinking)
   pen
 }
-
-fn show(pen: Pen, picture: Pen) { pen.draw_image(picture.canvas, 0, 0, scene_size, scene_size) }
 
 // The new coat spreads from the face over whatever was there. Each frame adds a thin layer of it,
 // which leaves the edge soft.

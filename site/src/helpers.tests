@@ -9,3 +9,7 @@ pub fn genes_like(formula: Str) -> Genes {
 pub fn shown_title(tab: BrowserTab) -> Text { tab.texts(css(".placard h2")).join("") }
 
 pub fn shown_formula(tab: BrowserTab) -> Text { tab.texts(css(".placard code")).join("") }
+
+pub fn choose(tab: BrowserTab, question: Str, answer: Str) {
+  tab.click(css("[aria-label='{question}'] label", text: answer))
+}

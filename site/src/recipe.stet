@@ -105,3 +105,21 @@ fn Recipe.nearest_dose(self, gene: Gene, sex: Sex, start: Genes) -> Dose {
   if allows(@coat, sex, gene, :one) { return :one }
   if allows(@coat, sex, gene, :zero) { :zero } else { :two }
 }
+
+// The positions that each switch may have, such as "BB or Bb", leaving out those that are free.
+pub fn Recipe.needs(self) -> List<Text> {
+  sexes = @sexes().map(sex => sex.chromosomes).join(" or ")
+  [sexes] + Gene.all.filter(gene => not @is_free(gene)).map(gene => @positions(gene).join(" or "))
+}
+
+pub fn Recipe.free_genes(self) -> List<Gene> { Gene.all.filter(gene => @is_free(gene)) }
+
+fn Recipe.is_free(self, gene: Gene) -> Bool {
+  @sexes().all(sex => @doses(gene, sex) == sex.doses(gene))
+}
+
+fn Recipe.positions(self, gene: Gene) -> List<Text> {
+  // Only orange differs between the sexes.
+  sexes = if gene == :orange { @sexes() } else { [Sex.female] }
+  sexes.flat_map(sex => @doses(gene, sex).map(dose => gene.letters(dose, sex)))
+}

@@ -17,3 +17,23 @@ test "following a recipe moves only the switches that it has to" {
   start = genes_like("Oo bb dd Mcmc SS")
   expect recipe_like("OO", :male).nearest(start).formula() == "OY bb Dd aa Mcmc spsp ss ww LL"
 }
+
+test "a cat has all the letters that a recipe prints just if it has the coat" (
+  model: Genes,
+  gene: Gene,
+  dose: Dose,
+  sex: Sex,
+  is_sex_known: Bool,
+) {
+  coat = coat_of(model)
+  recipe = Recipe {
+    coat,
+    only_sex: if is_sex_known or coat.is_tortoiseshell() { model.sex } else { none },
+  }
+
+  genes = model.as_sex(sex).switched(gene, dose)
+  letters = "{sex.chromosomes} {genes.formula()}"
+  has_all =
+    recipe.needs().all(need => letters.words().list().any(word => need.words().list().has(word)))
+  expect has_all == (coat_of(genes) == coat and recipe.suits(sex))
+}

@@ -20,12 +20,15 @@ pub fn scene_pen(canvas: HTMLCanvasElement) -> Pen {
   pen
 }
 
-// There are tens of thousands of hairs, so this lets the page respond between body parts.
+pub fn show(pen: Pen, picture: Pen) { pen.draw_image(picture.canvas, 0, 0, scene_size, scene_size) }
+
+// There are tens of thousands of hairs, so this lets the page respond before each body part.
 pub fn paint_scene(portrait: Portrait, pixels: Int, spacing: F64) -> Pen {
+  await sleep(20ms)
   fur = new_sheet(pixels)
   for layer in portrait.pose.dress(portrait.cat, spacing) {
-    paint_layer(fur, layer, portrait.cat.coat().length, spacing)
     await sleep(1ms)
+    paint_layer(fur, layer, portrait.cat.coat().length, spacing)
   }
 
   pen = new_sheet(pixels)
