@@ -35,6 +35,21 @@ pub data Genes {
   hair_length: Dose = :two,
 } where sex == :female or orange != :two
 
+pub fn Genes.made(sex: Sex, dose: fn(Gene) -> Dose) -> Genes {
+  Genes {
+    sex,
+    orange: dose(:orange),
+    black: dose(:black),
+    dilution: dose(:dilution),
+    tabby: dose(:tabby),
+    stripe_shape: dose(:stripe_shape),
+    spots: dose(:spots),
+    white_patches: dose(:white_patches),
+    all_white: dose(:all_white),
+    hair_length: dose(:hair_length),
+  }
+}
+
 pub fn Genes.dose(self, gene: Gene) -> Dose {
   match gene {
     :orange => @orange

@@ -85,18 +85,7 @@ pub fn Recipe.nearest(self, start: Genes) -> Genes {
   claim if @includes(start) { result == start }
 
   sex = @only_sex else start.sex
-  Genes {
-    sex,
-    orange: @nearest_dose(:orange, sex, start),
-    black: @nearest_dose(:black, sex, start),
-    dilution: @nearest_dose(:dilution, sex, start),
-    tabby: @nearest_dose(:tabby, sex, start),
-    stripe_shape: @nearest_dose(:stripe_shape, sex, start),
-    spots: @nearest_dose(:spots, sex, start),
-    white_patches: @nearest_dose(:white_patches, sex, start),
-    all_white: @nearest_dose(:all_white, sex, start),
-    hair_length: @nearest_dose(:hair_length, sex, start),
-  }
+  Genes.made(sex, gene => @nearest_dose(gene, sex, start))
 }
 
 fn Recipe.nearest_dose(self, gene: Gene, sex: Sex, start: Genes) -> Dose {
