@@ -84,6 +84,19 @@ h2 { font-family: var(--font-heading); font-size: 1.3rem; letter-spacing: 0 }
 .needs { display: flex; flex-wrap: wrap; gap: 4px; margin: 5px 0 }
 .needs code { padding: 1px 6px; border-radius: 5px; background: var(--wall) }
 
+/* The relatives */
+.cats { display: grid; grid-template-columns: repeat(4, minmax(0, 1fr)); gap: 12px; align-items: start }
+.relative { display: block; height: auto; padding: 0; text-align: start; white-space: normal; line-height: 1.25 }
+.relative b { display: block; margin-top: 6px }
+.relative b::first-letter { text-transform: uppercase }
+.relative span { font-size: 0.8rem; color: var(--muted-foreground) }
+.relative[aria-pressed=true], .relative:hover { background: none }
+.relative:hover .thumbnail { filter: brightness(1.08) }
+.relative[aria-pressed=true] .thumbnail { outline: 3px solid var(--rust); outline-offset: 2px }
+.aside { grid-column: span 2; display: grid; gap: 8px; justify-items: start; padding: 14px 16px; border-radius: 12px; background: var(--wall) }
+.aside button { background: var(--rule) }
+.placard small { font-weight: 600; color: var(--rust) }
+
 /* On a phone, the portrait stays in sight while the controls scroll under it. */
 @media (max-width: 880px) {
   .studio { padding: 0 12px }
@@ -95,5 +108,6 @@ h2 { font-family: var(--font-heading); font-size: 1.3rem; letter-spacing: 0 }
   .question { grid-template-columns: 1fr }
   .recipes li { grid-template-columns: 84px 1fr; gap: 8px 12px; padding: 8px }
   .recipes button { grid-column: 1 / -1 }
+  .cats { grid-template-columns: repeat(auto-fill, minmax(120px, 1fr)) }
   html { scroll-padding-top: 42vh }
 }

@@ -2,12 +2,14 @@ import icons { Icon }
 import widgets/tabs
 import ./describe_panel { DescribePanel }
 import ./gene_panel { GenePanel }
+import ./sibling_panel { SiblingPanel }
 import ./stage { Stage }
 import ./studio
 
 table Tab  | label: Str {
   genes    | "Genes"
   describe | "Describe a cat"
+  siblings | "Siblings"
 }
 
 view Page() {
@@ -39,7 +41,7 @@ view Page() {
       </div>
     </header>
     <main>
-      <Stage portrait={studio.portrait}/>
+      <Stage portrait={studio.shown}/>
       <Bench/>
     </main>
     <footer>
@@ -57,7 +59,10 @@ view Bench() {
       aria-label="Tools"
       items={Tab.all}
       selected={@tab}
-      on.select={@tab = value}
+      on.select={
+        @tab = value
+        studio.dismiss_guest()
+      }
     >
       view label(item) { {item.label} }
     </tabs.Tabs>
@@ -65,6 +70,7 @@ view Bench() {
       match @tab {
         :genes => <GenePanel genes={studio.portrait.cat.genes}/>
         :describe => <DescribePanel/>
+        :siblings => <SiblingPanel cat={studio.portrait.cat}/>
       }
     </tabs.Panel>
   </div>

@@ -22,9 +22,17 @@ pub view Stage(portrait: Portrait) {
           </button>
         }
       </div>
-      <SeedPicker seed={portrait.cat.seed}/>
+      if studio.guest is none {
+        <SeedPicker seed={portrait.cat.seed}/>
+      } else {
+        <div class="seed">
+          <button on.click={studio.dismiss_guest()}>"Back to my cat"</button>
+          <button on.click={studio.keep_guest()}>"Keep this one"</button>
+        </div>
+      }
     </div>
     <section class="placard" aria-label="Coat description" aria-live="polite">
+      if studio.guest is some(guest) { <small>"Your cat's {guest.relation}"</small> }
       <h2>{@description.title}</h2>
       <p>{@description.detail}</p>
       <code>{portrait.cat.genes.formula()}</code>

@@ -7,6 +7,21 @@ import ./portrait { Portrait }
 pub var portrait = Portrait {}
 pub var history = undo.History<Portrait>.new()
 
+// A relative can sit for the portrait without replacing the person's own cat.
+pub data Guest { cat: Cat, relation: Text }
+
+pub var guest: Guest? = none
+pub live shown = Portrait { ..@portrait, cat: @guest?.cat else @portrait.cat }
+
+pub fn invite(take relative: Guest) { @guest = relative }
+
+pub fn dismiss_guest() { @guest = none }
+
+pub fn keep_guest() {
+  change(@shown)
+  dismiss_guest()
+}
+
 pub fn change(take changed: Portrait) {
   if changed == @portrait { return }
   @history.record(@portrait)
@@ -26,6 +41,12 @@ pub fn shuffle() {
   set_seed((@portrait.cat.seed + 1 + Random.below(seed_count - 1)) % seed_count)
 }
 
-pub fn step_back() { @history.undo(edit @portrait) }
+pub fn step_back() {
+  dismiss_guest()
+  @history.undo(edit @portrait)
+}
 
-pub fn step_forward() { @history.redo(edit @portrait) }
+pub fn step_forward() {
+  dismiss_guest()
+  @history.redo(edit @portrait)
+}
