@@ -24,7 +24,10 @@ h2 { font-family: var(--font-heading); font-size: 1.3rem; letter-spacing: 0 }
 
 /* The portrait */
 .stage { position: sticky; top: 12px; display: grid; gap: 14px }
-#portrait { display: block; width: 100%; height: auto; background: var(--rule); box-shadow: 0 10px 24px -6px rgb(40 22 8 / 0.5) }
+.framed { position: relative; background: var(--rule); box-shadow: 0 10px 24px -6px rgb(40 22 8 / 0.5) }
+#frame { display: block; width: 100%; height: auto }
+#portrait { position: absolute; inset: 5.5%; width: 89%; height: 89% }
+.nameplate { position: absolute; bottom: 0.6%; left: 50%; translate: -50%; max-width: 86%; padding: 0 18px; overflow: hidden; border: 1px solid #7c5a1e; border-radius: 4px; background: linear-gradient(#fbeab4, #dcb862); color: #3a2708; font: 700 1rem/1.35 var(--font-heading); white-space: nowrap; text-overflow: ellipsis; box-shadow: 0 1px 4px rgb(0 0 0 / 0.5) }
 .tools { display: flex; flex-wrap: wrap; gap: 8px; justify-content: space-between }
 .seed, .seed label { display: flex; gap: 6px; align-items: center }
 .tools > .segmented, .seed button { background: var(--rule) }
@@ -97,13 +100,17 @@ h2 { font-family: var(--font-heading); font-size: 1.3rem; letter-spacing: 0 }
 .aside button { background: var(--rule) }
 .placard small { font-weight: 600; color: var(--rust) }
 
+/* The finishing touches */
+.caption { padding: 28px 16px; font-family: var(--font-heading); font-size: 1.15rem; text-align: center; overflow-wrap: anywhere }
+.caption h2 { font-size: 1.9rem }
+
 /* On a phone, the portrait stays in sight while the controls scroll under it. */
 @media (max-width: 880px) {
   .studio { padding: 0 12px }
   .studio > main { display: flex; flex-direction: column; gap: 14px; align-items: stretch }
   .stage { display: contents }
   .easel { position: sticky; top: 0; z-index: 2; margin: 0 -12px; padding: 8px 0; background: var(--wall) }
-  #portrait { width: min(92vw, 38vh); margin: auto }
+  .framed { width: min(92vw, 38vh); margin: auto }
   .bench { padding: 6px 12px 14px }
   .question { grid-template-columns: 1fr }
   .recipes li { grid-template-columns: 84px 1fr; gap: 8px 12px; padding: 8px }

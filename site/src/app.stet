@@ -1,6 +1,8 @@
 import icons { Icon }
 import widgets/tabs
+import widgets/toasts
 import ./describe_panel { DescribePanel }
+import ./frame_panel { FramePanel, SaveButton }
 import ./gene_panel { GenePanel }
 import ./sibling_panel { SiblingPanel }
 import ./stage { Stage }
@@ -10,6 +12,7 @@ table Tab  | label: Str {
   genes    | "Genes"
   describe | "Describe a cat"
   siblings | "Siblings"
+  frame    | "Frame it"
 }
 
 view Page() {
@@ -38,6 +41,7 @@ view Page() {
         >
           <Icon name={icons.redo_2}/>
         </button>
+        <SaveButton/>
       </div>
     </header>
     <main>
@@ -47,6 +51,7 @@ view Page() {
     <footer>
       "These genes are a simplified model. Real cats have many more, and this is no DNA test."
     </footer>
+    <toasts.ToastList/>
   </div>
 }
 
@@ -71,6 +76,7 @@ view Bench() {
         :genes => <GenePanel genes={studio.portrait.cat.genes}/>
         :describe => <DescribePanel/>
         :siblings => <SiblingPanel cat={studio.portrait.cat}/>
+        :frame => <FramePanel portrait={studio.portrait}/>
       }
     </tabs.Panel>
   </div>

@@ -43,7 +43,14 @@ test "a long list grows on request, and starts over with the next answer" {
   choose(tab, "Pattern", "Spots")
   expect tab.count(css(".recipes li")) == 4
   tab.click("Show more coats")
-  expect tab.count(css(".recipes h3"), showing: "Cream spotted tabby") == 6
+  expect tab.texts(css(".recipes h3")) == [
+    "Cream spotted tabby shorthair",
+    "Cream spotted tabby and white shorthair",
+    "White and cream spotted tabby shorthair",
+    "Cream spotted tabby longhair",
+    "Cream spotted tabby and white longhair",
+    "White and cream spotted tabby longhair",
+  ]
   expect not tab.is_visible("Show more coats")
 }
 

@@ -2,22 +2,23 @@
 import browser
 import math { tau }
 import ./face { paint_face }
+import ./framing { paint_frame }
 import ./fur { Pen }
 import ./portrait { Portrait }
 import ./pose { scene_size }
-import ./scene { new_sheet, paint_scene, scene_pen, show }
+import ./scene { Finish, new_sheet, paint_scene, scene_pen, show }
 
-const pixels = 1200
-const hair_spacing = 4.0
+const pixels = Finish.fine.pixels
+const frame_depth = 56.0
 const regrowth_ms = 550.0
 
-pub view Easel(portrait: Portrait) {
+pub view Easel(portrait: Portrait, name: Str) {
   task paint {
     restart on portrait
 
     await next_draw()
     pen = scene_pen(document.element("canvas#portrait"))
-    scene = await paint_scene(portrait, pixels, hair_spacing)
+    scene = await paint_scene(portrait, :fine)
     awake = with_face(scene, portrait, false)
     is_lively = not Window.matches_media("(prefers-reduced-motion: reduce)")
     if is_lively { await spread(pen, awake, portrait) }
@@ -28,13 +29,30 @@ pub view Easel(portrait: Portrait) {
   }
 
   <div class="easel">
-    <canvas
-      id="portrait"
-      width={pixels}
-      height={pixels}
-      role="img"
-      aria-label="{portrait.cat.description().title}, {portrait.pose.name}"
-    ></canvas>
+    <div class="framed">
+      <canvas
+        id="frame"
+        key={portrait.frame}
+        width={pixels}
+        height={pixels}
+        aria-hidden="true"
+        on.mount={paint_frame(
+          scene_pen(element),
+          portrait.frame,
+          scene_size,
+          scene_size,
+          frame_depth,
+        )}
+      ></canvas>
+      <canvas
+        id="portrait"
+        width={pixels}
+        height={pixels}
+        role="img"
+        aria-label="{portrait.cat.description().title}, {portrait.pose.name}"
+      ></canvas>
+      if not name.is_empty() { <p class="nameplate">{name}</p> }
+    </div>
   </div>
 }
 

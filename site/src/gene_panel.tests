@@ -14,7 +14,7 @@ test "each switch moves its own gene, and the description follows" {
   }
 
   expect shown_formula(tab) == "oo bb dd Aa mcmc spsp SS ww ll"
-  expect shown_title(tab) == "Lilac classic tabby and white longhair"
+  expect shown_title(tab) == "White and lilac classic tabby longhair"
 }
 
 test "a calico who becomes a male is orange, which hides two genes" {

@@ -1,6 +1,7 @@
 // All that goes into a picture. Only the cat's genes and seed affect its coat.
 import ./cat { Cat }
 import ./genes { Genes }
+import ./pelt { Tint }
 import ./pose { Pose }
 
 pub table Eyes | label: Str | inner: Literal | outer: Literal {
@@ -17,6 +18,13 @@ pub table Backdrop | label: Str | glow: Literal | shade: Literal | cushion: Lite
   midnight         | "Midnight" | "#7585b5"     | "#1e2547"      | "#b98a35"
 }
 
+pub table Frame | label: Str | light: Tint         | dark: Tint {
+  gilt          | "Gilt"     | Tint(255, 226, 138) | Tint(128, 84, 22)
+  walnut        | "Walnut"   | Tint(152, 100, 62)  | Tint(48, 26, 16)
+  silver        | "Silver"   | Tint(246, 247, 250) | Tint(104, 108, 120)
+  ebony         | "Ebony"    | Tint(84, 80, 84)    | Tint(12, 10, 12)
+}
+
 const calico = Genes {
   orange: :one,
   black: :one,
@@ -31,4 +39,23 @@ pub data Portrait {
   pose: Pose = :sitting,
   eyes: Eyes = :green,
   backdrop: Backdrop = :teal,
+  frame: Frame = :gilt,
+}
+
+pub const max_name_length = 30
+
+// The three lines under a saved picture, from the largest to the smallest.
+pub fn Portrait.caption(self, name: Str) -> (Text, Text, Text) {
+  heading = if name.is_empty() { "Portrait of a Cat" } else { name }
+  (heading, @cat.description().title, "{@cat.genes.formula()} · seed {@cat.seed}")
+}
+
+// ASCII's punctuation is dropped, since some of it isn't allowed in a file's name.
+pub fn file_name(name: Str) -> Text {
+  var letters = ""
+  for char in name.lower_ascii().chars {
+    if char is 'a'..='z' | '0'..='9' | ' ' | '-' or char > '~' { letters.push_char(char) }
+  }
+
+  "{if letters.is_blank() { "cat" } else { letters.words().list().join("-") }}-portrait.png"
 }

@@ -22,12 +22,21 @@ pub fn scene_pen(canvas: HTMLCanvasElement) -> Pen {
 
 pub fn show(pen: Pen, picture: Pen) { pen.draw_image(picture.canvas, 0, 0, scene_size, scene_size) }
 
-// There are tens of thousands of hairs, so this lets the page respond before each body part.
-pub fn paint_scene(portrait: Portrait, pixels: Int, spacing: F64) -> Pen {
+// A fine picture has tens of thousands of hairs, so it pauses for the page before each body part.
+// Sketches don't, so that a row of them appears one by one and not all at the end.
+pub table Finish | pixels: Int | hair_spacing: F64 | pauses: Bool {
+  sketch         | 300         | 8                 | false
+  fine           | 1200        | 4                 | true
+}
+
+pub fn paint_scene(portrait: Portrait, finish: Finish) -> Pen {
+  (pixels, spacing) = (finish.pixels, finish.hair_spacing)
+
+  // The control that was pressed gets to move first.
   await sleep(20ms)
   fur = new_sheet(pixels)
   for layer in portrait.pose.dress(portrait.cat, spacing) {
-    await sleep(1ms)
+    if finish.pauses { await sleep(1ms) }
     paint_layer(fur, layer, portrait.cat.coat().length, spacing)
   }
 

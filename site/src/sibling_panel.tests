@@ -14,10 +14,10 @@ test "the twins are the other coats that one switch can give" {
     "Chocolate calico shorthair",
     "Dilute calico shorthair",
     "Calico mackerel tabby shorthair",
-    "Calico shorthair",
-    "Calico shorthair",
+    "Swirled calico shorthair",
+    "Spotted calico shorthair",
     "Tortoiseshell shorthair",
-    "Calico shorthair",
+    "Mostly white calico shorthair",
     "Solid white shorthair",
     "Calico longhair",
   ]

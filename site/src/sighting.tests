@@ -48,7 +48,6 @@ test "an impossible cat gets the reason that applies to it" {
   expect Sighting { pattern: :classic, striping: :nowhere }.snag() == :unseen_pattern
 }
 
-test "no two coats have the same description" {
-  descriptions = Sighting {}.recipes().map(recipe => describe(recipe.coat))
-  expect Set.of(descriptions).size == descriptions.size
+test "no two coats have the same title" {
+  expect Set.of(titles(Sighting {})).size == Sighting {}.recipes().size
 }

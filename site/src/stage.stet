@@ -10,7 +10,7 @@ pub view Stage(portrait: Portrait) {
   live description = portrait.cat.description()
 
   <div class="stage">
-    <Easel portrait={portrait}/>
+    <Easel portrait={portrait} name={studio.shown_name}/>
     <div class="tools">
       <div class="segmented" role="group" aria-label="Pose">
         for pose in Pose.all {

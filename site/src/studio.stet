@@ -7,11 +7,21 @@ import ./portrait { Portrait }
 pub var portrait = Portrait {}
 pub var history = undo.History<Portrait>.new()
 
+// The name isn't in the history, since its field has an undo of its own.
+pub var name = ""
+
+pub fn rename(typed: Str) { @name = typed }
+
 // A relative can sit for the portrait without replacing the person's own cat.
 pub data Guest { cat: Cat, relation: Text }
 
 pub var guest: Guest? = none
 pub live shown = Portrait { ..@portrait, cat: @guest?.cat else @portrait.cat }
+
+pub live shown_name = match @guest {
+  some(relative) if not @name.is_blank() => "{@name.trim()}'s {relative.relation}"
+  else => "{@name.trim()}"
+}
 
 pub fn invite(take relative: Guest) { @guest = relative }
 

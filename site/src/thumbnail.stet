@@ -2,19 +2,19 @@ import browser
 import ./cat { Cat }
 import ./face { paint_face }
 import ./portrait { Portrait }
-import ./scene { paint_scene, scene_pen, show }
+import ./scene { Finish, paint_scene, scene_pen, show }
 import ./studio
 
-const pixels = 300
-const hair_spacing = 8.0
+const pixels = Finish.sketch.pixels
 
 // A small picture of any cat, in the studio's pose and colors.
 pub view Thumbnail(cat: Cat) {
   live portrait = Portrait { ..studio.portrait, cat }
 
+  // The key leaves out the hidden genes, since they don't change the picture.
   <canvas
     class="thumbnail"
-    key={@portrait}
+    key={(cat.coat(), cat.seed, @portrait.pose, @portrait.eyes, @portrait.backdrop)}
     width={pixels}
     height={pixels}
     aria-hidden="true"
@@ -23,7 +23,7 @@ pub view Thumbnail(cat: Cat) {
 }
 
 fn paint(canvas: HTMLCanvasElement, portrait: Portrait) {
-  picture = await paint_scene(portrait, pixels, hair_spacing)
+  picture = await paint_scene(portrait, :sketch)
   paint_face(picture, portrait)
   show(scene_pen(canvas), picture)
 }

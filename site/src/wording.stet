@@ -7,21 +7,22 @@ pub fn describe(coat: Coat) -> Description {
   Description { title: capitalized("{color_name(coat)} {coat.length.name}"), detail: detail(coat) }
 }
 
-// The name that a vet or a breeder would use.
+// This keeps close to breeders' names, but gives every coat one of its own.
 fn color_name(coat: Coat) -> Text {
   if coat.is_tortoiseshell() { return tortoiseshell_name(coat) }
-  with_white = if coat.white == :no_patches { "" } else { " and white" }
-  pattern = coat.pattern else {
-    return if coat.white == :no_patches {
-      "solid {coat.color.name}"
-    } else {
-      "{coat.color.name}{with_white}"
-    }
+  match coat.white {
+    :no_patches if coat.pattern is none => "solid {coat.color.name}"
+    :no_patches => one_color_name(coat)
+    :little => "{one_color_name(coat)} and white"
+    :much => "white and {one_color_name(coat)}"
   }
+}
+
+fn one_color_name(coat: Coat) -> Text {
+  pattern = coat.pattern else return coat.color.name
 
   // A black tabby looks brown between its stripes, and is named for that.
-  color = if coat.color == :black { "brown" } else { coat.color.name }
-  "{color} {pattern.name} tabby{with_white}"
+  "{if coat.color == :black { "brown" } else { coat.color.name }} {pattern.name} tabby"
 }
 
 fn tortoiseshell_name(coat: Coat) -> Text {
@@ -32,12 +33,14 @@ fn tortoiseshell_name(coat: Coat) -> Text {
     else => ""
   }
 
+  extent = if coat.white == :much { "mostly white " } else { "" }
   kind = if coat.white == :no_patches { "tortoiseshell" } else { "calico" }
-  if coat.striping == :all_over and coat.pattern is some(pattern) {
-    return "{shade}{kind} {pattern.name} tabby"
+  match coat.pattern {
+    some(pattern) if coat.striping == :all_over => "{extent}{shade}{kind} {pattern.name} tabby"
+    some(:classic) => "{extent}swirled {shade}{kind}"
+    some(:spotted) => "{extent}spotted {shade}{kind}"
+    else => "{extent}{shade}{kind}"
   }
-
-  "{shade}{kind}"
 }
 
 fn detail(coat: Coat) -> Text {

@@ -18,13 +18,13 @@ test "one tabby copy shows the pattern, and spots win over the stripes' shape" {
   expect title("Aa Mcmc") == "Brown mackerel tabby shorthair"
   expect title("AA mcmc dd Ss") == "Blue classic tabby and white shorthair"
   expect title("AA mcmc Spsp") == "Brown spotted tabby shorthair"
-  expect title("aa mcmc SpSp SS") == "Black and white shorthair"
+  expect title("aa mcmc SpSp SS") == "White and black shorthair"
 }
 
 test "a female with one orange copy is a tortoiseshell, or with white a calico" {
   expect title("Oo") == "Tortoiseshell shorthair"
   expect title("Oo bb") == "Chocolate tortoiseshell shorthair"
-  expect title("Oo dd SS") == "Dilute calico shorthair"
+  expect title("Oo dd SS") == "Mostly white dilute calico shorthair"
   expect title("Oo bb dd Aa Ss") == "Lilac calico mackerel tabby shorthair"
 }
 

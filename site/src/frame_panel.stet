@@ -1,0 +1,83 @@
+// The finishing touches, and saving the picture.
+import browser
+import icons { Icon }
+import widgets/toasts
+import ./choices { Choices }
+import ./framing { framed }
+import ./portrait { Backdrop, Eyes, Frame, Portrait, file_name, max_name_length }
+import ./studio
+
+pub view FramePanel(portrait: Portrait) {
+  <div class="stack">
+    <hgroup>
+      <h2>"Finishing touches"</h2>
+      <p>"These dress the portrait, and leave the genes alone."</p>
+    </hgroup>
+    <label class="question">
+      <strong>"Name"</strong>
+      <input
+        maxlength={max_name_length}
+        placeholder="Who is this?"
+        value={studio.name}
+        on.input={studio.rename(value)}
+      />
+    </label>
+    <Choices
+      name="eyes"
+      title="Eyes"
+      options={Eyes.all}
+      chosen={portrait.eyes}
+      on.pick={studio.change(Portrait { ..studio.portrait, eyes: value })}
+    >
+      view label(eyes) {
+        <i class="swatch" style.background-color={eyes.outer}></i>{eyes.label}
+      }
+    </Choices>
+    <Choices
+      name="backdrop"
+      title="Backdrop"
+      options={Backdrop.all}
+      chosen={portrait.backdrop}
+      on.pick={studio.change(Portrait { ..studio.portrait, backdrop: value })}
+    >
+      view label(backdrop) {
+        <i class="swatch" style.background-color={backdrop.shade}></i>{backdrop.label}
+      }
+    </Choices>
+    <Choices
+      name="frame"
+      title="Frame"
+      options={Frame.all}
+      chosen={portrait.frame}
+      on.pick={studio.change(Portrait { ..studio.portrait, frame: value })}
+    >
+      view label(frame) { {frame.label} }
+    </Choices>
+    <section class="hiding caption" aria-label="Caption">
+      (heading, subheading, small_print) = portrait.caption(studio.shown_name)
+      <h2>{heading}</h2>
+      <p><i>{subheading}</i></p>
+      <p><small>{small_print}</small></p>
+    </section>
+    <p class="muted">
+      "“Save portrait” downloads the framed picture as a PNG, with this caption under it."
+    </p>
+  </div>
+}
+
+pub view SaveButton() {
+  <button class="primary" aria-busy={save.running} on.click={save(studio.shown, studio.shown_name)}>
+    <Icon name={icons.download}/>"Save portrait"
+  </button>
+}
+
+action save(portrait: Portrait, name: Text) {
+  skip if running
+
+  canvas = await framed(portrait, name)
+  if await canvas.blob("image/png") is some(png) {
+    Files.download(File([png], file_name(name), type: "image/png"))
+  } else {
+    toasts.show("This browser couldn't make the picture.", kind: :error)
+  }
+}
