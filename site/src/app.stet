@@ -2,7 +2,7 @@ import icons { Icon }
 import widgets/tabs
 import widgets/toasts
 import ./describe_panel { DescribePanel }
-import ./frame_panel { FramePanel, SaveButton }
+import ./frame_panel { FramePanel, ShareButtons }
 import ./gene_panel { GenePanel }
 import ./sibling_panel { SiblingPanel }
 import ./stage { Stage }
@@ -41,7 +41,7 @@ view Page() {
         >
           <Icon name={icons.redo_2}/>
         </button>
-        <SaveButton/>
+        <ShareButtons/>
       </div>
     </header>
     <main>

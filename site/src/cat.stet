@@ -7,6 +7,8 @@ pub const seed_count = 10_000
 
 pub type Seed = Int where 0 <= it < seed_count
 
+pub fn parse_seed(text: Str) -> Seed? { Seed.of(try text.trim().to_int()) }
+
 pub data Cat { genes: Genes, seed: Seed }
 
 pub fn Cat.coat(self) -> Coat { coat_of(@genes) }

@@ -4,6 +4,7 @@ import icons { Icon }
 import widgets/toasts
 import ./choices { Choices }
 import ./framing { framed }
+import ./link { link_to }
 import ./portrait { Backdrop, Eyes, Frame, Portrait, file_name, max_name_length }
 import ./studio
 
@@ -61,14 +62,27 @@ pub view FramePanel(portrait: Portrait) {
     </section>
     <p class="muted">
       "“Save portrait” downloads the framed picture as a PNG, with this caption under it."
+      " To come back to your cat later, bookmark this page."
     </p>
   </div>
 }
 
-pub view SaveButton() {
+pub view ShareButtons() {
+  <button class="ghost" on.click={await copy_link()}><Icon name={icons.link}/>"Copy link"</button>
   <button class="primary" aria-busy={save.running} on.click={save(studio.shown, studio.shown_name)}>
     <Icon name={icons.download}/>"Save portrait"
   </button>
+}
+
+fn copy_link() {
+  here = window.location
+  if await Clipboard.write(
+    "{here.origin}{here.pathname}{link_to(studio.shown, studio.shown_name)}"
+  ) {
+    toasts.show("Copied a link to this cat.", kind: :success)
+  } else {
+    toasts.show("This browser wouldn't copy the link.", kind: :error)
+  }
 }
 
 action save(portrait: Portrait, name: Text) {

@@ -1,6 +1,6 @@
 // The portrait, with its label and the controls that don't change the genes.
 import icons { Icon }
-import ./cat { Seed, seed_count }
+import ./cat { Seed, parse_seed, seed_count }
 import ./easel { Easel }
 import ./portrait { Portrait }
 import ./pose { Pose }
@@ -42,7 +42,7 @@ pub view Stage(portrait: Portrait) {
 
 view SeedPicker(seed: Seed) {
   var typed = "{seed}"
-  live typed_seed = Seed.of(@typed.trim().to_int() else -1)
+  live typed_seed = parse_seed(@typed)
 
   task follow_seed {
     restart on seed

@@ -1,16 +1,25 @@
 // The portrait that's being worked on.
+import router
 import extra/undo
 import ./cat { Cat, Seed, seed_count }
 import ./genes { Genes }
+import ./link { link_to, linked_name, linked_portrait }
 import ./portrait { Portrait }
 
-pub var portrait = Portrait {}
+pub var portrait = linked_portrait(field => router.query(field) else "")
 pub var history = undo.History<Portrait>.new()
 
 // The name isn't in the history, since its field has an undo of its own.
-pub var name = ""
+pub var name = linked_name(router.query("name") else "")
 
 pub fn rename(typed: Str) { @name = typed }
+
+// The address is the only place where the work is kept.
+task update_address {
+  restart on @portrait, @name
+
+  router.replace(link_to(@portrait, @name))
+}
 
 // A relative can sit for the portrait without replacing the person's own cat.
 pub data Guest { cat: Cat, relation: Text }

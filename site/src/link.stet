@@ -1,0 +1,42 @@
+// A portrait as an address, to bookmark or share.
+import ./cat { Cat, parse_seed }
+import ./genes { Genes }
+import ./portrait { Backdrop, Eyes, Frame, Portrait, max_name_length }
+import ./pose { Pose }
+
+pub fn link_to(portrait: Portrait, name: Str) -> Href {
+  Portrait { cat, pose, eyes, backdrop, frame } = portrait
+  genes = cat.genes.formula().replace(" ", "-")
+  "?genes={genes}&seed={cat.seed}&pose={pose.name}&eyes={eyes.name}&backdrop={backdrop.name}&frame={frame.name}&name={name}"
+}
+
+// Whatever is missing or damaged is as it is in the first portrait.
+pub fn linked_portrait(field: fn(Str) -> Text) -> Portrait {
+  first = Portrait {}
+  genes = if field("genes").is_blank() {
+    none
+  } else {
+    Genes.parse(field("genes").replace("-", " "))
+  }
+
+  Portrait {
+    cat: Cat {
+      genes: genes else first.cat.genes,
+      seed: parse_seed(field("seed")) else first.cat.seed,
+    },
+    pose: Pose.from_name(field("pose")) else first.pose,
+    eyes: Eyes.from_name(field("eyes")) else first.eyes,
+    backdrop: Backdrop.from_name(field("backdrop")) else first.backdrop,
+    frame: Frame.from_name(field("frame")) else first.frame,
+  }
+}
+
+pub fn linked_name(written: Str) -> Text {
+  var name = ""
+  for char in written.chars {
+    if name.char_count() == max_name_length { break }
+    name.push_char(char)
+  }
+
+  name
+}

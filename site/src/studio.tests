@@ -1,0 +1,42 @@
+import test_tabs { css, open_tab }
+import ./helpers { choose, shown_formula, shown_title }
+
+with test_tabs
+
+test "a cat outlasts a reload, and its link opens in a friend's browser" {
+  tab = open_tab("/")
+  tab.click("XY male")
+  tab.type("Seed", "42")
+  tab.click("Sleeping")
+  tab.click("Frame it")
+  tab.type("Name", "Tom & Jérôme #1")
+  choose(tab, "Eyes", "Copper")
+  choose(tab, "Backdrop", "Rose")
+  choose(tab, "Frame", "Silver")
+  tab.click("Copy link")
+  (_, query) = (tab.copied() else "").cut('?')
+  tab.reload()
+  for opened in [tab, open_tab("/?{query else ""}", browser: "friend")] {
+    expect shown_formula(opened) == "OY Bb Dd aa Mcmc spsp Ss ww Ll"
+      and opened.value("Seed") == "42"
+    expect opened.attribute("Sleeping", "aria-pressed") == "true"
+    opened.click("Frame it")
+    expect opened.value("Name") == "Tom & Jérôme #1"
+    expect opened.is_checked("Copper") and opened.is_checked("Rose") and opened.is_checked("Silver")
+  }
+}
+
+test "a damaged link keeps what it can" {
+  tab = open_tab("/?genes=OY-Oo&seed=10000&pose=sleeping&eyes=red&name={"x".repeat(99)}")
+  expect tab.name_of(css("#portrait")) == "Calico shorthair, sleeping" and tab.value("Seed") == "7"
+  expect tab.texts(css(".nameplate")) == ["x".repeat(30)]
+}
+
+test "two tabs keep their own cats" {
+  (first, second) = (open_tab("/"), open_tab("/"))
+  first.click("dd dilute")
+  second.click("ss none")
+  first.reload()
+  expect shown_title(first) == "Dilute calico shorthair"
+  expect shown_title(second) == "Tortoiseshell shorthair"
+}
