@@ -20,7 +20,7 @@ view Page() {
     <header>
       <hgroup>
         <h1>"The Cat Coat Studio"</h1>
-        <p>"Flip a gene, and watch the fur regrow."</p>
+        <p>"Flip a gene, and watch the fur regrow. Point at a patch to see why it's there."</p>
       </hgroup>
       <div class="row">
         <button

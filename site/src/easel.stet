@@ -4,7 +4,9 @@ import math { tau }
 import ./face { paint_face }
 import ./framing { paint_frame }
 import ./fur { Pen }
-import ./portrait { Portrait }
+import ./geometry { Point }
+import ./loupe { explain }
+import ./portrait { Frame, Portrait }
 import ./pose { scene_size }
 import ./scene { Finish, new_sheet, paint_scene, scene_pen, show }
 
@@ -13,6 +15,9 @@ const frame_depth = 56.0
 const regrowth_ms = 550.0
 
 pub view Easel(portrait: Portrait, name: Str) {
+  var pointer: Point? = none
+  live pointed_spot = if @pointer is some(point) { portrait.pose.spot_at(point) } else { none }
+
   task paint {
     restart on portrait
 
@@ -36,13 +41,7 @@ pub view Easel(portrait: Portrait, name: Str) {
         width={pixels}
         height={pixels}
         aria-hidden="true"
-        on.mount={paint_frame(
-          scene_pen(element),
-          portrait.frame,
-          scene_size,
-          scene_size,
-          frame_depth,
-        )}
+        on.mount={paint_border(element, portrait.frame)}
       ></canvas>
       <canvas
         id="portrait"
@@ -50,10 +49,22 @@ pub view Easel(portrait: Portrait, name: Str) {
         height={pixels}
         role="img"
         aria-label="{portrait.cat.description().title}, {portrait.pose.name}"
+        on.pointermove={@pointer = scene_point(event)}
+        on.click={@pointer = scene_point(event)}
+        on.pointerleave={@pointer = none}
       ></canvas>
+      if @pointed_spot is some(spot) { <p class="loupe">{explain(portrait.cat, spot)}</p> }
       if not name.is_empty() { <p class="nameplate">{name}</p> }
     </div>
   </div>
+}
+
+fn scene_point(event: PointerEvent) -> Point {
+  Point(event.x, event.y).times(scene_size / event.width)
+}
+
+fn paint_border(canvas: HTMLCanvasElement, frame: Frame) {
+  paint_frame(scene_pen(canvas), frame, scene_size, scene_size, frame_depth)
 }
 
 fn with_face(scene: Pen, portrait: Portrait, is_blinking: Bool) -> Pen {

@@ -89,6 +89,23 @@ pub fn Tube.rib(self, along: F64) -> Rib {
 
 pub fn Tube.at(self, along: F64, across: F64) -> Point { @rib(along).at(across) }
 
+// How far along and across the tube a point is, or none if it's outside.
+pub fn Tube.locate(self, point: Point) -> (F64, F64)? {
+  for i in 0..rib_gaps {
+    (past, past_next) = (@ribs[i].lead(point), @ribs[i + 1].lead(point))
+    if past < 0.0 or past_next >= 0.0 { continue }
+    along = (F64(i) + past / (past - past_next)) / F64(rib_gaps)
+    rib = @rib(along)
+    side = point.minus(rib.center).dot(rib.heading.sideways()) / rib.radius
+    if side.abs() <= 1.0 { return (along, 0.5 + 0.5 * side) }
+  }
+
+  none
+}
+
+// How far ahead of the rib a point is.
+fn Rib.lead(self, point: Point) -> F64 { point.minus(@center).dot(@heading) }
+
 fn curve_at(joints: [Joint], share: F64) -> Rib {
   (x, y, radius) = spline(joints, share)
   (behind, ahead) = (spline(joints, share - 0.001), spline(joints, share + 0.001))

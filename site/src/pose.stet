@@ -1,5 +1,5 @@
 // The poses. A pose only bends each body part into a shape, and has no say in what grows on it.
-import ./anatomy { Part, skull_joints }
+import ./anatomy { Part, Spot, skull_joints }
 import ./cat { Cat }
 import ./geometry { Joint, Point, Tube }
 import ./pelt { Hair, grow }
@@ -33,6 +33,15 @@ pub proof fn a_pose_moves_no_patch(cat: Cat, spacing: F64, before: Pose, after: 
   claim every layer in after.dress(cat, spacing) {
     every hair in layer.hairs { identical(layer.shape, after.shape(hair.spot.part)) }
   }
+}
+
+// The skin that's seen at a point of the picture.
+pub fn Pose.spot_at(self, point: Point) -> Spot? {
+  for part in back_to_front(self).reversed() {
+    if @shape(part).locate(point) is some((along, across)) { return Spot { part, along, across } }
+  }
+
+  none
 }
 
 fn back_to_front(pose: Pose) -> List<Part> {
