@@ -1,11 +1,122 @@
-import test_tabs { css, open_tab, wait }
+import test_tabs { BrowserTab, TestColor, css, open_tab, wait }
+import ./anatomy { Part, Spot }
+import ./cat { Cat }
+import ./geometry { Point }
+import ./helpers { genes_like }
+import ./patches { Patch, patch_at }
+import ./pose { Pose, scene_size }
 
 with test_tabs
 
-test "the page opens on a calico with a white chest" {
+const chest = Point(420, 550)
+const tail_tip = Point(840, 520)
+
+fn let_fur_grow(tab: BrowserTab) {
+  tab.set_frame_rate(5)
+  wait(1500ms)
+}
+
+fn color_at(tab: BrowserTab, point: Point, canvas: Str = "#portrait") -> TestColor {
+  scale = tab.bounding_box(css(canvas)).width / scene_size
+  tab.color_at(css(canvas), point.x * scale, point.y * scale)
+}
+
+// This tells apart the colors of a cat that isn't dilute or chocolate.
+fn patch_seen(tab: BrowserTab, point: Point, canvas: Str = "#portrait") -> Patch? {
+  TestColor { r, g, b, .. } = color_at(tab, point, canvas: canvas)
+  if r > b + 80 and g > b + 20 { return :ginger }
+  if min(r, b) > 160 { return :white }
+  if max(r, g) < 75 { :dark } else { none }
+}
+
+// The spots that are in plain view in both poses, and well inside a patch.
+fn landmarks(cat: Cat, part: Part) -> List<Spot> {
+  grid = List.filled_by(25, i => Spot {
+    part,
+    along: 0.4 + 0.11 * F64(i / 5),
+    across: 0.15 + 0.18 * F64(i % 5),
+  })
+
+  grid.filter(spot => Pose.all.all(pose => is_clear(cat, spot, pose)))
+}
+
+fn is_clear(cat: Cat, spot: Spot, pose: Pose) -> Bool {
+  center = pose.shape(spot.part).at(spot.along, spot.across)
+  patch = patch_at(cat.coat(), cat.seed, spot)
+  [Point(16, 0), Point(-16, 0), Point(0, 16), Point(0, -16)].all(step => {
+    near = pose.spot_at(center.plus(step)) else return false
+    near.part == spot.part and patch_at(cat.coat(), cat.seed, near) == patch
+  })
+}
+
+test "the canvas shows each patch on the same part of the body in both poses" {
+  set_time_limit(120s)
+  cat = Cat { genes: genes_like("Oo SS"), seed: 21 }
+  forehead = [0.3, 0.7].map(across => Spot { part: :head, along: 0.14, across })
+  body = [Part.flank, Part.haunch, Part.tail, Part.left_leg, Part.right_leg, Part.hind_paw]
+  spots = body.flat_map(part => landmarks(cat, part)) + forehead
+  patches = spots.map(spot => some(patch_at(cat.coat(), cat.seed, spot)))
+  expect spots.size > 30 and Set.of(patches).size == 3
+
+  tab = open_tab("/?genes=Oo-SS&seed=21")
+  for pose in Pose.all {
+    tab.click(pose.label)
+    let_fur_grow(tab)
+    expect spots.map(spot => patch_seen(tab, pose.shape(spot.part).at(spot.along, spot.across)))
+      == patches
+  }
+}
+
+test "switches that are flipped while the fur grows end in the last coat" {
+  set_time_limit(120s)
   tab = open_tab("/")
-  wait(1s)
-  expect tab.name_of(css("#portrait")) == "Calico shorthair, sitting"
-  size = tab.bounding_box(css("#portrait"))
-  expect tab.color_at(css("#portrait"), 0.42 * size.width, 0.55 * size.height).b > 200
+  let_fur_grow(tab)
+  expect patch_seen(tab, chest) == :white and patch_seen(tab, tail_tip) == :dark
+  tab.click("Ww white")
+  wait(500ms)
+  for position in ["ww colored", "OO orange", "ss none"] {
+    tab.click(position)
+    wait(22ms)
+  }
+
+  let_fur_grow(tab)
+  expect patch_seen(tab, chest) == :ginger and patch_seen(tab, tail_tip) == :ginger
+}
+
+test "the eyes have the chosen color, and open again after a blink" {
+  set_time_limit(120s)
+  tab = open_tab("/?genes=OY&eyes=blue")
+  let_fur_grow(tab)
+  wait(8s)
+  iris = color_at(tab, Point(499, 296))
+  expect iris.b > iris.r + 40
+}
+
+test "each thumbnail shows its own cat" {
+  set_time_limit(120s)
+  tab = open_tab("/?genes=oY")
+  tab.click("Siblings")
+  let_fur_grow(tab)
+  expect tab.texts(css(".twins b"))
+    == ["OY", "bb", "dd", "Aa", "Ss", "SS", "Ww", "ll"].map(letters => "Twin with {letters}")
+  tails =
+    [1, 5, 7].map(place => patch_seen(tab, tail_tip, canvas: ".twins :nth-child({place}) > canvas"))
+  expect tails == [:ginger, :dark, :white]
+}
+
+test "every tab fits a phone" {
+  set_time_limit(120s)
+  tab = open_tab("/")
+  tab.resize(360, 740)
+  for item in Tab.all {
+    tab.click(item.label)
+    expect not tab.overflows_horizontally(css("html"))
+  }
+}
+
+test "random use breaks nothing" {
+  set_time_limit(300s)
+  tab = open_tab("/")
+  tab.set_frame_rate(5)
+  tab.run_random_steps(40)
 }
