@@ -21,6 +21,8 @@ pub view Easel(portrait: Portrait, name: Str) {
   task paint {
     restart on portrait
 
+    // A finger never moves away, so its note goes when the picture changes.
+    @pointer = none
     await next_draw()
     pen = scene_pen(document.element("canvas#portrait"))
     scene = await paint_scene(portrait, :fine)
@@ -50,8 +52,9 @@ pub view Easel(portrait: Portrait, name: Str) {
         role="img"
         aria-label="{portrait.cat.description().title}, {portrait.pose.name}"
         on.pointermove={@pointer = scene_point(event)}
-        on.click={@pointer = scene_point(event)}
-        on.pointerleave={@pointer = none}
+        on.pointerdown={@pointer = scene_point(event)}
+        on.pointerleave={if not event.touch { @pointer = none }}
+        on.pointercancel={@pointer = none}
       ></canvas>
       if @pointed_spot is some(spot) { <p class="loupe">{explain(portrait.cat, spot)}</p> }
       if not name.is_empty() { <p class="nameplate">{name}</p> }

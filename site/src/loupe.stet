@@ -8,10 +8,10 @@ pub fn explain(cat: Cat, spot: Spot) -> Text { "{spot.part.label}: {cause(cat, s
 fn cause(cat: Cat, spot: Spot) -> Text {
   (genes, coat) = (cat.genes, cat.coat())
   match (patch_at(coat, cat.seed, spot), coat.color.dark, coat.color.ginger) {
-    (:ginger, some(_), some(ginger)) => "{ginger.name}, since the X with O is the active one here"
+    (:ginger, some(_), some(ginger)) => "{ginger.name}, since her orange X is switched on here"
     (:ginger, none, some(ginger)) =>
       "{ginger.name}, from {genes.letters(:orange)} and {genes.letters(:dilution)}"
-    (:dark, some(dark), some(_)) => "{dark.name}, since the X with o is the active one here"
+    (:dark, some(dark), some(_)) => "{dark.name}, since her orange X is switched off here"
     (:dark, some(dark), none) =>
       "{dark.name} pigment, from {genes.letters(:black)} and {genes.letters(:dilution)}"
     _ if coat.color == :white => "white, since {genes.letters(:all_white)} keeps out all pigment"
