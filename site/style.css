@@ -11,7 +11,7 @@
   --rust: light-dark(#9a4514, #f0ab72);
 }
 
-body { background: var(--wall) }
+html, body { background: var(--wall) }
 h1, h2, h3, p { margin: 0 }
 h2 { font-family: var(--font-heading); font-size: 1.3rem; letter-spacing: 0 }
 
@@ -38,7 +38,7 @@ h2 { font-family: var(--font-heading); font-size: 1.3rem; letter-spacing: 0 }
 .placard code { background: none; color: var(--muted-foreground) }
 
 .bench { padding: 10px 22px 22px; border: 1px solid var(--rule); border-radius: 16px; background: var(--paper) }
-.bench [role=tabpanel] { padding: 10px 0 0 }
+.bench [role=tabpanel] { padding: 12px 0 0 }
 
 /* A radio button that's drawn as its label. */
 .choice { position: relative; cursor: pointer; font-weight: 400; transition: background-color 0.15s, color 0.15s }
@@ -66,7 +66,9 @@ h2 { font-family: var(--font-heading); font-size: 1.3rem; letter-spacing: 0 }
 /* Working backward */
 .heading { display: flex; flex-wrap: wrap; gap: 8px; align-items: center; justify-content: space-between }
 .questions { display: grid; gap: 9px }
-.question { display: grid; grid-template-columns: 7.2em 1fr; gap: 6px; align-items: baseline }
+.question { display: grid; grid-template-columns: 7.2em 1fr; gap: 6px; align-items: start }
+.question > strong { padding-top: 5px }
+.question > strong label { font: inherit }
 .chips { display: flex; flex-wrap: wrap; gap: 5px }
 .chips .choice { display: flex; gap: 6px; align-items: center; padding: 4px 10px; border: 1px solid var(--rule); border-radius: 99px }
 .swatch { width: 15px; height: 15px; border-radius: 50%; background: linear-gradient(120deg, var(--fur) 50%, var(--patch, var(--fur)) 50%); box-shadow: 0 0 0 1px rgb(150 140 130 / 0.7) }

@@ -14,15 +14,16 @@ pub view FramePanel(portrait: Portrait) {
       <h2>"Finishing touches"</h2>
       <p>"These dress the portrait, and leave the genes alone."</p>
     </hgroup>
-    <label class="question">
-      <strong>"Name"</strong>
+    <div class="question">
+      <strong><label for="name">"Name"</label></strong>
       <input
+        id="name"
         maxlength={max_name_length}
         placeholder="Who is this?"
         value={studio.name}
         on.input={studio.rename(value)}
       />
-    </label>
+    </div>
     <Choices
       name="eyes"
       title="Eyes"

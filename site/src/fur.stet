@@ -5,6 +5,8 @@ import ./anatomy { Spot }
 import ./brush { Stroke, stroke }
 import ./coat { Length }
 import ./geometry { Tube, mix }
+import ./noise { scatter }
+import ./pelt { Tint }
 import ./pose { Layer }
 
 pub type Pen = CanvasRenderingContext2D
@@ -20,7 +22,11 @@ pub fn paint_layer(pen: Pen, layer: Layer, length: Length, spacing: F64) {
   pen.global_alpha = 1
 
   match layer.part {
-    :left_ear | :right_ear => paint_inner_ear(pen, layer.shape)
+    :left_ear | :right_ear => {
+      paint_inner_ear(pen, layer.shape)
+      paint_ear_tuft(pen, layer.shape, if layer.part == :left_ear { 0.86 } else { 0.14 })
+      pen.global_alpha = 1
+    }
     :left_leg | :right_leg | :hind_paw => paint_toes(pen, layer.shape)
     else => {}
   }
@@ -95,22 +101,16 @@ fn paint_inner_ear(pen: Pen, shape: Tube) {
   pen.fill_style = skin
   trace_strip(pen, shape, 0.1, 0.9, 0.18)
   pen.fill()
+}
 
-  pen.stroke_style = "rgb(255 246 232 / 0.55)"
-  pen.line_width = 1.3
-  pen.begin_path()
-  for i in 0..18 {
-    (along, edge) = (0.24 + 0.022 * F64(i), if i % 2 == 0 { 0.16 } else { 0.84 })
-    (root, bend, end) = (
-      shape.at(along, edge),
-      shape.at(along + 0.06, mix(edge, 0.5, 0.7)),
-      shape.at(along + 0.2, mix(edge, 0.5, 0.9)),
-    )
-    pen.move_to(root.x, root.y)
-    pen.quadratic_curve_to(bend.x, bend.y, end.x, end.y)
+// Pale hairs sweep across an ear from its inner edge, which is `edge` of the way across it.
+fn paint_ear_tuft(pen: Pen, shape: Tube, edge: F64) {
+  for i in 0..44 {
+    (along, reach) = (mix(0.26, 0.68, scatter(5, i, 0)), mix(0.3, 0.85, scatter(6, i, 0)))
+    root = shape.at(along, edge)
+    tip = shape.at(along + 0.2 * scatter(7, i, 0), mix(edge, 1.0 - edge, reach))
+    paint_stroke(pen, Stroke { root, tip, tint: Tint(255, 244, 230), opacity: 0.35 }, 1.3)
   }
-
-  pen.stroke()
 }
 
 fn paint_toes(pen: Pen, shape: Tube) {

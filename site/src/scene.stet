@@ -42,6 +42,7 @@ pub fn paint_scene(portrait: Portrait, finish: Finish) -> Pen {
 
   pen = new_sheet(pixels)
   paint_backdrop(pen, portrait.backdrop)
+  paint_floor(pen, portrait.backdrop, portrait.pose.ground - 130.0)
   paint_cushion(pen, portrait.backdrop, portrait.pose.ground)
   pen.save()
   pen.shadow_color = "rgb(15 8 12 / 0.45)"
@@ -73,22 +74,44 @@ fn paint_backdrop(pen: Pen, backdrop: Backdrop) {
   }
 }
 
+fn paint_floor(pen: Pen, backdrop: Backdrop, horizon: F64) {
+  pen.fill_style = backdrop.shade
+  pen.fill_rect(0, horizon, scene_size, scene_size)
+  pen.fill_style = shading(pen, horizon, scene_size, "rgb(10 8 14 / 0.3)", "rgb(10 8 14 / 0.05)")
+  pen.fill_rect(0, horizon, scene_size, scene_size)
+  pen.fill_style = "rgb(255 250 238 / 0.16)"
+  pen.fill_rect(0, horizon - 22.0, scene_size, 22)
+}
+
 fn paint_cushion(pen: Pen, backdrop: Backdrop, ground: F64) {
-  paint_oval(pen, 505, ground + 36.0, 452, 78, "rgb(10 8 14 / 0.22)")
-  paint_oval(pen, 505, ground + 20.0, 430, 84, backdrop.cushion)
-  paint_oval(pen, 505, ground + 20.0, 430, 84, "rgb(10 8 14 / 0.35)")
-  paint_oval(pen, 505, ground + 3.0, 436, 74, "#d9b56a")
-  paint_oval(pen, 505, ground - 4.0, 432, 76, backdrop.cushion)
-  for ring in 0..12 {
-    paint_oval(
-      pen,
-      520,
-      ground - 4.0,
-      390.0 - 14.0 * F64(ring),
-      64.0 - 2.5 * F64(ring),
-      "rgb(10 8 14 / 0.03)",
-    )
+  seam = "M40 22 C250 88 750 88 964 22"
+  top = Path2D("{seam} Q930 -40 868 -84 C660 -112 340 -112 136 -84 Q74 -40 40 22")
+  underside = Path2D("{seam} C930 84 800 106 502 106 C200 106 74 84 40 22")
+  pen.save()
+  pen.translate(0, ground)
+  for ring in 0..10 {
+    paint_oval(pen, 502, 70, 490.0 - 9.0 * F64(ring), 60.0 - 2.0 * F64(ring), "rgb(10 8 14 / 0.04)")
   }
+
+  pen.fill_style = backdrop.cushion
+  pen.fill(underside)
+  pen.fill(top)
+  pen.fill_style = shading(pen, 30, 106, "rgb(10 8 14 / 0.2)", "rgb(10 8 14 / 0.5)")
+  pen.fill(underside)
+  pen.fill_style = shading(pen, -90, 64, "rgb(10 8 14 / 0.4)", "rgb(10 8 14 / 0)")
+  pen.fill(top)
+  pen.stroke_style = "#dfbd72"
+  pen.line_width = 7
+  pen.stroke(Path2D(seam))
+  for corner in [40.0, 964.0] { paint_oval(pen, corner, 22, 11, 11, "#dfbd72") }
+  pen.restore()
+}
+
+fn shading(pen: Pen, top: F64, bottom: F64, top_color: Str, bottom_color: Str) -> CanvasGradient {
+  gradient = pen.create_linear_gradient(0, top, 0, bottom)
+  gradient.add_color_stop(0, top_color)
+  gradient.add_color_stop(1, bottom_color)
+  gradient
 }
 
 fn paint_snores(pen: Pen) {
