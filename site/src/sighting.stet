@@ -75,7 +75,7 @@ fn coats_with(length: Length, white: White) -> List<Coat> {
 pub table Snag   | explanation: Str {
   marked_white   | "A pure white cat shows no pattern and no patches. If yours has any colored fur, choose that color, and then “More than half” for the white."
   male_patchwork | "Patches of both colors take two X chromosomes, and a male has one. A rare real male is XXY, which this model leaves out."
-  plain_orange   | "Orange and cream fur always shows a pattern, even if it's faint. Look at the forehead and the tail in good light."
+  plain_orange   | "Orange and cream fur always shows a pattern, even if it's faint. For a tortoiseshell or a calico that looks plain, choose “Only in orange patches”."
   unseen_pattern | "You chose a pattern, but said that it shows nowhere. Change one of those answers."
   no_patchwork   | "A pattern that keeps to the orange patches needs a coat of two colors, such as black and orange."
 }

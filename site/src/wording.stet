@@ -50,22 +50,21 @@ fn detail(coat: Coat) -> Text {
     :much => " White covers more than half, and leaves color mainly on the head, back and tail."
   }
 
-  "{coat.length.label} fur, {colors(coat)}{marks(coat)}.{white}"
+  "{coat.length.label} fur, {coloring(coat)}.{white}"
 }
 
-fn colors(coat: Coat) -> Text {
-  dark = coat.color.dark else return coat.color.ginger?.name else "white all over"
-  shade = if dark == :blue { "blue-gray" } else { dark.name }
-  if coat.color.ginger is some(ginger) { "in patches of {shade} and {ginger.name}" } else { shade }
-}
-
-fn marks(coat: Coat) -> Text {
-  pattern = coat.pattern else return ", with no stripes"
-  if coat.striping == :in_orange and coat.color.ginger is some(ginger) {
-    return ", with {pattern.marks} only in the {ginger.name}"
+fn coloring(coat: Coat) -> Text {
+  shade = coat.color.dark.map(dark => if dark == :blue { "blue-gray" } else { "{dark.name}" })
+  marks = coat.pattern?.marks else return "{shade else "white all over"}, with no stripes"
+  match (shade, coat.color.ginger?.name) {
+    (some(dark), some(ginger)) => {
+      place = if coat.striping == :all_over { "in both" } else { "only in the {ginger}" }
+      "in patches of {dark} and {ginger}, with {marks} {place}"
+    }
+    (some(dark), none) => "with {marks} of {dark} on a paler ground"
+    (none, some(ginger)) => "with {marks} of {ginger} on a paler ground"
+    (none, none) => "white all over"
   }
-
-  ", with {pattern.marks} on a paler ground"
 }
 
 fn capitalized(words: Str) -> Text { "{words[..1].upper_ascii()}{words[1..]}" }

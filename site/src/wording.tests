@@ -36,7 +36,9 @@ test "all white covers everything but the length" {
 test "the detail says where the stripes and the white are" {
   expect sentence("Oo dd mcmc")
     == "Short fur, in patches of blue-gray and cream, with broad swirls only in the cream."
-  expect sentence("OY Spsp ll") == "Long fur, orange, with spots on a paler ground."
+  expect sentence("OY Spsp ll") == "Long fur, with spots of orange on a paler ground."
+  expect sentence("Aa") == "Short fur, with narrow stripes of black on a paler ground."
+  expect sentence("Oo Aa Spsp") == "Short fur, in patches of black and orange, with spots in both."
   expect sentence("Ss")
     == "Short fur, black, with no stripes. White covers less than half, starting at the paws and chest."
   expect sentence("SS").contains("White covers more than half")
