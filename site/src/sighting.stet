@@ -21,8 +21,15 @@ fn Sighting.fits(self, coat: Coat) -> Bool {
     and (@length is none or @length == coat.length)
 }
 
+// Every answer that was given is true of the cat. This doesn't call `fits`, since it checks that.
 spec fn Sighting.describes(self, genes: Genes) -> Bool {
-  @fits(coat_of(genes)) and (@sex is none or @sex == genes.sex)
+  coat = coat_of(genes)
+  (@color else coat.color) == coat.color
+    and (@striping else coat.striping) == coat.striping
+    and (if @pattern is some(pattern) { coat.pattern == pattern } else { true })
+    and (@white else coat.white) == coat.white
+    and (@length else coat.length) == coat.length
+    and (@sex else genes.sex) == genes.sex
 }
 
 pub fn Sighting.recipes(self) -> List<Recipe> { every_coat().filter_map(coat => @recipe_for(coat)) }
