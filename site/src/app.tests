@@ -104,6 +104,22 @@ test "each thumbnail shows its own cat" {
   expect tails == [:ginger, :dark, :white]
 }
 
+test "each match's thumbnail shows its coat, on the chosen backdrop" {
+  set_time_limit(120s)
+  tab = open_tab("/?backdrop=midnight")
+  tab.click("Describe a cat")
+  tab.click("Orange")
+  let_fur_grow(tab)
+  expect tab.texts(css(".recipes h3"))[3] == "Orange mackerel tabby and white shorthair"
+  chests =
+    [1, 4].map(place => patch_seen(tab, chest, canvas: ".recipes li:nth-child({place}) canvas"))
+  expect chests == [:ginger, :white]
+  for canvas in ["#portrait", ".recipes li:first-child canvas"] {
+    wall = color_at(tab, Point(800, 200), canvas: canvas)
+    expect wall.b > wall.g + 20
+  }
+}
+
 test "every tab fits a phone" {
   set_time_limit(120s)
   tab = open_tab("/")

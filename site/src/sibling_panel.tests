@@ -69,3 +69,19 @@ test "another litter has new kittens from the same parents" {
   tab.click("Other parents")
   expect tab.texts(css(".parents")) != parents
 }
+
+test "brothers and fathers are male, and a copied link is to the relative on show" {
+  set_time_limit(120s)
+  tab = open_tab("/")
+  tab.click("Siblings")
+  cards = [1, 2, 3, 4].map(place => ".kittens > :nth-child({place})")
+    + [2, 3].map(place => ".parents > :nth-child({place})")
+  for card in cards {
+    tab.click(css(card))
+    is_male = tab.texts(css(".placard small"))[0] is "Your cat's brother" | "Your cat's father"
+    expect shown_formula(tab).has('Y') == is_male
+  }
+
+  tab.click("Copy link")
+  expect (tab.copied() else "").contains("genes={shown_formula(tab).replace(" ", "-")}&")
+}
