@@ -1,6 +1,7 @@
 import icons { Icon }
 import widgets/tabs
 import widgets/toasts
+import widgets/tooltips
 import ./describe_panel { DescribePanel }
 import ./frame_panel { FramePanel, ShareButtons }
 import ./gene_panel { GenePanel }
@@ -26,7 +27,7 @@ view Page() {
         <button
           class="ghost icon"
           aria-label="Undo"
-          title="Undo"
+          data-tip="Undo"
           disabled={not studio.history.can_undo()}
           on.click={studio.step_back()}
         >
@@ -35,7 +36,7 @@ view Page() {
         <button
           class="ghost icon"
           aria-label="Redo"
-          title="Redo"
+          data-tip="Redo"
           disabled={not studio.history.can_redo()}
           on.click={studio.step_forward()}
         >
@@ -52,6 +53,7 @@ view Page() {
       "These genes are a simplified model. Real cats have many more, and this is no DNA test."
     </footer>
     <toasts.ToastList/>
+    <tooltips.Tooltips/>
   </div>
 }
 
