@@ -53,7 +53,6 @@ pub proof fn every_fit_is_offered(sighting: Sighting, genes: Genes) {
     any recipe in sighting.recipes() { recipe.includes(genes) }
   }
 
-  prove every_coat().has(coat_of(genes))
   prove if sighting.describes(genes) {
     sighting.recipe_for(coat_of(genes)) is some(recipe) and recipe.includes(genes)
   }
