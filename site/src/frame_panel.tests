@@ -1,4 +1,4 @@
-import test_tabs { BrowserTab, TestFile, becomes_true, css, open_tab }
+import test_tabs { BrowserTab, TestFile, css, open_tab, wait }
 import ./helpers { choose }
 
 with test_tabs
@@ -6,7 +6,14 @@ with test_tabs
 fn saved(tab: BrowserTab) -> TestFile {
   count = tab.downloads().size
   tab.click("Save portrait")
-  expect becomes_true(5s, () => tab.downloads().size == count + 1)
+
+  // The browser encodes the file in real time, which one long wait by the page's clock would skip.
+  for _ in 0..5000 {
+    if tab.downloads().size > count { break }
+    wait(1ms)
+  }
+
+  expect tab.downloads().size == count + 1
   tab.downloads()[count]
 }
 
