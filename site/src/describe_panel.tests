@@ -24,6 +24,86 @@ test "an owner describes a gray tom with white socks, and tries on the coat" {
   expect shown_formula(tab) == "oY Bb dd aa Mcmc spsp Ss ww ll"
 }
 
+// The proofs begin once an answer has been turned into a trait, so these go by its words. Each row
+// has a question, an answer, and the first coat that's offered for it.
+const first_offers: List<(Text, Text, Text)> = [
+  ("Color", "Black or brown", "Solid black shorthair"),
+  ("Color", "Gray", "Solid blue shorthair"),
+  ("Color", "Chocolate", "Solid chocolate shorthair"),
+  ("Color", "Lilac", "Solid lilac shorthair"),
+  ("Color", "Orange", "Orange mackerel tabby shorthair"),
+  ("Color", "Cream", "Cream mackerel tabby shorthair"),
+  ("Color", "Black and orange", "Tortoiseshell shorthair"),
+  ("Color", "Gray and cream", "Dilute tortoiseshell shorthair"),
+  ("Color", "Chocolate and orange", "Chocolate tortoiseshell shorthair"),
+  ("Color", "Lilac and cream", "Lilac tortoiseshell shorthair"),
+  ("Color", "Pure white", "Solid white shorthair"),
+  ("Stripes show", "Nowhere", "Solid black shorthair"),
+  ("Stripes show", "Only in orange patches", "Tortoiseshell shorthair"),
+  ("Stripes show", "In all the colored fur", "Brown mackerel tabby shorthair"),
+  ("Pattern", "Narrow stripes", "Tortoiseshell shorthair"),
+  ("Pattern", "Broad swirls", "Swirled tortoiseshell shorthair"),
+  ("Pattern", "Spots", "Spotted tortoiseshell shorthair"),
+  ("White patches", "None", "Solid black shorthair"),
+  ("White patches", "Less than half", "Black and white shorthair"),
+  ("White patches", "More than half", "White and black shorthair"),
+  ("Hair", "Short", "Solid black shorthair"),
+  ("Hair", "Long", "Solid black longhair"),
+]
+
+test "each answer about the fur is offered the coat that its words describe" {
+  tab = open_tab("/")
+  tab.click("Describe a cat")
+  answers = tab.texts(css(".questions label")).filter(answer => answer != "Not sure")
+  expect answers == first_offers.map(row => row.1) + ["Female", "Male"]
+  for (question, answer, title) in first_offers {
+    choose(tab, question, answer)
+    expect tab.is_checked(answer) and tab.texts(css(".recipes h3"))[0] == title
+    tab.click("Try on {title}")
+    expect shown_title(tab) == title
+    tab.click("Clear answers")
+  }
+}
+
+test "a coat is tried on a cat of the sex that was described" {
+  tab = open_tab("/")
+  tab.click("Describe a cat")
+  choose(tab, "Color", "Orange")
+  for (answer, letters) in [("Male", "OY"), ("Not sure", "OY"), ("Female", "OO")] {
+    choose(tab, "Sex", answer)
+    tab.click("Try on Orange classic tabby shorthair")
+    expect shown_formula(tab) == "{letters} Bb Dd aa mcmc spsp ss ww Ll"
+  }
+}
+
+test "trying on a coat changes nothing but the genes, and is one step to undo" {
+  rest = "seed=42&pose=sleeping&eyes=blue&backdrop=rose&frame=ebony&name=Miso"
+  tab = open_tab("/?genes=OY-Bb-Dd-Mcmc&{rest}")
+  before = tab.address()
+  tab.click("Describe a cat")
+  tab.click("Try on Solid blue shorthair")
+  expect tab.address() == "/?genes=oY-Bb-dd-aa-Mcmc-spsp-ss-ww-LL&{rest}"
+  expect tab.texts(css(".worn h3")) == ["Solid blue shorthair"]
+  tab.click("Undo")
+  expect tab.address() == before and tab.is_disabled("Undo")
+}
+
+test "each impossible description is told its own reason" {
+  tab = open_tab("/")
+  tab.click("Describe a cat")
+  for (question, answer, stripes, reason) in [
+    ("Color", "Pure white", "In all the colored fur", "A pure white cat shows no pattern"),
+    ("Color", "Cream", "Nowhere", "Orange and cream fur always shows a pattern"),
+    ("Color", "Gray", "Only in orange patches", "needs a coat of two colors"),
+    ("Pattern", "Spots", "Nowhere", "You chose a pattern, but said that it shows nowhere"),
+  ] {
+    choose(tab, question, answer)
+    choose(tab, "Stripes show", stripes)
+    expect tab.has_text(role(:alert), reason) and tab.count(css(".recipes li")) == 0
+    tab.click("Clear answers")
+  }
+}
+
 test "a male calico is explained, and nothing is offered" {
   tab = open_tab("/")
   tab.click("Describe a cat")

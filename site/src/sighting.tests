@@ -35,6 +35,12 @@ test "each answer narrows the coats" {
   expect titles(Sighting { ..gray, pattern: :spotted }) == ["Blue spotted tabby and white longhair"]
 }
 
+test "every coat that's offered for a pattern is described in the answer's words" {
+  pattern = each(Pattern.all)
+  details = Sighting { pattern }.recipes().map(recipe => describe(recipe.coat).detail)
+  expect details.size == 84 and details.all(detail => detail.contains(pattern.label.lower_ascii()))
+}
+
 test "there's an explanation just when nothing fits" (sighting: Sighting) {
   expect sighting.recipes().is_empty() == (sighting.snag() is not none)
 }
