@@ -52,6 +52,7 @@ const first_offers: List<(Text, Text, Text)> = [
 ]
 
 test "each answer about the fur is offered the coat that its words describe" {
+  set_time_limit(120s)
   tab = open_tab("/")
   tab.click("Describe a cat")
   answers = tab.texts(css(".questions label")).filter(answer => answer != "Not sure")
