@@ -2,24 +2,14 @@ import test_tabs { BrowserTab, TestColor, css, open_tab, wait }
 import ./anatomy { Part, Spot }
 import ./cat { Cat }
 import ./geometry { Point }
-import ./helpers { genes_like }
+import ./helpers { color_at, genes_like, let_fur_grow }
 import ./patches { Patch, patch_at }
-import ./pose { Pose, scene_size }
+import ./pose { Pose }
 
 with test_tabs
 
 const chest = Point(420, 550)
 const tail_tip = Point(840, 520)
-
-fn let_fur_grow(tab: BrowserTab) {
-  tab.set_frame_rate(5)
-  wait(1500ms)
-}
-
-fn color_at(tab: BrowserTab, point: Point, canvas: Str = "#portrait") -> TestColor {
-  scale = tab.bounding_box(css(canvas)).width / scene_size
-  tab.color_at(css(canvas), point.x * scale, point.y * scale)
-}
 
 // This tells apart the colors of a cat that isn't dilute or chocolate.
 fn patch_seen(tab: BrowserTab, point: Point, canvas: Str = "#portrait") -> Patch? {

@@ -1,5 +1,8 @@
 import test_tabs { BrowserTab, TestFile, css, open_tab, wait }
-import ./helpers { choose }
+import ./geometry { Point }
+import ./helpers { choose, color_at, let_fur_grow }
+import ./pose { Pose, scene_size }
+import ./raster { Raster, read_png }
 
 with test_tabs
 
@@ -17,6 +20,28 @@ fn saved(tab: BrowserTab) -> TestFile {
   tab.downloads()[count]
 }
 
+const margin = 156
+const picture_size = 1200
+
+// This compares a grid of pixels, and one that's in a sitting cat's eye.
+fn expect_same_as_easel(picture: Raster, tab: BrowserTab) {
+  let_fur_grow(tab)
+  pixels = List.filled_by(64, i => (180 + 120 * (i % 8), 240 + 120 * (i / 8))) + [(599, 355)]
+  for (x, y) in pixels {
+    middle = Point(F64(x) + 0.5, F64(y) + 0.5).times(scene_size / F64(picture_size))
+    expect picture.at(margin + x, margin + y) == color_at(tab, middle)
+  }
+}
+
+// Whether each of the caption's three lines differs between two pictures.
+fn changed_lines(before: Raster, after: Raster) -> List<Bool> {
+  row_size = 4 * before.width
+  [(1380, 1482), (1482, 1542), (1542, 1620)].map(((top, bottom)) => {
+    (from, to) = (top * row_size, bottom * row_size)
+    before.bytes[from..to] != after.bytes[from..to]
+  })
+}
+
 test "a named portrait is saved as a PNG, in the frame that was chosen" {
   set_time_limit(120s)
   tab = open_tab("/")
@@ -30,7 +55,33 @@ test "a named portrait is saved as a PNG, in the frame that was chosen" {
   expect gilt.body.be32(16) == 1512 and gilt.body.be32(20) == 1702
   choose(tab, "Frame", "Ebony")
   expect tab.color_at(css("#frame"), 100, 10).r < 90
-  expect saved(tab).body.size != gilt.body.size
+  (gold, ebony) = (read_png(gilt.body), read_png(saved(tab).body))
+  for (x, y) in [(756, 8), (1503, 850), (756, 1693), (8, 850)] {
+    expect gold.at(x, y).r > gold.at(x, y).b + 80 and ebony.at(x, y).r < 90
+  }
+}
+
+test "the saved picture is the one on the easel" {
+  set_time_limit(120s)
+  tab = open_tab(
+    "/?genes=Oo-bb-Aa-mcmc-SS-ll&seed=21&eyes=blue&backdrop=rose&pose={each(Pose.all).name}"
+  )
+  expect_same_as_easel(read_png(saved(tab).body), tab)
+}
+
+test "a saved caption has a line for the name, one for the coat, and one for the genes and seed" {
+  set_time_limit(120s)
+  tab = open_tab("/?name=Miso")
+  first = read_png(saved(tab).body)
+  tab.click("Shuffle")
+  reseeded = read_png(saved(tab).body)
+  expect changed_lines(first, reseeded) == [false, false, true]
+  tab.click("dd dilute")
+  dilute = read_png(saved(tab).body)
+  expect changed_lines(reseeded, dilute) == [false, true, true]
+  tab.click("Frame it")
+  tab.type("Name", "Tofu")
+  expect changed_lines(dilute, read_png(saved(tab).body)) == [true, false, false]
 }
 
 test "it's the relative on show who's saved" {
@@ -40,7 +91,13 @@ test "it's the relative on show who's saved" {
   expect own.name == "cat-portrait.png"
   tab.click("Siblings")
   tab.click(css(".relative", showing: "with Ww"))
-  expect saved(tab).body.size != own.body.size
+  twin = read_png(saved(tab).body)
+  expect_same_as_easel(twin, tab)
+
+  // The tip of the calico's tail is black.
+  calico = read_png(own.body)
+  expect calico.at(1164, 780).b < 75 and twin.at(1164, 780).b > 160
+  expect changed_lines(calico, twin) == [false, true, true]
 }
 
 test "a relative is named after one's own cat" {
