@@ -25,3 +25,15 @@ pub fn color_at(tab: BrowserTab, point: Point, canvas: Str = "#portrait") -> Tes
   scale = tab.bounding_box(css(canvas)).width / scene_size
   tab.color_at(css(canvas), point.x * scale, point.y * scale)
 }
+
+// What a person would call a fur's color. It goes by the words, and not by the page's own tints.
+pub fn color_word(color: TestColor) -> Text {
+  TestColor { r, g, b, .. } = color
+  if r < 75 and (r - b).abs() < 15 { return "black" }
+  if r < 130 and r > g + 20 and g > b + 8 { return "chocolate" }
+  if 80 < r < 140 and r < g and g + 8 < b { return "blue" }
+  if 130 < r < 190 and g < b < r < g + 30 { return "lilac" }
+  if r > b + 120 and g > b + 40 { return "orange" }
+  if r > b + 50 and g > b + 25 and b > 100 { return "cream" }
+  if min(r, min(g, b)) > 190 and (r - b).abs() < 20 { "white" } else { "rgb({r},{g},{b})" }
+}
