@@ -57,6 +57,25 @@ test "the canvas shows each patch on the same part of the body in both poses" {
   }
 }
 
+test "a thumbnail has the seed's patches, in the chosen pose" {
+  set_time_limit(120s)
+  twin = Cat { genes: genes_like("Oo SS"), seed: 21 }
+  spots = [Part.flank, Part.haunch].flat_map(part => landmarks(twin, part))
+  patches = spots.map(spot => some(patch_at(twin.coat(), twin.seed, spot)))
+  expect spots.size > 10 and Set.of(patches).size == 3
+
+  tab = open_tab("/?genes=oo-SS&seed=21")
+  tab.click("Siblings")
+  expect tab.texts(css(".twins b"))[0] == "Twin with Oo"
+  for pose in Pose.all {
+    tab.click(pose.label)
+    let_fur_grow(tab)
+    points = spots.map(spot => pose.shape(spot.part).at(spot.along, spot.across))
+    expect points.map(point => patch_seen(tab, point, canvas: ".twins :first-child > canvas"))
+      == patches
+  }
+}
+
 test "switches that are flipped while the fur grows end in the last coat" {
   set_time_limit(120s)
   tab = open_tab("/")

@@ -1,0 +1,49 @@
+import test_tabs { BrowserTab, TestColor, open_tab }
+import ./geometry { Point }
+import ./helpers { choose, color_at, let_fur_grow }
+
+with test_tabs
+
+// A grid of a thumbnail's pixels, with one from the wall and one from a sitting cat's eye.
+fn glance(tab: BrowserTab, canvas: Str) -> List<TestColor> {
+  let_fur_grow(tab)
+  grid = List.filled_by(16, i => Point(360.0 + 110.0 * F64(i % 4), 400.0 + 110.0 * F64(i / 4)))
+  (grid + [Point(800, 200), Point(499, 296)]).map(point => color_at(tab, point, canvas: canvas))
+}
+
+// Each press has to change the thumbnail, into just what it is when its panel is opened afresh.
+fn expect_repainted(tab: BrowserTab, panel: Str, canvas: Str, buttons: [Str]) {
+  tab.click(panel)
+  var before = glance(tab, canvas)
+  for button in buttons {
+    tab.click(button)
+    after = glance(tab, canvas)
+    expect after != before
+    tab.click("Genes")
+    tab.click(panel)
+    expect glance(tab, canvas) == after
+    before = after
+  }
+}
+
+test "a match's thumbnail follows the eyes, the backdrop, the seed and the pose" {
+  set_time_limit(120s)
+  tab = open_tab("/")
+  tab.click("Describe a cat")
+  choose(tab, "Color", "Black and orange")
+
+  // Only Undo and Redo can change these two while a thumbnail is on show.
+  tab.click("Frame it")
+  choose(tab, "Backdrop", "Rose")
+  choose(tab, "Eyes", "Blue")
+  expect_repainted(tab, "Describe a cat", ".recipes li:first-child canvas", [
+    "Undo", "Undo", "Shuffle", "Sleeping",
+  ])
+}
+
+test "a father's thumbnail follows his coat, though his seed stays the same" {
+  set_time_limit(120s)
+  tab = open_tab("/?genes=OO")
+  tab.click("oo no orange")
+  expect_repainted(tab, "Siblings", ".parents .relative:last-child canvas", ["Undo"])
+}
