@@ -72,6 +72,33 @@ pub fn coat_of(genes: Genes) -> Coat {
   Coat { color: color_of(genes), striping, pattern, white: white_of(genes), length }
 }
 
+// This is README.md's table of genes. The other claims rely on `coat_of`, so it shares no helper
+// with that.
+pub proof fn each_gene_does_its_job(genes: Genes) {
+  spec coat = coat_of(genes)
+  spec is_colored = genes.all_white == :zero
+  spec has_ginger = is_colored and genes.orange != :zero
+  spec has_dark =
+    is_colored and (genes.orange == :zero or (genes.orange == :one and genes.sex == :female))
+  spec has_pattern = has_ginger or (has_dark and genes.tabby != :zero)
+
+  claim (coat.color.dark is not none) == has_dark and (coat.color.ginger is not none) == has_ginger
+  claim if coat.color.dark is some(dark) {
+    (dark is :chocolate | :lilac) == (genes.black == :zero)
+      and (dark is :blue | :lilac) == (genes.dilution == :zero)
+  }
+
+  claim if coat.color.ginger is some(ginger) { (ginger == :cream) == (genes.dilution == :zero) }
+  claim (coat.pattern is not none) == has_pattern and (coat.striping != :nowhere) == has_pattern
+  claim (coat.striping == :in_orange) == (has_ginger and has_dark and genes.tabby == :zero)
+  claim (coat.pattern == :spotted) == (has_pattern and genes.spots != :zero)
+  claim (coat.pattern == :classic)
+    == (has_pattern and genes.spots == :zero and genes.stripe_shape == :zero)
+  claim (coat.white == :little) == (is_colored and genes.white_patches == :one)
+  claim (coat.white == :much) == (is_colored and genes.white_patches == :two)
+  claim (coat.length == :longhair) == (genes.hair_length == :zero)
+}
+
 type OrangeShare = no_orange | part_orange | all_orange
 
 fn color_of(genes: Genes) -> Color {

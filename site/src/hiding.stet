@@ -22,6 +22,18 @@ spec fn matters(genes: Genes, gene: Gene) -> Bool {
   any dose: Dose { coat_of(genes.switched(gene, dose)) != coat_of(genes) }
 }
 
+// The gene that's blamed keeps the other hidden, however the rest are set. But one orange copy
+// covers only a male, and orange fur escapes the tabby gene.
+pub proof fn the_hider_is_enough(genes: Genes, gene: Gene, other: Genes) {
+  claim if hidden_by(genes, gene) is some(hider) and other.dose(hider) == genes.dose(hider) {
+    match hider {
+      :orange => other.sex != genes.sex or not matters(other, gene)
+      :tabby => other.orange != :zero or not matters(other, gene)
+      else => not matters(other, gene)
+    }
+  }
+}
+
 pub data Cover { key hider: Gene, hidden: List<Gene> }
 
 pub fn covers(genes: Genes) -> List<Cover> {
