@@ -84,6 +84,12 @@ pub fn Recipe.nearest(self, start: Genes) -> Genes {
   claim coat_of(result) == @coat and @suits(result.sex)
   claim if @includes(start) { result == start }
 
+  // It moves no switch that the recipe would let stay.
+  claim if @suits(start.sex) { result.sex == start.sex }
+  claim every gene: Gene {
+    if @doses(gene, result.sex).has(start.dose(gene)) { result.dose(gene) == start.dose(gene) }
+  }
+
   sex = @only_sex else start.sex
   Genes.made(sex, gene => @nearest_dose(gene, sex, start))
 }

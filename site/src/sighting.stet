@@ -101,3 +101,19 @@ pub fn Sighting.snag(self) -> Snag? {
   if @striping == :in_orange and @sex == :male { return :male_patchwork }
   if @striping == :nowhere and @pattern is not none { :unseen_pattern } else { none }
 }
+
+// The page shows a reason in place of the matches, so a wrong one would hide settings that fit.
+pub proof fn a_snag_means_no_match(sighting: Sighting, genes: Genes) {
+  claim if sighting.describes(genes) { sighting.snag() is none }
+  claim sighting.recipes().is_empty() == (sighting.snag() is not none)
+
+  prove sighting.snag() is not none or sighting.recipe_for(sighting.example()) is not none
+}
+
+// A coat that fits the answers, if any does.
+spec fn Sighting.example(self) -> Coat {
+  color = @color else if @striping == :in_orange { Color.black_and_orange } else { Color.black }
+  striping = @striping else if color == :white { Striping.nowhere } else { Striping.all_over }
+  pattern = if striping == :nowhere { none } else { some(@pattern else :mackerel) }
+  Coat { color, striping, pattern, white: @white else :no_patches, length: @length else :shorthair }
+}
