@@ -25,6 +25,7 @@ pub data Hair { spot: Spot, patch: Patch, tint: Tint, quirk: F64 }
 
 // One part's hairs, about `spacing` apart. Each comes after the ones that its tip lies over.
 pub fn grow(cat: Cat, part: Part, spacing: F64) -> List<Hair> {
+  claim not result.is_empty()
   claim every hair in result {
     hair.spot.part == part and hair.patch == patch_at(cat.coat(), cat.seed, hair.spot)
   }

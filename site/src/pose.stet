@@ -2,6 +2,7 @@
 import ./anatomy { Part, Spot, skull_joints }
 import ./cat { Cat }
 import ./geometry { Joint, Point, Tube }
+import ./patches { patch_at }
 import ./pelt { Hair, grow }
 
 // A portrait is this many units wide and high, whatever its size in pixels.
@@ -17,6 +18,15 @@ pub table Pose | label: Str | head: Point     | head_tilt: F64 | ground: F64 {
 pub data Layer { part: Part, shape: Tube, hairs: List<Hair> }
 
 pub fn Pose.dress(self, cat: Cat, spacing: F64) -> List<Layer> {
+  // No part is bald, and each wears this cat's patches.
+  claim every part: Part {
+    any layer in result { layer.part == part and not layer.hairs.is_empty() }
+  }
+
+  claim every layer in result {
+    every hair in layer.hairs { hair.patch == patch_at(cat.coat(), cat.seed, hair.spot) }
+  }
+
   back_to_front(self)
     .map(part => Layer { part, shape: @shape(part), hairs: grow(cat, part, spacing) })
 }
