@@ -23,15 +23,20 @@ fn share(formula: Str, seed: Seed, patch: Patch) -> F64 {
   covered / whole
 }
 
-test "there's as much white as the description says" (seed: Seed) {
-  expect 0.05 < share("Ss", seed, :white) < 0.5
-  expect 0.5 < share("SS", seed, :white) < 0.9
+fn seeds_without(is_right: fn(Seed) -> Bool) -> List<Seed> {
+  List.filled_by(seed_count, i => Seed(i)).filter(seed => not is_right(seed))
 }
 
-test "a tortoiseshell or a calico always has both of her colors" (seed: Seed) {
-  for formula in ["Oo", "Oo Ss", "Oo SS"] {
-    expect share(formula, seed, :ginger) > 0.01 and share(formula, seed, :dark) > 0.01
-  }
+test "every seed gives as much white as the description says" {
+  set_time_limit(120s)
+  expect seeds_without(seed => 0.05 < share("Ss", seed, :white) < 0.5) == []
+  expect seeds_without(seed => 0.5 < share("SS", seed, :white) < 0.9) == []
+}
+
+test "every seed gives a tortoiseshell or a calico both of her colors" {
+  set_time_limit(120s)
+  (formula, patch) = (each("Oo", "Oo Ss", "Oo SS"), each(Patch.ginger, Patch.dark))
+  expect seeds_without(seed => share(formula, seed, patch) > 0.01) == []
 }
 
 test "another seed moves the patches" {
