@@ -1,5 +1,5 @@
 // The cat's skin, which is the same in every pose.
-import ./geometry { Joint, Point, Tube }
+import ./geometry { Joint, Point, Tube, ramp }
 
 // Each part's skin is a rectangle on one flat chart, beside the parts that it joins, so that a
 // patch can run from one to the next. Every pose shows the cat's front and its left side.
@@ -44,3 +44,12 @@ pub fn Spot.on_chart(self) -> Point {
 
 // This is 0 on a part's center line, and 1 at either edge.
 pub fn Spot.off_center(self) -> F64 { (2.0 * @across - 1.0).abs() }
+
+// A part fades in from its root, so that it grows out of the one beneath it without a seam.
+pub fn Spot.opacity(self) -> F64 {
+  match @part {
+    :left_leg | :right_leg | :haunch | :hind_paw => ramp(@along, 0, 0.25)
+    :chest => ramp(@along, 1.05, 0.7)
+    else => 1
+  }
+}

@@ -17,7 +17,7 @@ pub fn stroke(hair: Hair, shape: Tube, length: Length) -> Stroke {
   lean = 0.3 * hills(4, spot.on_chart(), 26) + 0.3 * (hair.quirk - 0.5)
   span = grain(spot, rib).rotated(lean).times(reach(spot, length) * mix(0.75, 1.25, hair.quirk))
   root = rib.at(spot.across).minus(span.times(0.3))
-  Stroke { root, tip: root.plus(span), tint: lit(hair, rib), opacity: opacity(spot) }
+  Stroke { root, tip: root.plus(span), tint: lit(hair, rib), opacity: spot.opacity() }
 }
 
 // Fur lies away from the nose, and then down the body toward the paws and the tail's tip.
@@ -45,15 +45,6 @@ fn reach(spot: Spot, length: Length) -> F64 {
   }
 
   if length == :longhair { long } else { short }
-}
-
-// A part fades in from its root, so that it grows out of the one beneath it without a seam.
-fn opacity(spot: Spot) -> F64 {
-  match spot.part {
-    :left_leg | :right_leg | :haunch | :hind_paw => ramp(spot.along, 0, 0.25)
-    :chest => ramp(spot.along, 1.05, 0.7)
-    else => 1
-  }
 }
 
 const toward_lamp = Point(-0.6, -0.8)

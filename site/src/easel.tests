@@ -1,4 +1,5 @@
 import test_tabs { BrowserTab, css, open_tab }
+import ./helpers { color_at, color_word, let_fur_grow }
 
 with test_tabs
 
@@ -17,6 +18,18 @@ test "pointing at the fur names the body part and the cause of its color" {
   tab.click("Sleeping")
   expect tab.count(css(".loupe")) == 0
   expect pointed_at(tab, 520, 755) == ["Tail: black, since her orange X is switched off here"]
+}
+
+test "where a limb fades into the body, the note is about the fur that shows" {
+  set_time_limit(120s)
+  tab = open_tab("/?genes=SS&seed=8783")
+  let_fur_grow(tab)
+
+  // The paw is all white, but its heel is too faint to cover the black haunch.
+  expect color_word(color_at(tab, Point(736, 850))) == "black"
+  expect pointed_at(tab, 736, 850) == ["Haunch: black pigment, from BB and DD"]
+  expect color_word(color_at(tab, Point(700, 860))) == "white"
+  expect pointed_at(tab, 700, 860)[0].starts_with("Hind paw: white")
 }
 
 test "a tap does the same on a touch screen" {

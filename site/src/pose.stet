@@ -45,10 +45,15 @@ pub proof fn a_pose_moves_no_patch(cat: Cat, spacing: F64, before: Pose, after: 
   }
 }
 
+// Hairs lie several deep, so even ones that are this faint hide much of what's under them.
+const covering_opacity = 0.2
+
 // The skin that's seen at a point of the picture.
 pub fn Pose.spot_at(self, point: Point) -> Spot? {
   for part in back_to_front(self).reversed() {
-    if @shape(part).locate(point) is some((along, across)) { return Spot { part, along, across } }
+    (along, across) = @shape(part).locate(point) else continue
+    spot = Spot { part, along, across }
+    if spot.opacity() >= covering_opacity { return spot }
   }
 
   none
