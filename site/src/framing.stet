@@ -50,6 +50,9 @@ const caption_height = 190
 
 // The portrait in its frame, with a caption on the mat.
 pub fn framed(portrait: Portrait, name: Str) -> HTMLCanvasElement {
+  claim before paint_scene(painted, _) { painted == portrait }
+  claim before paint_face(_, painted, _) { painted == portrait }
+
   (heading, subheading, small_print) = portrait.caption(name)
   picture = await paint_scene(portrait, :fine)
   paint_face(picture, portrait)

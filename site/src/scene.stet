@@ -2,6 +2,7 @@
 import browser
 import ./face { paint_oval }
 import ./fur { Pen, paint_layer }
+import ./pelt { grow }
 import ./portrait { Backdrop, Portrait }
 import ./pose { scene_size }
 
@@ -30,6 +31,13 @@ pub table Finish | pixels: Int | hair_spacing: F64 | pauses: Bool {
 }
 
 pub fn paint_scene(portrait: Portrait, finish: Finish) -> Pen {
+  // The painter only gets this cat's hairs, in this pose and at this coat's length.
+  claim before paint_layer(_, layer, length, _) {
+    length == portrait.cat.coat().length
+      and identical(layer.shape, portrait.pose.shape(layer.part))
+      and identical(layer.hairs, grow(portrait.cat, layer.part, finish.hair_spacing))
+  }
+
   (pixels, spacing) = (finish.pixels, finish.hair_spacing)
 
   // The control that was pressed gets to move first.

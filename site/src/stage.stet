@@ -12,16 +12,7 @@ pub view Stage(portrait: Portrait) {
   <div class="stage">
     <Easel portrait={portrait} name={studio.shown_name}/>
     <div class="tools">
-      <div class="segmented" role="group" aria-label="Pose">
-        for pose in Pose.all {
-          <button
-            aria-pressed={portrait.pose == pose}
-            on.click={studio.change(Portrait { ..studio.portrait, pose })}
-          >
-            {pose.label}
-          </button>
-        }
-      </div>
+      <PosePicker chosen={portrait.pose}/>
       if studio.guest is none {
         <SeedPicker seed={portrait.cat.seed}/>
       } else {
@@ -40,7 +31,24 @@ pub view Stage(portrait: Portrait) {
   </div>
 }
 
+view PosePicker(chosen: Pose) {
+  claim before studio.change(changed) { changed.cat == studio.portrait.cat }
+
+  <div class="segmented" role="group" aria-label="Pose">
+    for pose in Pose.all {
+      <button
+        aria-pressed={pose == chosen}
+        on.click={studio.change(Portrait { ..studio.portrait, pose })}
+      >
+        {pose.label}
+      </button>
+    }
+  </div>
+}
+
 view SeedPicker(seed: Seed) {
+  claim before studio.change(changed) { changed.cat.genes == studio.portrait.cat.genes }
+
   var typed = "{seed}"
   live typed_seed = parse_seed(@typed)
 
