@@ -66,6 +66,14 @@ test "each answer about the fur is offered the coat that its words describe" {
   }
 }
 
+test "each color has its own swatch" {
+  tab = open_tab("/")
+  tab.click("Describe a cat")
+  for color in Color.all {
+    expect tab.texts(css("label:has(.fur-{color.name})")) == [color.label]
+  }
+}
+
 test "a coat is tried on a cat of the sex that was described" {
   tab = open_tab("/")
   tab.click("Describe a cat")

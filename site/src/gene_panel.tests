@@ -40,3 +40,34 @@ test "a hidden switch still moves, and shows once it's uncovered" {
   tab.click("ww colored")
   expect shown_title(tab) == "Dilute calico shorthair"
 }
+
+test "each position says what it does" {
+  tab = open_tab("/")
+  expect tab.texts(css(".positions label")) == [
+    "XX female", "XY male", "OO orange", "Oo patchwork", "oo no orange", "BB black", "Bb black",
+    "bb chocolate", "DD full color", "Dd full color", "dd dilute", "AA tabby", "Aa tabby",
+    "aa solid", "McMc narrow", "Mcmc narrow", "mcmc swirls", "SpSp spots", "Spsp spots",
+    "spsp unbroken", "SS lots", "Ss some", "ss none", "WW white", "Ww white", "ww colored",
+    "LL short", "Ll short", "ll long",
+  ]
+}
+
+test "each gene that hides others is given its own reason, and nothing else is said" {
+  for (genes, finding, reason) in [
+    ("Oo-Ww", "All white (Ww) hides Orange (Oo), Black (BB),", "No pigment cells reach the fur"),
+    ("OO", "Orange (OO) hides Black (BB) and Tabby (aa).", "Orange takes the place of"),
+    ("aa", "Tabby (aa) hides Stripe shape (McMc) and Spots (spsp).", "dark from root to tip"),
+    ("AA-SpSp", "Spots (SpSp) hides Stripe shape (McMc).", "The stripes break up into spots"),
+  ] {
+    notes = open_tab("/?genes={genes}").texts(css(".hiding p"))
+    expect notes.size == 1 and notes[0].starts_with(finding) and notes[0].contains(reason)
+  }
+}
+
+test "a switch changes nothing but the genes" {
+  rest = "seed=42&pose=sleeping&eyes=blue&backdrop=rose&frame=ebony&name=Miso"
+  tab = open_tab("/?genes=OO&{rest}")
+  tab.click("XY male")
+  tab.click("Spsp spots")
+  expect tab.address() == "/?genes=OY-BB-DD-aa-McMc-Spsp-ss-ww-LL&{rest}"
+}

@@ -12,6 +12,15 @@ test "neither the seed nor the pose changes the description" {
   expect tab.name_of(css("#portrait")) == "Calico shorthair, sleeping"
 }
 
+test "the placard has the words for the genes on show, whatever the seed" {
+  tab = open_tab("/?genes=oY-dd-Aa-mcmc-ll&seed={each(0, 4321, 9999)}")
+  expect tab.texts(css(".placard > *")) == [
+    "Blue classic tabby longhair",
+    "Long fur, with broad swirls of blue-gray on a paler ground.",
+    "oY BB dd Aa mcmc spsp ss ww ll",
+  ]
+}
+
 test "a seed that can't be used is explained, and changes nothing" {
   tab = open_tab("/")
   for mistake in ["", "10000", "-1", "1.5", "cat"] {
