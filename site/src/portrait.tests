@@ -1,0 +1,63 @@
+import test_tabs { TestColor, css, open_tab }
+import ./geometry { Point }
+import ./helpers { choose, color_at, let_fur_grow }
+
+with test_tabs
+
+// Of some everyday colors, the one that a pixel is closest to.
+fn closest(color: TestColor, samples: [(Text, Int, Int, Int)]) -> Text? {
+  samples
+    .min_by(((_, r, g, b)) => (color.r - r).pow(2) + (color.g - g).pow(2) + (color.b - b).pow(2))
+    .map(sample => sample.0)
+}
+
+const irises: List<(Text, Int, Int, Int)> = [
+  ("Green", 140, 190, 100), ("Gold", 230, 190, 70), ("Copper", 200, 120, 50),
+  ("Blue", 130, 180, 230),
+]
+
+const walls: List<(Text, Int, Int, Int)> = [
+  ("Teal", 70, 130, 130), ("Rose", 210, 140, 150), ("Ochre", 200, 160, 80),
+  ("Midnight", 50, 60, 120),
+]
+
+const moldings: List<(Text, Int, Int, Int)> = [
+  ("Gilt", 230, 190, 100), ("Walnut", 130, 85, 50), ("Silver", 215, 215, 220),
+  ("Ebony", 50, 50, 50),
+]
+
+fn iris(pose: Pose) -> Point { pose.head.plus(Point(87, -8).rotated(pose.head_tilt)) }
+
+test "the eyes, the backdrop and the frame have the colors that their labels name" {
+  set_time_limit(120s)
+  tab = open_tab("/?genes=OY-ll&seed=42")
+  tab.click("Frame it")
+  for i in reverse 0..4 {
+    choose(tab, "Eyes", irises[i].0)
+    choose(tab, "Backdrop", walls[i].0)
+    choose(tab, "Frame", moldings[i].0)
+    let_fur_grow(tab)
+    expect closest(color_at(tab, iris(:sitting)), irises) == irises[i].0
+    expect closest(color_at(tab, Point(800, 200)), walls) == walls[i].0
+    expect closest(color_at(tab, Point(500, 7), canvas: "#frame"), moldings) == moldings[i].0
+  }
+
+  expect tab.address().starts_with("/?genes=OY-BB-DD-aa-McMc-spsp-ss-ww-ll&seed=42&")
+}
+
+test "a sleeping cat shuts its eyes and keeps its nose, in a thumbnail too" {
+  set_time_limit(120s)
+  tab = open_tab("/?genes=OY&eyes=blue")
+  tab.click("Describe a cat")
+  choose(tab, "Color", "Orange")
+  for pose in Pose.all {
+    tab.click(pose.label)
+    let_fur_grow(tab)
+    for canvas in ["#portrait", ".worn canvas"] {
+      eye = color_at(tab, iris(pose), canvas: canvas)
+      expect (eye.b > eye.r) == (pose == :sitting)
+      nose = color_at(tab, pose.head.plus(Point(2, 48).rotated(pose.head_tilt)), canvas: canvas)
+      expect nose == TestColor { r: 223, g: 138, b: 124, a: 255 }
+    }
+  }
+}
