@@ -118,6 +118,13 @@ pub data Twin { gene: Gene, key cat: Cat }
 
 // Each other coat that the cat would have had if just one switch were set differently.
 pub fn near_twins(cat: Cat) -> List<Twin> {
+  claim every twin in result {
+    twin.cat.seed == cat.seed
+      and twin.cat.coat() != cat.coat()
+      and twin.cat.genes.sex == cat.genes.sex
+      and every gene: Gene { gene == twin.gene or twin.cat.genes.dose(gene) == cat.genes.dose(gene) }
+  }
+
   var twins = List<Twin>()
   for gene in Gene.all {
     for dose in [Dose.one, Dose.zero, Dose.two] {

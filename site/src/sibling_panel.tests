@@ -60,6 +60,38 @@ test "a relative can be kept, and undo brings back the first cat" {
   expect shown_formula(tab) == own and tab.value("Seed") == "7"
 }
 
+test "a relative who's kept keeps its own seed" {
+  tab = open_tab("/")
+  tab.click("Siblings")
+  tab.click(css(".kittens > :first-child"))
+  tab.click("Copy link")
+  tab.click("Keep this one")
+  expect (tab.copied() else "").ends_with(tab.address()) and tab.value("Seed") != "7"
+}
+
+test "undo and redo end a look at a relative, so that their work can be seen" {
+  tab = open_tab("/")
+  tab.click("dd dilute")
+  tab.click("Siblings")
+  for (button, title) in [("Undo", "Calico shorthair"), ("Redo", "Dilute calico shorthair")] {
+    tab.click(relative("with ll"))
+    tab.click(button)
+    expect shown_title(tab) == title
+  }
+}
+
+test "the parents on show each have a copy of what the cat has two of" {
+  tab = open_tab("/?genes=OO-bb-dd-AA-mcmc-SpSp-SS-WW-ll")
+  tab.click("Siblings")
+  for place in [2, 3] {
+    tab.click(css(".parents > :nth-child({place})"))
+    pairs = shown_formula(tab)
+    for i, copy_needed in ["O", "b", "d", "A", "mc", "Sp", "S", "W", "l"] {
+      expect pairs.words().list()[i].contains(copy_needed)
+    }
+  }
+}
+
 test "another litter has new kittens from the same parents" {
   tab = open_tab("/")
   tab.click("Siblings")
