@@ -36,17 +36,34 @@ Real cats are more complicated. There are no colorpoints, silvers, ticked tabbie
 
 A proof here is about calls that return. None says that the page can't panic, or what a view or the canvas shows.
 
-1. **The same genes give the same description, whatever the seed.** This is proved. That the words suit the coat, and that each of the 278 coats has its own title, is only tested.
-2. **Working backward offers only settings that give the described coat.** This is proved, for every setting that a match allows and for the one that "Try on" picks. It's also proved that no setting that fits is left out. The letters and counts that are printed for a match, and the reasons why nothing fits, are only tested.
-3. **Changing the pose never moves a patch to another body part.** It's proved that both poses give the painter every body part with the very same hairs, each with its own part's shape. The shapes and the painting are only tested, by reading pixels back from both poses.
+1. **The same genes give the same description, whatever the seed.**
+   - Proved: this rule, and that the genes give the coat that the table above says.
+   - Only tested: that the words suit the coat, that each of the 278 coats has its own title, and that the page shows them.
+2. **Working backward offers only settings that give the described coat.**
+   - Proved: this rule, for every setting that a match allows and for the one that "Try on" picks, which moves no switch that could stay. No setting that fits is left out, and there's a reason just when nothing fits.
+   - Only tested: that each answer's words stand for the right trait, since the proofs begin with the traits. So are the letters and counts that are printed for a match, and which reason is given.
+3. **Changing the pose never moves a patch to another body part.**
+   - Proved: both poses have every body part, with the very same hairs, each on its own part's shape. No part is bald, and the hairs follow this cat's patches.
+   - Only tested: that each shape is in its part's place and the right way round, and the painting, by reading patches and stripes back from both poses.
 
-These are proved too:
+The other rules:
 
-- A gene is marked as hidden just when no position of its switch would change the coat. Which gene is named as hiding it is only tested.
-- No seed gives a cat white, orange or dark patches that its coat doesn't have. Their exact colors, the amount of white, and that a tortoiseshell gets both of her colors are only tested.
-- The parents could have had your cat and each of the littermates. The odds of each kitten, and the twins, are only tested.
+| Proved | Only tested |
+|-|-|
+| A gene is marked as hidden just when no position of its switch would change the coat. The gene that's named as hiding it shows in the coat, and keeps it hidden however the others are set, apart from sex and orange. | The notes' words, and which traits are carried unseen. |
+| No seed gives a cat white, orange or dark patches that its coat doesn't have. | Each of the 278 coats grows just the colors that its description names, with one seed each. All 10,000 seeds give the right amount of white, and give a tortoiseshell both colors. |
+| The parents could have had your cat and each of the littermates. | The odds of each kitten. |
+| A twin has another coat, but your cat's seed, its sex and every gene but one. | No twin is left out or repeated. |
+| A change that a pose button asks for keeps the cat, and one from the seed's controls keeps the genes. One from "Try on" has the match's coat and sex, and keeps the seed. | That the changes are made, and all that the other controls, undo and links do. |
+| Any fur that's painted for a portrait has its cat's hairs and length, in its pose. A framed picture only paints the portrait that it was given. | Which portrait the easel, a thumbnail and "Save portrait" ask for, and when they repaint. |
 
-Page tests cover the controls, undo, links and saving. For a saved picture they check the file's name and dimensions, and that it changes with the cat and the frame. How it looks was checked by eye.
+The last two rows rely on Stet's experimental model of how a page runs.
+
+The amount of white is a share of the whole skin. A sleeping cat hides its chest, so it can look less than half white when it's more.
+
+Page tests read pixels back from the canvases for the fur's colors and length, the eyes, the backdrop and the frame. They also decode a saved PNG, and compare a grid of its pixels with the easel's. For its caption, they only check which lines change with the name, the coat and the seed. The lettering, the swatches' colors and whether it all looks like a cat have no test.
+
+The range of a seed, a male's single orange copy and that a match's coat is possible are in their types. They're checked at run time wherever they aren't proved.
 
 ## The code
 
