@@ -122,7 +122,9 @@ pub fn near_twins(cat: Cat) -> List<Twin> {
     twin.cat.seed == cat.seed
       and twin.cat.coat() != cat.coat()
       and twin.cat.genes.sex == cat.genes.sex
-      and every gene: Gene { gene == twin.gene or twin.cat.genes.dose(gene) == cat.genes.dose(gene) }
+      and every gene: Gene {
+        gene == twin.gene or twin.cat.genes.dose(gene) == cat.genes.dose(gene)
+      }
   }
 
   var twins = List<Twin>()
