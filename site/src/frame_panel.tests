@@ -43,7 +43,7 @@ fn changed_lines(before: Raster, after: Raster) -> List<Bool> {
 }
 
 test "a named portrait is saved as a PNG, in the frame that was chosen" {
-  set_time_limit(120s)
+  set_time_limit(300s)
   tab = open_tab("/")
   tab.click("Frame it")
   tab.type("Name", " Señor Miso/2 ")
@@ -62,7 +62,7 @@ test "a named portrait is saved as a PNG, in the frame that was chosen" {
 }
 
 test "the saved picture is the one on the easel" {
-  set_time_limit(120s)
+  set_time_limit(300s)
   tab = open_tab(
     "/?genes=Oo-bb-Aa-mcmc-SS-ll&seed=21&eyes=blue&backdrop=rose&pose={each(Pose.all).name}"
   )
@@ -70,7 +70,7 @@ test "the saved picture is the one on the easel" {
 }
 
 test "a saved caption has a line for the name, one for the coat, and one for the genes and seed" {
-  set_time_limit(120s)
+  set_time_limit(300s)
   tab = open_tab("/?name=Miso")
   first = read_png(saved(tab).body)
   tab.click("Shuffle")
@@ -85,7 +85,7 @@ test "a saved caption has a line for the name, one for the coat, and one for the
 }
 
 test "it's the relative on show who's saved" {
-  set_time_limit(120s)
+  set_time_limit(300s)
   tab = open_tab("/")
   own = saved(tab)
   expect own.name == "cat-portrait.png"

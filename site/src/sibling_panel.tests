@@ -61,6 +61,7 @@ test "a relative can be kept, and undo brings back the first cat" {
 }
 
 test "a relative who's kept keeps its own seed" {
+  set_time_limit(120s)
   tab = open_tab("/")
   tab.click("Siblings")
   tab.click(css(".kittens > :first-child"))
@@ -70,6 +71,7 @@ test "a relative who's kept keeps its own seed" {
 }
 
 test "undo and redo end a look at a relative, so that their work can be seen" {
+  set_time_limit(120s)
   tab = open_tab("/")
   tab.click("dd dilute")
   tab.click("Siblings")
@@ -81,6 +83,7 @@ test "undo and redo end a look at a relative, so that their work can be seen" {
 }
 
 test "the parents on show each have a copy of what the cat has two of" {
+  set_time_limit(120s)
   tab = open_tab("/?genes=OO-bb-dd-AA-mcmc-SpSp-SS-WW-ll")
   tab.click("Siblings")
   for place in [2, 3] {

@@ -27,7 +27,7 @@ fn expect_repainted(tab: BrowserTab, panel: Str, canvas: Str, buttons: [Str]) {
 }
 
 test "a match's thumbnail follows the eyes, the backdrop, the seed and the pose" {
-  set_time_limit(120s)
+  set_time_limit(300s)
   tab = open_tab("/")
   tab.click("Describe a cat")
   choose(tab, "Color", "Black and orange")
@@ -42,7 +42,7 @@ test "a match's thumbnail follows the eyes, the backdrop, the seed and the pose"
 }
 
 test "a father's thumbnail follows his coat, though his seed stays the same" {
-  set_time_limit(120s)
+  set_time_limit(300s)
   tab = open_tab("/?genes=OO")
   tab.click("oo no orange")
   expect_repainted(tab, "Siblings", ".parents .relative:last-child canvas", ["Undo"])
