@@ -16,6 +16,12 @@ It's written in Stet, whose pages are experimental, and has only been tried in C
     stet prove
     stet release        # writes the site to site/dist
 
+## Questions for the owner
+
+The spec doesn't settle these.
+
+- **Should a sleeping SS cat look more than half white?** That's a share of the whole skin, and a sitting cat always shows it. A sleeping one lies on its chest, and shows under half for 58% of seeds, and 32% at worst (seed 8783). Lowering the 0.33 in patches.stet to 0.17 cures that, but leaves the body with few patches for a seed to move, and changes every SS cat that someone has bookmarked.
+
 ## The model
 
 | Gene | What it does |
@@ -51,15 +57,13 @@ The other rules:
 | Proved | Only tested |
 |-|-|
 | A gene is marked as hidden just when no position of its switch would change the coat. The gene that's named as hiding it shows in the coat, and keeps it hidden however the others are set, apart from sex and orange. | The notes' words, and which traits are carried unseen. |
-| No seed gives a cat white, orange or dark patches that its coat doesn't have. | Each of the 278 coats grows just the colors that its description names, with one seed each. All 10,000 seeds give the right amount of white, and give a tortoiseshell both colors. |
+| No seed gives a cat white, orange or dark patches that its coat doesn't have. | Each of the 278 coats grows just the colors that its description names, with one seed each. All 10,000 seeds give the right amount of white, and give a tortoiseshell both colors. They all leave a calico's three colors in view, in both poses. |
 | The parents could have had your cat and each of the littermates. | The odds of each kitten. |
 | A twin has another coat, but your cat's seed, its sex and every gene but one. | No twin is left out or repeated. |
 | A change that a pose button asks for keeps the cat, and one from the seed's controls keeps the genes. One from "Try on" has the match's coat and sex, and keeps the seed. | That the changes are made, and all that the other controls, undo and links do. |
 | Any fur that's painted for a portrait has its cat's hairs and length, in its pose. A framed picture only paints the portrait that it was given. | Which portrait the easel, a thumbnail and "Save portrait" ask for, and when they repaint. |
 
 The last two rows rely on Stet's experimental model of how a page runs.
-
-The amount of white is a share of the whole skin. A sleeping cat hides its chest, so it can look less than half white when it's more.
 
 Page tests read pixels back from the canvases for the fur's colors and length, the eyes, the backdrop and the frame. They also decode a saved PNG, and compare a grid of its pixels with the easel's. For its caption, they only check which lines change with the name, the coat and the seed. The lettering, the swatches' colors and whether it all looks like a cat have no test.
 
