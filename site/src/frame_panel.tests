@@ -108,3 +108,15 @@ test "a relative is named after one's own cat" {
   tab.click(css(".parents .relative:last-child"))
   expect tab.texts(css(".nameplate")) == ["Miso's father"]
 }
+
+// Once a handler has waited, Stet dims any button that has an aria-busy, even one that's "false".
+test "no button is left looking busy after a link is copied or a portrait is saved" {
+  set_time_limit(300s)
+  tab = open_tab("/")
+  tab.click("Copy link")
+  expect tab.texts(css("[aria-busy]")) == []
+  _ = saved(tab)
+  expect tab.texts(css("[aria-busy]")) == []
+  tab.click("Save portrait")
+  expect tab.texts(css("[aria-busy]")) == ["Save portrait"]
+}
