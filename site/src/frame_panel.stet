@@ -70,7 +70,7 @@ pub view FramePanel(portrait: Portrait) {
 
 pub view ShareButtons() {
   <button class="ghost" on.click={await copy_link()}><Icon name={icons.link}/>"Copy link"</button>
-  <button class="primary" aria-busy={save.running} on.click={save(studio.shown, studio.shown_name)}>
+  <button class="primary" on.click={await save(studio.shown, studio.shown_name)}>
     <Icon name={icons.download}/>"Save portrait"
   </button>
 }
@@ -86,9 +86,7 @@ fn copy_link() {
   }
 }
 
-action save(portrait: Portrait, name: Text) {
-  skip if running
-
+fn save(portrait: Portrait, name: Str) {
   canvas = await framed(portrait, name)
   if await canvas.blob("image/png") is some(png) {
     Files.download(File([png], file_name(name), type: "image/png"))

@@ -6,9 +6,10 @@ import ./raster { Raster, read_png }
 
 with test_tabs
 
-fn saved(tab: BrowserTab) -> TestFile {
+fn saved(tab: BrowserTab, meanwhile: [Str] = []) -> TestFile {
   count = tab.downloads().size
   tab.click("Save portrait")
+  for button in meanwhile { tab.click(button) }
 
   // The browser encodes the file in real time, which one long wait by the page's clock would skip.
   for _ in 0..5000 {
@@ -98,6 +99,16 @@ test "it's the relative on show who's saved" {
   calico = read_png(own.body)
   expect calico.at(1164, 780).b < 75 and twin.at(1164, 780).b > 160
   expect changed_lines(calico, twin) == [false, true, true]
+}
+
+test "what's saved is the cat that was on show at the press, whatever is pressed next" {
+  set_time_limit(300s)
+  tab = open_tab("/?name=Miso")
+  tab.click("Siblings")
+  tab.click(css(".parents .relative:last-child"))
+  father = saved(tab)
+  again = saved(tab, meanwhile: ["Back to my cat", "Sleeping"])
+  expect again.name == "misos-father-portrait.png" and again.body == father.body
 }
 
 test "a relative is named after one's own cat" {
