@@ -72,3 +72,12 @@ test "a switch changes nothing but the genes" {
   tab.click("Spsp spots")
   expect tab.address() == "/?genes=OY-BB-DD-aa-McMc-Spsp-ss-ww-LL&{rest}"
 }
+
+test "a white cat is told that it carries color, and a spotted one that it carries stripes" {
+  for (genes, note) in [
+    ("Ww", "Carries colored fur (w)."),
+    ("AA-Spsp", "Carries unbroken stripes (sp)."),
+  ] {
+    expect open_tab("/?genes={genes}").texts(css(".hiding strong")).has(note)
+  }
+}
