@@ -55,10 +55,16 @@ pub fn Cover.reason(self) -> Str {
 
 // The traits that a cat has one copy of, which is too few to show but enough to pass on.
 pub fn carried(genes: Genes) -> List<Text> {
-  Gene.all.filter_map(gene => {
-    if genes.dose(gene) != :one { return none }
-    some("{try recessive_trait(gene)} ({gene.recessive})")
-  })
+  Gene.all.filter_map(gene => some("{try carried_trait(genes, gene)} ({gene.recessive})"))
+}
+
+fn carried_trait(genes: Genes, gene: Gene) -> Str? {
+  // No gene hides another in a plain tabby, so a single copy that doesn't show there never does.
+  spec tabby = Genes { tabby: :two }
+  spec is_unseen = coat_of(tabby.switched(gene, :one)) == coat_of(tabby.switched(gene, :two))
+  claim (result is not none) == (genes.dose(gene) == :one and is_unseen)
+
+  if genes.dose(gene) == :one { recessive_trait(gene) } else { none }
 }
 
 table recessive_trait(gene: Gene) -> Str? {
