@@ -55,7 +55,7 @@ test "each position says what it does" {
 test "each gene that hides others is given its own reason, and nothing else is said" {
   set_time_limit(120s)
   for (genes, finding, reason) in [
-    ("Oo-Ww", "All white (Ww) hides Orange (Oo), Black (BB),", "No pigment cells reach the fur"),
+    ("Oo-WW", "All white (WW) hides Orange (Oo), Black (BB),", "No pigment cells reach the fur"),
     ("OO", "Orange (OO) hides Black (BB) and Tabby (aa).", "Orange takes the place of"),
     ("aa", "Tabby (aa) hides Stripe shape (McMc) and Spots (spsp).", "dark from root to tip"),
     ("AA-SpSp", "Spots (SpSp) hides Stripe shape (McMc).", "The stripes break up into spots"),

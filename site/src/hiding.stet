@@ -72,6 +72,8 @@ table recessive_trait(gene: Gene) -> Str? {
   :dilution     => "dilute color"
   :tabby        => "solid color"
   :stripe_shape => "swirls"
+  :spots        => "unbroken stripes"
+  :all_white    => "colored fur"
   :hair_length  => "long hair"
   else          => none
 }

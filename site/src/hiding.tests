@@ -26,8 +26,9 @@ test "every gene that hides another has a reason" (genes: Genes) {
 }
 
 test "only a recessive trait can be carried unseen" {
-  expect carried(genes_like("Oo Bb dd Ss Ww Ll")) == ["chocolate (b)", "long hair (l)"]
-  expect carried(genes_like("Aa Spsp")) == ["solid color (a)"]
+  expect carried(genes_like("Oo Bb dd Ss Ww Ll"))
+    == ["chocolate (b)", "colored fur (w)", "long hair (l)"]
+  expect carried(genes_like("Aa Spsp")) == ["solid color (a)", "unbroken stripes (sp)"]
 }
 
 test "one orange copy makes a male orange and a female a patchwork" {
