@@ -39,3 +39,12 @@ test "a tap does the same on a touch screen" {
   tab.tap("Sleeping")
   expect tab.count(css(".loupe")) == 0
 }
+
+test "the tan fur of a brown tabby is put down to the tabby gene" {
+  set_time_limit(120s)
+  tab = open_tab("/?genes=Aa")
+  let_fur_grow(tab)
+  expect color_at(tab, Point(423, 414)).r > 160
+  expect pointed_at(tab, 423, 414)
+    == ["Face: black pigment, from BB and DD, but Aa pales it between the marks"]
+}
