@@ -2,8 +2,22 @@
 import ./anatomy { Spot }
 import ./cat { Cat }
 import ./patches { patch_at }
+import ./stripes { stripe_at }
 
-pub fn explain(cat: Cat, spot: Spot) -> Text { "{spot.part.label}: {cause(cat, spot)}" }
+pub fn explain(cat: Cat, spot: Spot) -> Text {
+  note = "{spot.part.label}: {cause(cat, spot)}"
+  if not is_paled_by_tabby(cat, spot) { return note }
+  "{note}, but {cat.genes.letters(:tabby)} pales it between the marks"
+}
+
+// Orange fur has its paler ground whatever the tabby gene says.
+fn is_paled_by_tabby(cat: Cat, spot: Spot) -> Bool {
+  coat = cat.coat()
+  pattern = coat.pattern else return false
+  coat.striping == :all_over
+    and patch_at(coat, cat.seed, spot) == :dark
+    and stripe_at(pattern, cat.seed, spot) < 0.8
+}
 
 fn cause(cat: Cat, spot: Spot) -> Text {
   (genes, coat) = (cat.genes, cat.coat())
