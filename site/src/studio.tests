@@ -1,4 +1,4 @@
-import test_tabs { css, open_tab }
+import test_tabs { BrowserTab, css, open_tab }
 import ./helpers { choose, shown_formula, shown_title }
 
 with test_tabs
@@ -39,4 +39,19 @@ test "two tabs keep their own cats" {
   first.reload()
   expect shown_title(first) == "Dilute calico shorthair"
   expect shown_title(second) == "Tortoiseshell shorthair"
+}
+
+test "a relative's link keeps the whole of its name" {
+  set_time_limit(120s)
+  tab = open_tab("/?name=Mr.%20Bigglesworth")
+  tab.click("Siblings")
+  tab.click(css(".relative", showing: "with Spsp"))
+  follow_copied_link(tab)
+  expect tab.texts(css(".nameplate")) == ["Mr. Bigglesworth's twin with Spsp"]
+}
+
+fn follow_copied_link(tab: BrowserTab) {
+  tab.click("Copy link")
+  (_, query) = (tab.copied() else "").cut('?')
+  tab.visit("/?{query else ""}")
 }
