@@ -50,6 +50,21 @@ test "a relative's link keeps the whole of its name" {
   expect tab.texts(css(".nameplate")) == ["Mr. Bigglesworth's twin with Spsp"]
 }
 
+// Each link makes the relative one's own cat, so the next relative's name is longer still.
+test "a copied link opens the cat and the name that were on show, however long the name grows" {
+  set_time_limit(300s)
+  tab = open_tab("/?genes=WW")
+  tab.click("Frame it")
+  tab.type("Name", each("Miso", "é".repeat(30), "三毛 ".repeat(10)))
+  for _ in 0..4 {
+    tab.click("Siblings")
+    tab.click(css(".twins > :last-child"))
+    sent = (tab.texts(css(".nameplate")), shown_formula(tab))
+    follow_copied_link(tab)
+    expect (tab.texts(css(".nameplate")), shown_formula(tab)) == sent
+  }
+}
+
 fn follow_copied_link(tab: BrowserTab) {
   tab.click("Copy link")
   (_, query) = (tab.copied() else "").cut('?')
