@@ -5,7 +5,7 @@ import widgets/toasts
 import ./choices { Choices }
 import ./framing { framed }
 import ./link { link_to }
-import ./portrait { Backdrop, Eyes, Frame, Portrait, file_name, max_name_length }
+import ./portrait { Backdrop, Eyes, Frame, Portrait, file_name, max_typed_name_length }
 import ./studio
 
 pub view FramePanel(portrait: Portrait) {
@@ -18,7 +18,7 @@ pub view FramePanel(portrait: Portrait) {
       <strong><label for="name">"Name"</label></strong>
       <input
         id="name"
-        maxlength={max_name_length}
+        maxlength={max_typed_name_length}
         placeholder="Who is this?"
         value={studio.name}
         on.input={studio.rename(value)}

@@ -1,7 +1,7 @@
 // A portrait as an address, to bookmark or share.
 import ./cat { Cat, parse_seed }
 import ./genes { Genes }
-import ./portrait { Backdrop, Eyes, Frame, Portrait, max_name_length }
+import ./portrait { Backdrop, Eyes, Frame, Portrait }
 import ./pose { Pose }
 
 pub fn link_to(portrait: Portrait, name: Str) -> Href {
@@ -29,14 +29,4 @@ pub fn linked_portrait(field: fn(Str) -> Text) -> Portrait {
     backdrop: Backdrop.from_name(field("backdrop")) else first.backdrop,
     frame: Frame.from_name(field("frame")) else first.frame,
   }
-}
-
-pub fn linked_name(written: Str) -> Text {
-  var name = ""
-  for char in written.chars {
-    if name.char_count() == max_name_length { break }
-    name.push_char(char)
-  }
-
-  name
 }

@@ -42,7 +42,21 @@ pub data Portrait {
   frame: Frame = :gilt,
 }
 
-pub const max_name_length = 30
+pub const max_typed_name_length = 30
+
+// This leaves room for an ending such as "'s twin with Spsp".
+const max_name_length = 50
+
+// A name is fitted for show just as it is when it's read from a link, so a link loses none of it.
+pub fn fitted_name(written: Str) -> Text {
+  var name = ""
+  for char in written.trim().chars {
+    if name.char_count() == max_name_length { break }
+    name.push_char(char)
+  }
+
+  name.trim()
+}
 
 // The three lines under a saved picture, from the largest to the smallest.
 pub fn Portrait.caption(self, name: Str) -> (Text, Text, Text) {

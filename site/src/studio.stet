@@ -3,14 +3,14 @@ import router
 import extra/undo
 import ./cat { Cat, Seed, seed_count }
 import ./genes { Genes }
-import ./link { link_to, linked_name, linked_portrait }
-import ./portrait { Portrait }
+import ./link { link_to, linked_portrait }
+import ./portrait { Portrait, fitted_name }
 
 pub var portrait = linked_portrait(field => router.query(field) else "")
 pub var history = undo.History<Portrait>.new()
 
 // The name isn't in the history, since its field has an undo of its own.
-pub var name = linked_name(router.query("name") else "")
+pub var name = fitted_name(router.query("name") else "")
 
 pub fn rename(typed: Str) { @name = typed }
 
@@ -27,9 +27,11 @@ pub data Guest { cat: Cat, relation: Text }
 pub var guest: Guest? = none
 pub live shown = Portrait { ..@portrait, cat: @guest?.cat else @portrait.cat }
 
+live own_name = fitted_name(@name)
+
 pub live shown_name = match @guest {
-  some(relative) if not @name.is_blank() => "{@name.trim()}'s {relative.relation}"
-  else => "{@name.trim()}"
+  some(relative) if not @own_name.is_empty() => fitted_name("{@own_name}'s {relative.relation}")
+  else => @own_name
 }
 
 pub fn invite(take relative: Guest) { @guest = relative }

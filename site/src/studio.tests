@@ -29,7 +29,7 @@ test "a cat outlasts a reload, and its link opens in a friend's browser" {
 test "a damaged link keeps what it can" {
   tab = open_tab("/?genes=OY-Oo&seed=10000&pose=sleeping&eyes=red&name={"x".repeat(99)}")
   expect tab.name_of(css("#portrait")) == "Calico shorthair, sleeping" and tab.value("Seed") == "7"
-  expect tab.texts(css(".nameplate")) == ["x".repeat(30)]
+  expect tab.texts(css(".nameplate")) == ["x".repeat(50)]
 }
 
 test "two tabs keep their own cats" {
