@@ -131,3 +131,13 @@ test "no button is left looking busy after a link is copied or a portrait is sav
   tab.click("Save portrait")
   expect tab.texts(css("[aria-busy]")) == ["Save portrait"]
 }
+
+test "a name of nothing but spaces counts as none, whichever keyboard typed them" {
+  tab = open_tab("/")
+  tab.click("Frame it")
+  for space in [" ", "\u{3000}", "\u{a0}"] {
+    tab.type("Name", space)
+    expect tab.count(css(".nameplate")) == 0
+    expect tab.texts(css(".caption h2")) == ["Portrait of a Cat"]
+  }
+}
