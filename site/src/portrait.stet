@@ -1,4 +1,5 @@
 // All that goes into a picture. Only the cat's genes and seed affect its coat.
+import unicode
 import ./cat { Cat }
 import ./genes { Genes }
 import ./pelt { Tint }
@@ -50,12 +51,12 @@ const max_name_length = 50
 // A name is fitted for show just as it is when it's read from a link, so a link loses none of it.
 pub fn fitted_name(written: Str) -> Text {
   var name = ""
-  for char in written.trim().chars {
+  for char in unicode.trim(written).chars {
     if name.char_count() == max_name_length { break }
     name.push_char(char)
   }
 
-  name.trim()
+  unicode.trim(name)
 }
 
 // The three lines under a saved picture, from the largest to the smallest.
