@@ -1,4 +1,4 @@
-import test_tabs { BrowserTab, TestColor, open_tab }
+import test_tabs { BrowserTab, TestColor, css, open_tab }
 import ./geometry { Point }
 import ./helpers { choose, color_at, let_fur_grow }
 
@@ -46,4 +46,23 @@ test "a father's thumbnail follows his coat, though his seed stays the same" {
   tab = open_tab("/?genes=OO")
   tab.click("oo no orange")
   expect_repainted(tab, "Siblings", ".parents .relative:last-child canvas", ["Undo"])
+}
+
+fn is_painted(tab: BrowserTab, place: Int) -> Bool {
+  color_at(tab, Point(500, 500), canvas: ".recipes li:nth-child({place}) canvas").a > 0
+}
+
+fn open_long_list() -> BrowserTab {
+  tab = open_tab("/")
+  tab.click("Describe a cat")
+  for _ in 0..4 { tab.click("Show more coats") }
+  tab
+}
+
+test "a new pose doesn't wait for a match that's far out of sight" {
+  set_time_limit(300s)
+  tab = open_long_list()
+  tab.click("Sleeping")
+  let_fur_grow(tab)
+  expect not is_painted(tab, 14)
 }
