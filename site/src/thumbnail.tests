@@ -66,3 +66,37 @@ test "a new pose doesn't wait for a match that's far out of sight" {
   let_fur_grow(tab)
   expect not is_painted(tab, 14)
 }
+
+// Those in the window are painted, and those that are a whole window away aren't.
+fn expect_only_nearby_painted(tab: BrowserTab, window_height: Int) {
+  let_fur_grow(tab)
+  (height, boxes) = (F64(window_height), tab.bounding_boxes(css(".recipes canvas")))
+  expect boxes.any(box => 0.0 < box.y < height)
+  for i, box in boxes {
+    distance = max(box.y - height, -(box.y + box.height))
+    if distance < 0.0 { expect is_painted(tab, i + 1) }
+    if distance > height { expect not is_painted(tab, i + 1) }
+  }
+}
+
+test "the window decides how many thumbnails are painted, and not the length of the list" {
+  set_time_limit(300s)
+  (width, height, button) = each((1280, 800, "Shuffle"), (1000, 700, "Sleeping"))
+  tab = open_long_list()
+  tab.resize(width, height)
+  tab.click(button)
+  expect_only_nearby_painted(tab, height)
+}
+
+test "a thumbnail is painted once scrolling or a taller window brings it into view" {
+  set_time_limit(300s)
+  tab = open_long_list()
+  tab.click("Sleeping")
+  tab.click("Undo")
+  expect_only_nearby_painted(tab, 800)
+  tab.resize(1280, 1600)
+  expect_only_nearby_painted(tab, 1600)
+  tab.hover(css(".recipes li:nth-child(20)"))
+  let_fur_grow(tab)
+  expect is_painted(tab, 20)
+}
