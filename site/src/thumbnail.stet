@@ -23,7 +23,14 @@ pub view Thumbnail(cat: Cat) {
 }
 
 fn paint(canvas: HTMLCanvasElement, portrait: Portrait) {
+  // Painting every thumbnail of a long list would hold the page up for half a minute.
+  while not is_near_window(canvas) { await Window.wait_for(["scroll", "resize"]) }
   picture = await paint_scene(portrait, :sketch)
   paint_face(picture, portrait)
   show(scene_pen(canvas), picture)
+}
+
+fn is_near_window(canvas: HTMLCanvasElement) -> Bool {
+  (box, height) = (canvas.get_bounding_client_rect(), F64(Window.size().1))
+  box.bottom > -0.5 * height and box.top < 1.5 * height
 }
