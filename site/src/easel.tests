@@ -48,3 +48,11 @@ test "the tan fur of a brown tabby is put down to the tabby gene" {
   expect pointed_at(tab, 423, 414)
     == ["Face: black pigment, from BB and DD, but Aa pales it between the marks"]
 }
+
+test "the note on the fur can be read with only a keyboard" {
+  tab = open_tab("/?genes=WW")
+  tab.press_in("Save portrait", "tab")
+  expect tab.is_focused(css("#portrait"))
+  tab.press("left")
+  expect tab.texts(css(".loupe")) == ["Chest: white, since WW keeps out all pigment"]
+}
