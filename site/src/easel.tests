@@ -1,5 +1,7 @@
 import test_tabs { BrowserTab, css, open_tab }
+import ./anatomy { Part }
 import ./helpers { color_at, color_word, let_fur_grow }
+import ./pose { Pose }
 
 with test_tabs
 
@@ -55,4 +57,47 @@ test "the note on the fur can be read with only a keyboard" {
   expect tab.is_focused(css("#portrait"))
   tab.press("left")
   expect tab.texts(css(".loupe")) == ["Chest: white, since WW keeps out all pigment"]
+}
+
+// Presses the arrow keys until the mark is as near to a point of the picture as they can bring it.
+fn steer_to(tab: BrowserTab, goal: Point) {
+  tab.press_in(css("#portrait"), "left")
+  for _ in 0..100 {
+    gap = goal.minus(marked_point(tab))
+    if max(gap.x.abs(), gap.y.abs()) < 11.0 { return }
+    tab.press(
+      if gap.x.abs() > gap.y.abs() {
+        if gap.x < 0.0 { "left" } else { "right" }
+      } else {
+        if gap.y < 0.0 { "up" } else { "down" }
+      }
+    )
+  }
+}
+
+fn marked_point(tab: BrowserTab) -> Point {
+  (picture, mark) = (tab.bounding_box(css("#portrait")), tab.bounding_box(css(".mark")))
+  Point(mark.x + mark.width / 2.0 - picture.x, mark.y + mark.height / 2.0 - picture.y)
+    .times(scene_size / picture.width)
+}
+
+fn point_inside(pose: Pose, part: Part) -> Point {
+  grid = List.filled_by(2500, i => Point(20.0 * F64(i % 50), 20.0 * F64(i / 50)))
+  around = [Point(3, 3), Point(-3, 3), Point(3, -3), Point(-3, -3)]
+  found =
+    grid.first_where(point => around.all(step => pose.spot_at(point.plus(step))?.part == part))
+  found else panic("this pose hides a whole body part")
+}
+
+test "the keys reach every part of the body, and get the note that a mouse gets there" {
+  set_time_limit(300s)
+  pose = each(Pose.all)
+  tab = open_tab("/?genes=Oo-Aa-Ss&pose={pose.name}")
+  let_fur_grow(tab)
+  for part in Part.all {
+    goal = point_inside(pose, part)
+    steer_to(tab, goal)
+    note = tab.texts(css(".loupe"))
+    expect note[0].starts_with("{part.label}: ") and pointed_at(tab, goal.x, goal.y) == note
+  }
 }
