@@ -2,7 +2,7 @@
 
 A web page that grows a cat's coat from nine simplified genes, and paints it hair by hair on a canvas.
 
-- **Genes.** Move a switch, and the fur regrows. The page says which genes hide others, and which traits the cat carries unseen. The seed lays out the patches. Point at or tap the fur to see why it has its color.
+- **Genes.** Move a switch, and the fur regrows. The page says which genes hide others, and which traits the cat carries unseen. The seed lays out the patches. To see why the fur has its color, point at it, tap it, or tab to the portrait and use the arrow keys.
 - **Describe a cat.** Answer what you can about a real cat. You get each coat that fits, with the settings that give it, or else the reason why there's none.
 - **Siblings.** Meet a pair of possible parents, their other kittens, and the twins that are one switch away.
 - **Frame it.** Choose a name, eyes, a backdrop and a frame. "Save portrait" downloads a PNG.

@@ -28,7 +28,10 @@ h2 { font-family: var(--font-heading); font-size: 1.3rem; letter-spacing: 0 }
 #frame { display: block; width: 100%; height: auto }
 #portrait { position: absolute; inset: 5.5%; width: 89%; height: 89% }
 .nameplate { position: absolute; bottom: 0.6%; left: 50%; translate: -50%; max-width: 86%; padding: 0 18px; overflow: hidden; border: 1px solid #7c5a1e; border-radius: 4px; background: linear-gradient(#fbeab4, #dcb862); color: #3a2708; font: 700 1rem/1.35 var(--font-heading); white-space: nowrap; text-overflow: ellipsis; box-shadow: 0 1px 4px rgb(0 0 0 / 0.5) }
-.loupe { position: absolute; top: 1%; right: 0; left: 0; width: fit-content; max-width: 96%; margin: auto; padding: 3px 12px; border-radius: 8px; background: rgb(30 22 18 / 0.9); color: #fff8ec; font-size: 0.85rem; text-align: center; pointer-events: none }
+.loupe, .key-guide p { position: absolute; top: 1%; right: 0; left: 0; width: fit-content; max-width: 96%; margin: auto; padding: 3px 12px; border-radius: 8px; background: rgb(30 22 18 / 0.9); color: #fff8ec; font-size: 0.85rem; text-align: center; pointer-events: none }
+.key-guide { display: none; position: absolute; inset: 5.5%; pointer-events: none }
+#portrait:focus-visible + .key-guide { display: block }
+.mark { position: absolute; width: 16px; height: 16px; translate: -50% -50%; border: 2px solid #fff8ec; border-radius: 50%; box-shadow: 0 0 0 2px #1e1612 }
 .tools { display: flex; flex-wrap: wrap; gap: 8px; justify-content: space-between }
 .seed, .seed label { display: flex; gap: 6px; align-items: center }
 .tools > .segmented, .seed button { background: var(--rule) }

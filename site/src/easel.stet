@@ -14,6 +14,18 @@ const pixels = Finish.fine.pixels
 const frame_depth = 56.0
 const regrowth_ms = 550.0
 
+// The arrow keys start from here, which is on the cat in both poses.
+const first_mark = Point(460, 560)
+const mark_step = 20.0
+
+table arrow_heading(key_name: Str) -> Point? {
+  "ArrowLeft"  => Point(-1, 0)
+  "ArrowRight" => Point(1, 0)
+  "ArrowUp"    => Point(0, -1)
+  "ArrowDown"  => Point(0, 1)
+  else         => none
+}
+
 pub view Easel(portrait: Portrait, name: Str) {
   var pointer: Point? = none
   live pointed_spot = if @pointer is some(point) { portrait.pose.spot_at(point) } else { none }
@@ -35,6 +47,14 @@ pub view Easel(portrait: Portrait, name: Str) {
     }
   }
 
+  fn steer(event: KeyEvent) {
+    heading = arrow_heading(event.key) else return
+    if event.alt or event.ctrl or event.meta { return }
+    event.prevent_default()
+    moved = (@pointer else first_mark).plus(heading.times(mark_step))
+    @pointer = Point(moved.x.clamp(0, scene_size), moved.y.clamp(0, scene_size))
+  }
+
   <div class="easel">
     <div class="framed">
       <canvas
@@ -51,11 +71,22 @@ pub view Easel(portrait: Portrait, name: Str) {
         height={pixels}
         role="img"
         aria-label="{portrait.cat.description().title}, {portrait.pose.name}"
+        tabindex="0"
+        on.keydown={steer(event)}
+        on.blur={@pointer = none}
         on.pointermove={@pointer = scene_point(event)}
         on.pointerdown={@pointer = scene_point(event)}
         on.pointerleave={if not event.touch { @pointer = none }}
         on.pointercancel={@pointer = none}
       ></canvas>
+      <div class="key-guide">
+        if @pointer is some(point) {
+          percent = point.times(100.0 / scene_size)
+          <i class="mark" style.left="{percent.x}%" style.top="{percent.y}%"></i>
+        } else {
+          <p>"Use the arrow keys to point at the fur."</p>
+        }
+      </div>
       if @pointed_spot is some(spot) { <p class="loupe">{explain(portrait.cat, spot)}</p> }
       if not name.is_empty() { <p class="nameplate">{name}</p> }
     </div>

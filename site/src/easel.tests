@@ -101,3 +101,17 @@ test "the keys reach every part of the body, and get the note that a mouse gets 
     expect note[0].starts_with("{part.label}: ") and pointed_at(tab, goal.x, goal.y) == note
   }
 }
+
+test "the mark stays in the picture, and goes when the focus does" {
+  set_time_limit(120s)
+  tab = open_tab("/")
+  tab.press_in("Save portrait", "tab")
+  expect tab.is_visible("Use the arrow keys to point at the fur.")
+  for _ in 0..30 { tab.press("down") }
+  expect marked_point(tab).distance(Point(460, 1000)) < 1.0
+  steer_to(tab, Point(460, 860))
+  expect tab.count(css(".loupe")) == 1
+  tab.press("tab")
+  expect tab.is_focused("Sitting") and tab.count(css(".loupe, .mark")) == 0
+  expect not tab.is_visible("Use the arrow keys to point at the fur.")
+}
