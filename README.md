@@ -49,8 +49,8 @@ A proof here is about calls that return. None says that the page can't panic, or
    - Proved: this rule, for every setting that a match allows and for the one that "Try on" picks, which moves no switch that could stay. No setting that fits is left out, and there's a reason just when nothing fits.
    - Only tested: that each answer's words stand for the right trait, since the proofs begin with the traits. So are the letters and counts that are printed for a match, and which reason is given.
 3. **Changing the pose never moves a patch to another body part.**
-   - Proved: both poses have every body part, with the very same hairs, each on its own part's shape. No part is bald, and the hairs follow this cat's patches.
-   - Only tested: that each shape is in its part's place and the right way round, and the painting, by reading patches and stripes back from both poses.
+   - Proved: both poses have every body part, with the very same hairs, each on its own part's shape. Each part has at least one hair. A hair is tinted for the patch that it grows in, so it's white in a white one, and has no stripe in a solid dark one.
+   - Only tested: the tints of orange and tabby fur, that the hairs cover a part, that each shape is in its part's place and the right way round, and the painting, by reading patches and stripes back from both poses.
 
 The other rules:
 

@@ -30,6 +30,11 @@ pub fn grow(cat: Cat, part: Part, spacing: F64) -> List<Hair> {
     hair.spot.part == part and hair.patch == patch_at(cat.coat(), cat.seed, hair.spot)
   }
 
+  // The painter reads a hair's tint, and not its patch.
+  claim every hair in result {
+    identical(hair.tint, tint_at(cat.coat(), cat.seed, hair.spot, hair.patch))
+  }
+
   coat = cat.coat()
   (rows, columns) = (max(cell(part.length / spacing), 1), max(cell(part.width / spacing), 1))
   var hairs = List.filled_by(rows * columns, i => {
@@ -67,10 +72,18 @@ table ginger_tints(ginger: Ginger) -> (Tint, Tint) {
 }
 
 fn tint_at(coat: Coat, seed: Seed, spot: Spot, patch: Patch) -> Tint {
+  proved require patch != :dark or coat.color.dark is not none
+  proved require patch != :ginger or coat.color.ginger is not none
+  claim if patch == :white { identical(result, white_fur) }
+  claim if patch == :dark and coat.striping != :all_over {
+    coat.color.dark is some(dark) and identical(result, dark_tints(dark).0)
+  }
+
   (deep, ground) = match (patch, coat.color.dark, coat.color.ginger) {
     (:dark, some(dark), _) => dark_tints(dark)
     (:ginger, _, some(ginger)) => ginger_tints(ginger)
-    else => return white_fur
+    (:white, _, _) => return white_fur
+    else => panic("a patch only has a color that its coat has")
   }
 
   pattern = coat.pattern else return deep
