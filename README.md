@@ -59,8 +59,8 @@ The other rules:
 | A gene is marked as hidden just when no position of its switch would change the coat. The gene that's named as hiding it shows in the coat, and keeps it hidden however the others are set, apart from sex and orange. | The notes' words. |
 | A trait counts as carried just when the cat has one copy of it, and one copy wouldn't show in a plain tabby. | The traits' names, and that the page lists them. |
 | No seed gives a cat white, orange or dark patches that its coat doesn't have. | Each of the 278 coats grows just the colors that its description names, with one seed each. All 10,000 seeds give the right amount of white, and give a tortoiseshell both colors. They all leave a calico's three colors in view, in both poses. |
-| The parents could have had your cat and each of the littermates. | The odds of each kitten. |
-| A twin has another coat, but your cat's seed, its sex and every gene but one. | No twin is left out or repeated. |
+| The parents could have had your cat and each of the littermates. | The odds of each kitten, and that there are four. |
+| A twin has another coat, but your cat's seed, its sex and every gene but one. Each coat that one gene's switch can give has just one twin. | That the page shows them all. |
 | A change that a pose button asks for keeps the cat, and one from the seed's controls keeps the genes. One from "Try on" has the match's coat and sex, and keeps the seed. | That the changes are made, and all that the other controls, undo and links do. |
 | Any fur that's painted for a portrait has its cat's hairs and length, in its pose. A framed picture only paints the portrait that it was given. | Which portrait the easel, a thumbnail and "Save portrait" ask for, and when they repaint. |
 

@@ -127,9 +127,29 @@ pub fn near_twins(cat: Cat) -> List<Twin> {
       }
   }
 
+  // No coat is left out, and none is shown twice.
+  claim every gene: Gene {
+    every dose: Dose { is_shown(cat, gene, dose, result) }
+  }
+
+  claim every later in 0..result.size {
+    every earlier in 0..later { result[earlier].cat.coat() != result[later].cat.coat() }
+  }
+
   var twins = List<Twin>()
-  for gene in Gene.all {
-    for dose in [Dose.one, Dose.zero, Dose.two] {
+  doses = [Dose.one, Dose.zero, Dose.two]
+  for i, gene in Gene.all {
+    invariant every done in Gene.all[..i] {
+      every dose: Dose { is_shown(cat, done, dose, twins) }
+    }
+
+    for j, dose in doses {
+      invariant every done in Gene.all[..i] {
+        every other: Dose { is_shown(cat, done, other, twins) }
+      }
+
+      invariant every done in doses[..j] { is_shown(cat, gene, done, twins) }
+
       genes = cat.genes.switched(gene, dose)
       coat = coat_of(genes)
       if coat == cat.coat() or twins.any(twin => twin.cat.coat() == coat) { continue }
@@ -138,4 +158,9 @@ pub fn near_twins(cat: Cat) -> List<Twin> {
   }
 
   twins
+}
+
+spec fn is_shown(cat: Cat, gene: Gene, dose: Dose, twins: [Twin]) -> Bool {
+  coat = coat_of(cat.genes.switched(gene, dose))
+  coat == coat_of(cat.genes) or any twin in twins { coat_of(twin.cat.genes) == coat }
 }
