@@ -7,7 +7,7 @@ A web page that grows a cat's coat from nine simplified genes, and paints it hai
 - **Siblings.** Meet a pair of possible parents, their other kittens, and the twins that are one switch away.
 - **Frame it.** Choose a name, eyes, a backdrop and a frame. "Save portrait" downloads a PNG.
 
-Your cat is kept in the page's address and nowhere else, so bookmark it or copy its link.
+Your cat is kept in the page's address and nowhere else, so bookmark it or copy its link. You can type a name of 30 characters. A relative's name, or one in a link, is cut at 50.
 
 It's written in Stet, whose pages are experimental, and has only been tried in Chromium. You need Node 22.15 or later, and Chromium for the tests.
 
@@ -21,6 +21,10 @@ It's written in Stet, whose pages are experimental, and has only been tried in C
 The spec doesn't settle these.
 
 - **Should a sleeping SS cat look more than half white?** That's a share of the whole skin, and a sitting cat always shows it. A sleeping one lies on its chest, and shows under half for 58% of seeds, and 32% at worst (seed 8783). Lowering the 0.33 in patches.stet to 0.17 cures that, but leaves the body with few patches for a seed to move, and changes every SS cat that someone has bookmarked.
+- **Should the Sex switch remember a tortoiseshell?** Oo becomes OY as a male, and then OO as a female, so switching there and back leaves an orange cat. Undo restores her. The page could remember her second X.
+- **Should a reload keep more than the cat?** It loses the answers under "Describe a cat", the litter on show, and Undo. So after "Keep this one", which gives the relative your cat's name and address, a reload loses your first cat. These could be kept in the tab's storage.
+- **Should a damaged link say so?** Genes that can't be read give the first calico, and any that are cut off are a plain black cat's. Either way the address is then rewritten. The page could show a warning.
+- **Does a pure white cat have no white patches?** With no color chosen, it's offered for "None", and not for "More than half". It could be the other way round.
 
 ## The model
 
@@ -66,7 +70,7 @@ The other rules:
 
 The last two rows rely on Stet's experimental model of how a page runs.
 
-Page tests read pixels back from the canvases for the fur's colors and length, the eyes, the backdrop and the frame. They also decode a saved PNG, and compare a grid of its pixels with the easel's. For its caption, they only check which lines change with the name, the coat and the seed. The lettering, the swatches' colors and whether it all looks like a cat have no test.
+Page tests read pixels back from the canvases for the fur's colors and length, the eyes, the backdrop and the frame. They also decode a saved PNG, and compare a grid of its pixels with the easel's. For its caption, they only check which lines change with the name, the coat and the seed. The lettering, the swatches' colors, the messages for a failed copy or save, and whether it all looks like a cat have no test.
 
 The range of a seed, a male's single orange copy and that a match's coat is possible are in their types. They're checked at run time wherever they aren't proved.
 
@@ -82,5 +86,7 @@ It's all in site/src.
 | Posing and painting | geometry, pose, brush, fur, face, scene, framing |
 | The state | portrait, link, studio |
 | The views | app, stage, easel, thumbnail, choices and the four panels |
+
+A thumbnail is only painted once it's within half a window of being seen.
 
 The page uses Stet's look, tabs, toasts, tooltips, icons and undo. It leaves out extra/data_table, since the matches are pictures with no columns to sort. The note on the fur isn't a tooltip, since it's about a point on the canvas and not a whole element.

@@ -10,7 +10,8 @@ pub fn link_to(portrait: Portrait, name: Str) -> Href {
   "?genes={genes}&seed={cat.seed}&pose={pose.name}&eyes={eyes.name}&backdrop={backdrop.name}&frame={frame.name}&name={name}"
 }
 
-// Whatever is missing or damaged is as it is in the first portrait.
+// A field that's missing or damaged is as it is in the first portrait. But `genes` may name only
+// some of them, and the rest are then a plain black cat's.
 pub fn linked_portrait(field: fn(Str) -> Text) -> Portrait {
   first = Portrait {}
   genes = if field("genes").is_blank() {
