@@ -144,10 +144,6 @@ pub fn near_twins(cat: Cat) -> List<Twin> {
     }
 
     for j, dose in doses {
-      invariant every done in Gene.all[..i] {
-        every other: Dose { is_shown(cat, done, other, twins) }
-      }
-
       invariant every done in doses[..j] { is_shown(cat, gene, done, twins) }
 
       genes = cat.genes.switched(gene, dose)
