@@ -3,7 +3,7 @@
 A web page that grows a cat's coat from nine simplified genes, and paints it hair by hair on a canvas.
 
 - **Genes.** Move a switch, and the fur regrows. The page says which genes hide others, and which traits the cat carries unseen. The seed lays out the patches. To see why the fur has its color, point at it, tap it, or tab to the portrait and use the arrow keys.
-- **Describe a cat.** Answer what you can about a real cat. You get each coat that fits, with the settings that give it, or else the reason why there's none.
+- **Describe a cat.** Answer what you can about a real cat. You get each coat that fits, with the settings that give it, or else the reason why there's none. A pure white cat's white patches count as "None".
 - **Siblings.** Meet a pair of possible parents, their other kittens, and the twins that are one switch away.
 - **Frame it.** Choose a name, eyes, a backdrop and a frame. "Save portrait" downloads a PNG.
 
@@ -24,7 +24,6 @@ The spec doesn't settle these.
 - **Should the Sex switch remember a tortoiseshell?** Oo becomes OY as a male, and then OO as a female, so switching there and back leaves an orange cat. Undo restores her. The page could remember her second X.
 - **Should a reload keep more than the cat?** It loses the answers under "Describe a cat", the litter on show, and Undo. So after "Keep this one", which gives the relative your cat's name and address, a reload loses your first cat. These could be kept in the tab's storage.
 - **Should a damaged link say so?** Genes that can't be read give the first calico, and any that are cut off are a plain black cat's. Either way the address is then rewritten. The page could show a warning.
-- **Does a pure white cat have no white patches?** With no color chosen, it's offered for "None", and not for "More than half". It could be the other way round.
 
 ## The model
 

@@ -7,7 +7,7 @@ test "an owner describes a gray tom with white socks, and tries on the coat" {
   tab = open_tab("/")
   tab.click("Describe a cat")
   expect tab.texts(css(".matches h2")) == ["Found 278 coats, from 32,805 gene settings"]
-  choose(tab, "Color", "Gray")
+  choose(tab, "Color", "Gray (blue)")
   choose(tab, "Stripes show", "Nowhere")
   choose(tab, "White patches", "Less than half")
   choose(tab, "Hair", "Long")
@@ -28,13 +28,13 @@ test "an owner describes a gray tom with white socks, and tries on the coat" {
 // has a question, an answer, and the first coat that's offered for it.
 const first_offers: List<(Text, Text, Text)> = [
   ("Color", "Black or brown", "Solid black shorthair"),
-  ("Color", "Gray", "Solid blue shorthair"),
+  ("Color", "Gray (blue)", "Solid blue shorthair"),
   ("Color", "Chocolate", "Solid chocolate shorthair"),
   ("Color", "Lilac", "Solid lilac shorthair"),
   ("Color", "Orange", "Orange mackerel tabby shorthair"),
   ("Color", "Cream", "Cream mackerel tabby shorthair"),
   ("Color", "Black and orange", "Tortoiseshell shorthair"),
-  ("Color", "Gray and cream", "Dilute tortoiseshell shorthair"),
+  ("Color", "Gray (blue) and cream", "Dilute tortoiseshell shorthair"),
   ("Color", "Chocolate and orange", "Chocolate tortoiseshell shorthair"),
   ("Color", "Lilac and cream", "Lilac tortoiseshell shorthair"),
   ("Color", "Pure white", "Solid white shorthair"),
@@ -64,6 +64,14 @@ test "each answer about the fur is offered the coat that its words describe" {
     expect shown_title(tab) == title
     tab.click("Clear answers")
   }
+}
+
+test "the answer for a gray cat has the word that its coats are titled with" {
+  tab = open_tab("/")
+  tab.click("Describe a cat")
+  choose(tab, "Color", "Gray (blue)")
+  expect tab.texts(css(".matches h2")) == ["Found 24 coats, from 972 gene settings"]
+  expect tab.texts(css(".recipes h3")).all(title => title.lower_ascii().contains("blue"))
 }
 
 test "each color has its own swatch" {
@@ -103,7 +111,7 @@ test "each impossible description is told its own reason" {
   for (question, answer, stripes, reason) in [
     ("Color", "Pure white", "In all the colored fur", "A pure white cat shows no pattern"),
     ("Color", "Cream", "Nowhere", "Orange and cream fur always shows a pattern"),
-    ("Color", "Gray", "Only in orange patches", "needs a coat of two colors"),
+    ("Color", "Gray (blue)", "Only in orange patches", "needs a coat of two colors"),
     ("Pattern", "Spots", "Nowhere", "You chose a pattern, but said that it shows nowhere"),
   ] {
     choose(tab, question, answer)
