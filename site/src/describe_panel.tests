@@ -1,5 +1,6 @@
-import test_tabs { css, open_tab, role }
-import ./helpers { choose, shown_formula, shown_title }
+import codec
+import test_tabs { TestColor, css, open_tab, role }
+import ./helpers { choose, color_word, shown_formula, shown_title }
 
 with test_tabs
 
@@ -79,6 +80,46 @@ test "each color has its own swatch" {
   tab.click("Describe a cat")
   for color in Color.all {
     expect tab.texts(css("label:has(.fur-{color.name})")) == [color.label]
+  }
+}
+
+// A test can only read the pixels of a canvas, so a swatch's colors are taken from its styles.
+const style_sheet: [u8] = embed "../style.css"
+
+// What the style sheet sets for some classes. Of two rules that set a property, the later one wins.
+fn styles_of(classes: Str) -> Map<Text, Text> {
+  var styles = Map<Text, Text>()
+  for rule in style_sheet.utf8_lossy().split('}') {
+    (selectors, some(body)) = rule.cut_last('{') else continue
+    names = selectors.replace(",", " ").words().list()
+    if not classes.words().list().any(class => names.has(".{class}")) { continue }
+    for declaration in body.split(';') {
+      (property, some(value)) = declaration.cut(':') else continue
+      styles[property.trim()] = value.trim()
+    }
+  }
+
+  styles
+}
+
+fn hex_color_word(color: Str) -> Text? {
+  [r, g, b] = try codec.from_hex(try color.strip_prefix("#")) else return none
+  color_word(TestColor { r, g, b })
+}
+
+test "each swatch has the colors that its answer names" {
+  tab = open_tab("/")
+  tab.click("Describe a cat")
+  words: List<Text> = ["black", "blue", "chocolate", "lilac", "orange", "cream", "white"]
+  for i, answer in tab.texts(css("[aria-label=Color] label")) {
+    if answer == "Not sure" { continue }
+    swatch = css("[aria-label=Color] label:nth-child({i + 1}) i")
+    styles = styles_of(tab.attribute(swatch, "class") else "")
+    expect styles.get("background")
+      == "linear-gradient(120deg, var(--fur) 50%, var(--patch, var(--fur)) 50%)"
+    halves = ["--fur", "--patch"].filter_map(half => styles.get(half).map(hex_color_word))
+    expect halves
+      == words.filter(word => answer.lower_ascii().contains(word)).map(word => some(word))
   }
 }
 
