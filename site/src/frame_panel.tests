@@ -34,10 +34,13 @@ fn expect_same_as_easel(picture: Raster, tab: BrowserTab) {
   }
 }
 
+// The rows of pixels that each of the caption's lines is in.
+const caption_lines: List<(Int, Int)> = [(1380, 1482), (1482, 1542), (1542, 1620)]
+
 // Whether each of the caption's three lines differs between two pictures.
 fn changed_lines(before: Raster, after: Raster) -> List<Bool> {
   row_size = 4 * before.width
-  [(1380, 1482), (1482, 1542), (1542, 1620)].map(((top, bottom)) => {
+  caption_lines.map(((top, bottom)) => {
     (from, to) = (top * row_size, bottom * row_size)
     before.bytes[from..to] != after.bytes[from..to]
   })
@@ -83,6 +86,20 @@ test "a saved caption has a line for the name, one for the coat, and one for the
   tab.click("Frame it")
   tab.type("Name", "Tofu")
   expect changed_lines(dilute, read_png(saved(tab).body)) == [true, false, false]
+}
+
+test "all three lines of a saved caption are dark on the pale mat" {
+  set_time_limit(300s)
+  picture = read_png(saved(open_tab("/?name=Miso")).body)
+  for (top, bottom) in caption_lines {
+    pixels = List.filled_by(picture_size * (bottom - top), i => {
+      picture.at(margin + i % picture_size, top + i / picture_size)
+    })
+
+    ink = pixels.count(color => max(color.r, max(color.g, color.b)) < 90)
+    mat = pixels.count(color => min(color.r, min(color.g, color.b)) > 220)
+    expect ink > 500 and mat > pixels.size * 9 / 10
+  }
 }
 
 test "it's the relative on show who's saved" {
