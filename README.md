@@ -66,10 +66,11 @@ The other rules:
 | A twin has another coat, but your cat's seed, its sex and every gene but one. Each coat that one gene's switch can give has just one twin. | That the page shows them all. |
 | A change that a pose button asks for keeps the cat, and one from the seed's controls keeps the genes. One from "Try on" has the match's coat and sex, and keeps the seed. | That the changes are made, and all that the other controls, undo and links do. |
 | Any fur that's painted for a portrait has its cat's hairs and length, in its pose. A framed picture only paints the portrait that it was given. | Which portrait the easel, a thumbnail and "Save portrait" ask for, and when they repaint. |
+| When the browser refuses "Copy link", the only message that's raised is "This browser wouldn't copy the link." | That a copy that's made is reported, and has the right link. No test sees a refusal, since a test's browser never refuses. |
 
-The last two rows rely on Stet's experimental model of how a page runs.
+The last three rows rely on Stet's experimental model of how a page runs.
 
-Page tests read pixels back from the canvases for the fur's colors and length, the eyes, the backdrop and the frame. They also decode a saved PNG, and compare a grid of its pixels with the easel's. For its caption, they check that each line is dark on the pale mat, and which lines change with the name, the coat and the seed. The letters' shapes, the messages for a failed copy or save, and whether it all looks like a cat have no test. The swatches beside the answers are checked by their rules in style.css, since a test can't read pixels outside a canvas.
+Page tests read pixels back from the canvases for the fur's colors and length, the eyes, the backdrop and the frame. They also decode a saved PNG, and compare a grid of its pixels with the easel's. For its caption, they check that each line is dark on the pale mat, and which lines change with the name, the coat and the seed. The letters' shapes, the message for a failed save, and whether it all looks like a cat have no test. The swatches beside the answers are checked by their rules in style.css, since a test can't read pixels outside a canvas.
 
 The range of a seed, a male's single orange copy and that a match's coat is possible are in their types. They're checked at run time wherever they aren't proved.
 

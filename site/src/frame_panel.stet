@@ -76,6 +76,14 @@ pub view ShareButtons() {
 }
 
 fn copy_link() {
+  // A copy that failed is reported as failed, and never as made.
+  claim before toasts.show(message, kind, _) {
+    Clipboard.write returned true
+      or (kind == :error and message == "This browser wouldn't copy the link.")
+  }
+
+  claim after Clipboard.write(_) returned false { toasts.show called }
+
   here = window.location
   if await Clipboard.write(
     "{here.origin}{here.pathname}{link_to(studio.shown, studio.shown_name)}"

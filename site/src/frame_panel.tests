@@ -158,3 +158,10 @@ test "a name of nothing but spaces counts as none, whichever keyboard typed them
     expect tab.texts(css(".caption h2")) == ["Portrait of a Cat"]
   }
 }
+
+// A test's browser never refuses a copy, so that's left to the claims of `copy_link`.
+test "a copy that's made is reported as made" {
+  tab = open_tab("/")
+  tab.click("Copy link")
+  expect tab.is_visible("Copied a link to this cat.") and tab.copied() is not none
+}
