@@ -37,7 +37,7 @@ The spec doesn't settle these.
 | Spots, Sp/sp | One Sp breaks the body's stripes into spots. |
 | White patches, S/s | Ss is less than half white, and SS is more than half. |
 | All white, W/w | One W hides everything but the hair's length. |
-| Hair length, L/l | ll is long. |
+| Hair length, L/l | ll is long, with a ruff and a plumed tail. |
 
 Real cats are more complicated. There are no colorpoints, silvers, ticked tabbies, cinnamons or XXY males here, every gene is inherited separately, and eye color is only a choice for the portrait.
 
@@ -70,7 +70,7 @@ The other rules:
 
 The last three rows rely on Stet's experimental model of how a page runs.
 
-Page tests read pixels back from the canvases for the fur's colors and length, the eyes, the backdrop and the frame. They also decode a saved PNG, and compare a grid of its pixels with the easel's. For its caption, they check that each line is dark on the pale mat, and which lines change with the name, the coat and the seed. The letters' shapes, the message for a failed save, and whether it all looks like a cat have no test. The swatches beside the answers are checked by their rules in style.css, since a test can't read pixels outside a canvas.
+Page tests read pixels back from the canvases for the fur's colors, a longhair's outline, the eyes, the backdrop and the frame. They also decode a saved PNG, and compare a grid of its pixels with the easel's. For its caption, they check that each line is dark on the pale mat, and which lines change with the name, the coat and the seed. The letters' shapes, the message for a failed save, and whether it all looks like a cat have no test. The swatches beside the answers are checked by their rules in style.css, since a test can't read pixels outside a canvas.
 
 The range of a seed, a male's single orange copy and that a match's coat is possible are in their types. They're checked at run time wherever they aren't proved.
 

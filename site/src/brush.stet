@@ -15,17 +15,37 @@ pub fn stroke(hair: Hair, shape: Tube, length: Length) -> Stroke {
 
   // Neighboring hairs lean together, in tufts.
   lean = 0.3 * hills(4, spot.on_chart(), 26) + 0.3 * (hair.quirk - 0.5)
-  span = grain(spot, rib).rotated(lean).times(reach(spot, length) * mix(0.75, 1.25, hair.quirk))
+  span = lie(spot, rib, length).rotated(lean).times(mix(0.75, 1.25, hair.quirk))
   root = rib.at(spot.across).minus(span.times(0.3))
   Stroke { root, tip: root.plus(span), tint: lit(hair, rib), opacity: spot.opacity() }
 }
 
+// From the root of an average hair to its tip.
+fn lie(spot: Spot, rib: Rib, length: Length) -> Point {
+  flare = if length == :longhair { fluff(spot) } else { 0.0 }
+  grain(spot, rib, flare).times(reach(spot, length) + 75.0 * flare)
+}
+
+// How far a longhair's fur stands out, from 0 to 1. It makes a ruff of the cheeks, the sides of the
+// neck and the nape, and a plume of the tail.
+fn fluff(spot: Spot) -> F64 {
+  (along, out) = (spot.along, spot.off_center())
+  match spot.part {
+    :head => ramp(out, 0.6, 0.9) * ramp(along, 0.25, 0.45) * ramp(along, 0.9, 0.6)
+    :chest => ramp(out, 0.5, 0.9) * ramp(along, 0.65, 0.3)
+    :flank => ramp(spot.across, 0.75, 0.95) * mix(1, 0.3, ramp(along, 0.3, 0.5))
+    :tail => ramp(out, 0.1, 0.7) * mix(0.4, 0.9, spot.across) * ramp(along, 1.3, 0.8)
+    else => 0
+  }
+}
+
 // Fur lies away from the nose, and then down the body toward the paws and the tail's tip.
-fn grain(spot: Spot, rib: Rib) -> Point {
+fn grain(spot: Spot, rib: Rib, flare: F64) -> Point {
+  side = 2.0 * spot.across - 1.0
   way = if spot.part == :head {
     spot.on_face().minus(nose)
   } else {
-    Point(0.3 * (2.0 * spot.across - 1.0).powi(3), 1)
+    Point(0.3 * side.powi(3) + 1.1 * flare * side.sign(), 1)
   }
 
   rib.heading.sideways().times(way.x).plus(rib.heading.times(way.y)).unit()

@@ -23,3 +23,12 @@ test "a hair's stroke passes through the spot where it grows" {
     }
   }
 }
+
+test "the picture has room for a longhair's ruff and plume" {
+  for layer in layers(each(Pose.all)) {
+    for hair in layer.hairs {
+      tip = stroke(hair, layer.shape, :longhair).tip
+      expect 0.0 < tip.x < 1000.0 and 0.0 < tip.y < 1000.0
+    }
+  }
+}

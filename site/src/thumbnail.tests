@@ -1,6 +1,8 @@
 import test_tabs { BrowserTab, TestColor, css, open_tab }
+import ./anatomy { Part }
 import ./geometry { Point }
-import ./helpers { choose, color_at, let_fur_grow }
+import ./helpers { choose, color_at, color_word, let_fur_grow }
+import ./pose { Pose }
 
 with test_tabs
 
@@ -47,6 +49,35 @@ test "a father's thumbnail follows his coat, though his seed stays the same" {
   tab.click("oo no orange")
   expect_repainted(tab, "Siblings", ".parents .relative:last-child canvas", ["Undo"])
 }
+
+// Twenty points in a row, 30 units off one edge of a part. That's four pixels in a thumbnail.
+fn beside(pose: Pose, part: Part, from: F64, to: F64, edge: F64) -> List<Point> {
+  List.filled_by(20, i => {
+    rib = pose.shape(part).rib(from + (to - from) * F64(i) / 19.0)
+    rib.at(edge).plus(rib.at(edge).minus(rib.center).unit().times(30))
+  })
+}
+
+test "among a black shorthair's twins, only the longhair has a ruff and a plume in its outline" {
+  set_time_limit(300s)
+  pose = each(Pose.all)
+  tab = open_tab("/?genes=oY&backdrop=ochre&pose={pose.name}")
+  tab.resize(1280, 1400)
+  tab.click("Siblings")
+  let_fur_grow(tab)
+  expect tab.texts(css(".twins b"))[6..] == ["Twin with Ww", "Twin with ll"]
+  for points in [beside(pose, :head, 0.45, 0.7, 0), beside(pose, :tail, 0.45, 0.85, 1)] {
+    seen = List.filled_by(8, i => {
+      points.map(point => color_at(tab, point, canvas: ".twins :nth-child({i + 1}) > canvas"))
+    })
+
+    // Whatever their colors, the shorthairs leave the same background in view.
+    expect seen[..7].all(colors => colors == seen[0])
+    expect seen[0].count(is_black) == 0 and seen[7].count(is_black) >= 14
+  }
+}
+
+fn is_black(color: TestColor) -> Bool { color_word(color) == "black" }
 
 fn is_painted(tab: BrowserTab, place: Int) -> Bool {
   color_at(tab, Point(500, 500), canvas: ".recipes li:nth-child({place}) canvas").a > 0
