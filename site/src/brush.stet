@@ -1,6 +1,6 @@
 // Turns a hair into a brush stroke: where it lies on a bent body part, and how the light catches
 // it.
-import ./anatomy { Spot, nose }
+import ./anatomy { Part, Spot, nose }
 import ./coat { Length }
 import ./geometry { Point, Rib, Tube, mix, ramp }
 import ./noise { hills }
@@ -18,6 +18,28 @@ pub fn stroke(hair: Hair, shape: Tube, length: Length) -> Stroke {
   span = lie(spot, rib, length).rotated(lean).times(mix(0.75, 1.25, hair.quirk))
   root = rib.at(spot.across).minus(span.times(0.3))
   Stroke { root, tip: root.plus(span), tint: lit(hair, rib), opacity: spot.opacity() }
+}
+
+// Where the ruff or the plume that lies over a point of the picture grows from, if this part has one
+// there. Of the hairs that pass over the point, the one that has come furthest is on top.
+pub fn fluff_over(point: Point, part: Part, shape: Tube) -> Spot? {
+  var top: Spot? = none, furthest = 0.0
+  for row in 0..=30 {
+    rib = shape.rib(F64(row) / 30.0)
+    if rib.center.distance(point) > rib.radius + 100.0 { continue }
+    for column in 0..=16 {
+      spot = Spot { part, along: F64(row) / 30.0, across: F64(column) / 16.0 }
+      if fluff(spot) < 0.1 { continue }
+      (span, offset) = (lie(spot, rib, :longhair), point.minus(rib.at(spot.across)))
+      share = offset.dot(span) / span.dot(span)
+      if furthest < share < 0.6 and offset.distance(span.times(share)) < 10.0 {
+        top = spot
+        furthest = share
+      }
+    }
+  }
+
+  top
 }
 
 // From the root of an average hair to its tip.

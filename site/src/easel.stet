@@ -28,7 +28,11 @@ table arrow_heading(key_name: Str) -> Point? {
 
 pub view Easel(portrait: Portrait, name: Str) {
   var pointer: Point? = none
-  live pointed_spot = if @pointer is some(point) { portrait.pose.spot_at(point) } else { none }
+  live pointed_spot = if @pointer is some(point) {
+    portrait.pose.spot_at(point, length: portrait.cat.coat().length)
+  } else {
+    none
+  }
 
   task paint {
     restart on portrait

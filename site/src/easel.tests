@@ -1,4 +1,4 @@
-import test_tabs { BrowserTab, css, open_tab }
+import test_tabs { BrowserTab, TestColor, css, open_tab }
 import ./anatomy { Part }
 import ./helpers { color_at, color_word, let_fur_grow }
 import ./pose { Pose }
@@ -33,6 +33,36 @@ test "where a limb fades into the body, the note is about the fur that shows" {
   expect color_word(color_at(tab, Point(700, 860))) == "white"
   expect pointed_at(tab, 700, 860)[0].starts_with("Hind paw: white")
 }
+
+test "a longhair's ruff and plume have notes, even where they lie over another part" {
+  set_time_limit(120s)
+  tab = open_tab("/?genes=Ll&pose=sleeping")
+  places = [(100.0, 590.0), (640.0, 830.0), (690.0, 690.0)]
+  expect places.map(((x, y)) => pointed_at(tab, x, y))
+    == [[], [], ["Haunch: black pigment, from BB and DD"]]
+  tab.click("ll long")
+  expect places.flat_map(((x, y)) => pointed_at(tab, x, y))
+    == ["Face", "Tail", "Tail"].map(part => "{part}: black pigment, from BB and DD")
+}
+
+test "a longhair's notes cover the fur that's painted, and little else" {
+  set_time_limit(300s)
+  pose = each(Pose.all)
+  tab = open_tab("/?genes=WW-ll&backdrop=midnight&pose={pose.name}")
+  let_fur_grow(tab)
+  grid = List.filled_by(1600, i => Point(12.0 + 25.0 * F64(i % 40), 12.0 + 25.0 * F64(i / 40)))
+
+  // This is outside the skin, and below a sleeper's pale snores.
+  fringe = grid.filter(point => pose.spot_at(point) is none and point.y > 380.0)
+  noted = fringe.filter(point => pose.spot_at(point, length: :longhair) is not none)
+  painted = fringe.filter(point => is_pale(color_at(tab, point)))
+  both = noted.count(point => painted.has(point))
+
+  // The fur's edge is ragged, and the notes' is smooth.
+  expect both > 50 and both > max(noted.size, painted.size) * 3 / 4
+}
+
+fn is_pale(color: TestColor) -> Bool { min(color.r, color.b) > 150 }
 
 test "a tap does the same on a touch screen" {
   tab = open_tab("/")

@@ -1,6 +1,8 @@
 // The poses. A pose only bends each body part into a shape, and has no say in what grows on it.
 import ./anatomy { Part, Spot, skull_joints }
+import ./brush { fluff_over }
 import ./cat { Cat }
+import ./coat { Length }
 import ./geometry { Joint, Point, Tube }
 import ./patches { patch_at }
 import ./pelt { Hair, grow }
@@ -48,10 +50,12 @@ pub proof fn a_pose_moves_no_patch(cat: Cat, spacing: F64, before: Pose, after: 
 // Hairs lie several deep, so even ones that are this faint hide much of what's under them.
 const covering_opacity = 0.2
 
-// The skin that's seen at a point of the picture.
-pub fn Pose.spot_at(self, point: Point) -> Spot? {
+// The skin whose fur is seen at a point of the picture.
+pub fn Pose.spot_at(self, point: Point, length: Length = :shorthair) -> Spot? {
   for part in back_to_front(self).reversed() {
-    (along, across) = @shape(part).locate(point) else continue
+    shape = @shape(part)
+    if length == :longhair and fluff_over(point, part, shape) is some(spot) { return spot }
+    (along, across) = shape.locate(point) else continue
     spot = Spot { part, along, across }
     if spot.opacity() >= covering_opacity { return spot }
   }
