@@ -1,6 +1,7 @@
 import test_tabs { BrowserTab, TestColor, css, open_tab, wait }
 import ./anatomy { Part, Spot }
 import ./cat { Cat }
+import ./coat { Length }
 import ./geometry { Point }
 import ./helpers { color_at, genes_like, let_fur_grow }
 import ./patches { Patch, patch_at }
@@ -74,6 +75,24 @@ test "a thumbnail has the seed's patches, in the chosen pose" {
     expect points.map(point => patch_seen(tab, point, canvas: ".twins :first-child > canvas"))
       == patches
   }
+}
+
+// The colors of the canvas at each point of a grid that's on the cat.
+fn fur_seen(tab: BrowserTab, pose: Pose, length: Length) -> List<Patch?> {
+  let_fur_grow(tab)
+  List
+    .filled_by(900, i => Point(16.0 + 33.0 * F64(i % 30), 16.0 + 33.0 * F64(i / 30)))
+    .filter(point => pose.spot_at(point, length: length) is not none)
+    .map(point => patch_seen(tab, point))
+}
+
+test "a mostly white calico is painted more than half white, with some black and orange" {
+  set_time_limit(300s)
+  (seed, pose) = (each(8783, 152), each(Pose.all))
+  tab = open_tab("/?genes=Oo-SS&seed={seed}&pose={pose.name}")
+  seen = fur_seen(tab, pose, :shorthair)
+  expect seen.count(patch => patch == :white) > seen.size / 2
+  expect seen.count(patch => patch == :dark) > 5 and seen.count(patch => patch == :ginger) > 5
 }
 
 test "switches that are flipped while the fur grows end in the last coat" {
