@@ -1,5 +1,6 @@
 import ./anatomy { Part }
-import ./coat { coat_of }
+import ./cat { Cat }
+import ./coat { Length, coat_of }
 import ./geometry { Point }
 import ./helpers { genes_like }
 import ./pose { Pose }
@@ -41,30 +42,76 @@ test "every seed gives a tortoiseshell or a calico both of her colors" {
   expect seeds_without(seed => share(formula, seed, patch) > 0.01) == []
 }
 
-// The skin that shows at each point of a grid over the picture.
-fn spots_in_view(pose: Pose) -> List<Spot> {
+// The skin whose fur shows at each point of a grid over the picture.
+fn spots_in_view(pose: Pose, length: Length) -> List<Spot> {
   List
     .filled_by(2500, i => Point(10.0 + 20.0 * F64(i % 50), 10.0 + 20.0 * F64(i / 50)))
-    .filter_map(point => pose.spot_at(point))
+    .filter_map(point => pose.spot_at(point, length: length))
 }
 
-test "every seed shows a calico's three colors, and when she sits, the right amount of white" {
+test "every seed shows a calico's three colors, and as much white as her description says" {
   set_time_limit(300s)
   (pose, formula, least, most) = each(
     (Pose.sitting, "Oo Ss", 0.05, 0.5),
-    (Pose.sitting, "Oo SS", 0.5, 0.9),
     (Pose.sleeping, "Oo Ss", 0.05, 0.3),
-    // She lies on much of her white. README.md asks the owner whether that matters.
-    (Pose.sleeping, "Oo SS", 0.3, 0.9),
+    (Pose.sitting, "Oo Ss ll", 0.05, 0.5),
+    (Pose.sleeping, "Oo Ss ll", 0.03, 0.3),
+    // These leave room for the eyes and the shadows, which are painted over the fur.
+    (Pose.sitting, "Oo SS", 0.55, 0.9),
+    (Pose.sleeping, "Oo SS", 0.55, 0.9),
+    (Pose.sitting, "Oo SS ll", 0.55, 0.9),
+    (Pose.sleeping, "Oo SS ll", 0.55, 0.9),
   )
 
-  (spots, coat) = (spots_in_view(pose), coat_of(genes_like(formula)))
+  coat = coat_of(genes_like(formula))
+  spots = spots_in_view(pose, coat.length)
   wrong = seeds_without(seed => {
     seen = spots.map(spot => patch_at(coat, seed, spot))
     least < share_of(seen, :white) < most and Patch.all.all(patch => share_of(seen, patch) > 0.01)
   })
 
   expect wrong == []
+}
+
+test "a mostly white cat is white in the same places, whatever its other genes" (cat: Cat) {
+  coat = coat_of(cat.genes.switched(:white_patches, :two).switched(:all_white, :zero))
+  calico = coat_of(genes_like("Oo SS"))
+  for spot in Part.all.flat_map(grid) {
+    expect (patch_at(coat, cat.seed, spot) == :white)
+      == (patch_at(calico, cat.seed, spot) == :white)
+  }
+}
+
+test "every seed leaves color in view on a mostly white cat's body, and the next seed moves it" {
+  set_time_limit(300s)
+  coat = coat_of(genes_like("SS"))
+  body = spots_in_view(each(Pose.all), coat.length).filter(spot => spot.part is :flank | :haunch)
+  wrong = seeds_without(seed => {
+    next = (seed + 1) % seed_count
+    colored = body.count(spot => patch_at(coat, seed, spot) != :white)
+    moved = body.count(spot => patch_at(coat, seed, spot) != patch_at(coat, next, spot))
+    colored > body.size / 10 and moved > body.size / 20
+  })
+
+  expect wrong == []
+}
+
+// A sum that changes if any patch does, on every hundredth seed.
+fn fingerprint(formula: Str) -> Int {
+  (coat, spots) = (coat_of(genes_like(formula)), Part.all.flat_map(grid))
+  var sum = 0
+  for seed in 0..seed_count by 100 {
+    for spot in spots {
+      sum = (31 * sum + Int(patch_at(coat, seed, spot))) % 1_000_000_007
+    }
+  }
+
+  sum
+}
+
+test "a bookmarked cat with little or no white keeps its patches" {
+  expect ["Ss", "Oo", "Oo Ss"].map(formula => fingerprint(formula))
+    == [253088679, 708459105, 770717113]
 }
 
 fn share_of(seen: [Patch], patch: Patch) -> F64 {
