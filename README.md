@@ -20,7 +20,6 @@ It's written in Stet, whose pages are experimental, and has only been tried in C
 
 The spec doesn't settle these.
 
-- **Should a sleeping SS cat look more than half white?** That's a share of the whole skin, and a sitting cat always shows it. A sleeping one lies on its chest, and shows under half for 58% of seeds, and 32% at worst (seed 8783). Lowering the 0.33 in patches.stet to 0.17 cures that, but leaves the body with few patches for a seed to move, and changes every SS cat that someone has bookmarked.
 - **Should the Sex switch remember a tortoiseshell?** Oo becomes OY as a male, and then OO as a female, so switching there and back leaves an orange cat. Undo restores her. The page could remember her second X.
 - **Should a reload keep more than the cat?** It loses the answers under "Describe a cat", the litter on show, and Undo. So after "Keep this one", which gives the relative your cat's name and address, a reload loses your first cat. These could be kept in the tab's storage.
 - **Should a damaged link say so?** Genes that can't be read give the first calico, and any that are cut off are a plain black cat's. Either way the address is then rewritten. The page could show a warning.
@@ -35,7 +34,7 @@ The spec doesn't settle these.
 | Tabby, A/a | aa hides the pattern in dark fur. |
 | Stripe shape, Mc/mc | mcmc gives swirls in place of narrow stripes. |
 | Spots, Sp/sp | One Sp breaks the body's stripes into spots. |
-| White patches, S/s | Ss is less than half white, and SS is more than half. |
+| White patches, S/s | Ss is less than half white, and SS is more than half, in either pose. SS leaves color on the ears, the crown, the base of the tail and three islands on the body. |
 | All white, W/w | One W hides everything but the hair's length. |
 | Hair length, L/l | ll is long, with a ruff and a plumed tail. |
 
@@ -61,7 +60,7 @@ The other rules:
 |-|-|
 | A gene is marked as hidden just when no position of its switch would change the coat. The gene that's named as hiding it shows in the coat, and keeps it hidden however the others are set, apart from sex and orange. | The notes' words. |
 | A trait counts as carried just when the cat has one copy of it, and one copy wouldn't show in a plain tabby. | The traits' names, and that the page lists them. |
-| No seed gives a cat white, orange or dark patches that its coat doesn't have. | Each of the 278 coats grows just the colors that its description names, with one seed each. All 10,000 seeds give the right amount of white, and give a tortoiseshell both colors. They all leave a calico's three colors in view, in both poses. |
+| No seed gives a cat white, orange or dark patches that its coat doesn't have. | Each of the 278 coats grows just the colors that its description names, with one seed each. All 10,000 seeds give the right amount of white, and give a tortoiseshell both colors. In both poses and at both lengths, they all leave a calico's three colors in view, and over 55% white on an SS cat. That's worked out from the cat's shapes, and read from the canvas for four seeds, including those with the least white. Every seed leaves color on an SS cat's body, which the next seed moves. |
 | The parents could have had your cat and each of the littermates. | The odds of each kitten, and that there are four. |
 | A twin has another coat, but your cat's seed, its sex and every gene but one. Each coat that one gene's switch can give has just one twin. | That the page shows them all. |
 | A change that a pose button asks for keeps the cat, and one from the seed's controls keeps the genes. One from "Try on" has the match's coat and sex, and keeps the seed. | That the changes are made, and all that the other controls, undo and links do. |

@@ -60,12 +60,12 @@ test "the canvas shows each patch on the same part of the body in both poses" {
 
 test "a thumbnail has the seed's patches, in the chosen pose" {
   set_time_limit(120s)
-  twin = Cat { genes: genes_like("Oo SS"), seed: 21 }
+  twin = Cat { genes: genes_like("Oo SS"), seed: 2 }
   spots = [Part.flank, Part.haunch].flat_map(part => landmarks(twin, part))
   patches = spots.map(spot => some(patch_at(twin.coat(), twin.seed, spot)))
   expect spots.size > 10 and Set.of(patches).size == 3
 
-  tab = open_tab("/?genes=oo-SS&seed=21")
+  tab = open_tab("/?genes=oo-SS&seed=2")
   tab.click("Siblings")
   expect tab.texts(css(".twins b"))[0] == "Twin with Oo"
   for pose in Pose.all {
@@ -88,9 +88,18 @@ fn fur_seen(tab: BrowserTab, pose: Pose, length: Length) -> List<Patch?> {
 
 test "a mostly white calico is painted more than half white, with some black and orange" {
   set_time_limit(300s)
-  (seed, pose) = (each(8783, 152), each(Pose.all))
-  tab = open_tab("/?genes=Oo-SS&seed={seed}&pose={pose.name}")
-  seen = fur_seen(tab, pose, :shorthair)
+  (hair, seed, pose) = each(
+    ("LL", 8783, Pose.sitting),
+    ("LL", 8783, Pose.sleeping),
+    ("LL", 152, Pose.sitting),
+    ("LL", 152, Pose.sleeping),
+    // Of all the seeds, these show the least white at their lengths.
+    ("LL", 473, Pose.sleeping),
+    ("ll", 1434, Pose.sleeping),
+  )
+
+  tab = open_tab("/?genes=Oo-SS-{hair}&seed={seed}&pose={pose.name}")
+  seen = fur_seen(tab, pose, if hair == "ll" { :longhair } else { :shorthair })
   expect seen.count(patch => patch == :white) > seen.size / 2
   expect seen.count(patch => patch == :dark) > 5 and seen.count(patch => patch == :ginger) > 5
 }

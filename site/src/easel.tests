@@ -24,7 +24,7 @@ test "pointing at the fur names the body part and the cause of its color" {
 
 test "where a limb fades into the body, the note is about the fur that shows" {
   set_time_limit(120s)
-  tab = open_tab("/?genes=SS&seed=8783")
+  tab = open_tab("/?genes=SS&seed=121")
   let_fur_grow(tab)
 
   // The paw is all white, but its heel is too faint to cover the black haunch.

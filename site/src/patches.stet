@@ -2,7 +2,7 @@
 import ./anatomy { Spot }
 import ./cat { Seed, seed_count }
 import ./coat { Coat }
-import ./geometry { ramp }
+import ./geometry { Point, mix, ramp }
 import ./noise { hills, scatter }
 
 pub type Patch = white | ginger | dark
@@ -25,7 +25,44 @@ fn is_in_white_patch(coat: Coat, seed: Seed, spot: Spot) -> Bool {
   if coat.white == :no_patches { return false }
   point = spot.on_chart()
   luck = 0.25 * hills(stream(seed, 0), point, 105) + 0.06 * hills(stream(seed, 1), point, 36)
-  remoteness(spot) + luck > if coat.white == :little { 0.74 } else { 0.33 }
+  if coat.white == :little { return remoteness(spot) + luck > 0.74 }
+  match spot.part {
+    :left_ear | :right_ear => false
+    :head => remoteness(spot) + 0.5 * luck > 0.15
+    :flank | :haunch => island_at(seed, spot) is none
+    // A sleeping longhair's plume is a quarter of what shows, so it can't all be colored.
+    :tail => spot.along + 0.25 * luck > 0.42
+    :chest | :left_leg | :right_leg | :hind_paw => true
+  }
+}
+
+// The body is most of what a sleeping cat shows. So on a mostly white one, a seed can't choose how
+// much of it is colored, but only where a few islands of color lie. Each has its center between two
+// corners of the chart.
+const islands: List<(Point, Point)> = [
+  (Point(280, 130), Point(390, 260)),
+  (Point(280, 280), Point(390, 420)),
+  (Point(220, 520), Point(400, 660)),
+]
+
+const island_radius = 66.0
+
+fn island_at(seed: Seed, spot: Spot) -> Int? {
+  if spot.part is not :flank | :haunch { return none }
+  point = spot.on_chart()
+
+  // This bends the islands out of their circles, and does little to their size.
+  bend = Point(hills(stream(seed, 12), point, 60), hills(stream(seed, 13), point, 60)).times(32)
+  for i, (from, to) in islands {
+    center = Point(
+      mix(from.x, to.x, scatter(stream(seed, 14), i, 0)),
+      mix(from.y, to.y, scatter(stream(seed, 14), i, 1)),
+    )
+
+    if point.plus(bend).distance(center) < island_radius { return i }
+  }
+
+  none
 }
 
 // Pigment cells spread down from an embryo's back, and fur is white where they don't arrive. So
@@ -47,6 +84,8 @@ fn remoteness(spot: Spot) -> F64 {
 
 // A tortoiseshell's colors are finely mingled, and the more white she has, the more they separate.
 fn is_in_orange_patch(coat: Coat, seed: Seed, spot: Spot) -> Bool {
+  // Islands take turns, so that even a calico with little color has some of each.
+  if coat.white == :much and island_at(seed, spot) is some(i) { return (seed + i) % 2 == 0 }
   mingling = match coat.white {
     :no_patches => 0.7
     :little => 0.25

@@ -120,7 +120,8 @@ fn share_of(seen: [Patch], patch: Patch) -> F64 {
 
 test "another seed moves the patches" {
   coat = coat_of(genes_like(each("Oo", "SS")))
-  expect grid(:flank).count(spot => patch_at(coat, 1, spot) != patch_at(coat, 2, spot)) > 10
+  (one, other) = each((1, 2), (8783, 152))
+  expect grid(:flank).count(spot => patch_at(coat, one, spot) != patch_at(coat, other, spot)) > 10
 }
 
 test "a little white is on the chest and the toes, and not on the tail" (seed: Seed) {
