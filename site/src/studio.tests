@@ -70,3 +70,50 @@ fn follow_copied_link(tab: BrowserTab) {
   (_, query) = (tab.copied() else "").cut('?')
   tab.visit("/?{query else ""}")
 }
+
+// The coat, the seed and the nameplate.
+fn on_show(tab: BrowserTab) -> (Text, Text, Text) {
+  (shown_title(tab), tab.value("Seed"), tab.texts(css(".nameplate")).join(""))
+}
+
+fn keep_father(tab: BrowserTab) {
+  tab.click("Siblings")
+  tab.click(css(".parents .relative:last-child"))
+  tab.click("Keep this one")
+  tab.click("Frame it")
+}
+
+test "a kept relative has its own name, and Undo and Redo give each cat the name it last had" {
+  set_time_limit(120s)
+  tab = open_tab("/?genes=Oo-Ss&seed=7&name=Miso")
+  keep_father(tab)
+  (title, seed, plate) = on_show(tab)
+  expect plate == "Miso's father" and tab.value("Name") == plate and shown_formula(tab).has('Y')
+  tab.click("Undo")
+  expect on_show(tab) == ("Calico shorthair", "7", "Miso") and tab.value("Name") == "Miso"
+  tab.click("Redo")
+  expect on_show(tab) == (title, seed, "Miso's father")
+
+  tab.click("Shuffle")
+  tab.type("Name", "Tom")
+  tab.click("Undo")
+  expect on_show(tab) == (title, seed, "Tom")
+  tab.click("Undo")
+  expect on_show(tab) == ("Calico shorthair", "7", "Miso")
+  tab.click("Redo")
+  expect on_show(tab) == (title, seed, "Tom")
+}
+
+test "Back brings back the first cat even after a reload, and Forward the relative" {
+  set_time_limit(120s)
+  (her_name, fathers_name) = each(("Miso", "Miso's father"), ("", ""))
+  tab = open_tab("/?genes=Oo-Ss&seed=7&name={her_name}")
+  keep_father(tab)
+  father = on_show(tab)
+  tab.reload()
+  expect on_show(tab) == father and father.2 == fathers_name
+  tab.back()
+  expect on_show(tab) == ("Calico shorthair", "7", her_name)
+  tab.forward()
+  expect on_show(tab) == father
+}
