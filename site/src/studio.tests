@@ -117,3 +117,43 @@ test "Back brings back the first cat even after a reload, and Forward the relati
   tab.forward()
   expect on_show(tab) == father
 }
+
+type Move = keep | turn | rename | undo | redo | back | forward | reload
+type Moves = List<Move> where it.size <= 12
+
+// None of the moves changes a seed, so the first cat is the one with seed 7.
+fn is_first_cat(tab: BrowserTab) -> Bool { tab.value("Seed") == "7" }
+
+test "whatever is done after keeping a relative, Back finds my cat as I left her" (moves: Moves) {
+  set_time_limit(300s)
+  tab = open_tab("/?genes=WW&seed=7&name=Miso")
+  var her_name: Text = "Miso", her_address = tab.address()
+  keep_father(tab)
+  for i, move in moves {
+    match move {
+      :keep => keep_father(tab)
+      :turn => tab.click(css("[aria-label=Pose] [aria-pressed=false]"))
+      :rename => {
+        tab.click("Frame it")
+        tab.type("Name", "Cat {i}")
+        if is_first_cat(tab) { her_name = "Cat {i}" }
+      }
+      :undo => if tab.is_enabled("Undo") { tab.click("Undo") }
+      :redo => if tab.is_enabled("Redo") { tab.click("Redo") }
+      :back => if not is_first_cat(tab) { tab.back() }
+      :forward => tab.forward()
+      :reload => tab.reload()
+    }
+
+    expect is_first_cat(tab) == (on_show(tab).2 == her_name)
+    if is_first_cat(tab) and move == :back { expect tab.address() == her_address }
+    if is_first_cat(tab) { her_address = tab.address() }
+  }
+
+  tab.reload()
+  for _ in 0..=moves.count(move => move == :keep) {
+    if not is_first_cat(tab) { tab.back() }
+  }
+
+  expect is_first_cat(tab) and on_show(tab).2 == her_name and tab.address() == her_address
+}
