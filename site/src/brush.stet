@@ -20,8 +20,8 @@ pub fn stroke(hair: Hair, shape: Tube, length: Length) -> Stroke {
   Stroke { root, tip: root.plus(span), tint: lit(hair, rib), opacity: spot.opacity() }
 }
 
-// Where the ruff or the plume that lies over a point of the picture grows from, if this part has one
-// there. Of the hairs that pass over the point, the one that has come furthest is on top.
+// Where the ruff or the plume that lies over a point of the picture grows from, if this part has
+// one there. Of the hairs that pass over the point, the one that has come furthest is on top.
 pub fn fluff_over(point: Point, part: Part, shape: Tube) -> Spot? {
   var top: Spot? = none, furthest = 0.0
   for row in 0..=30 {

@@ -14,18 +14,18 @@ pub table Ginger | is_dilute: Bool {
   cream          | true
 }
 
-pub table Color        | label: Str             | dark: Dark? | ginger: Ginger? {
-  black                | "Black or brown"       | :black      | none
-  blue                 | "Gray (blue)"          | :blue       | none
-  chocolate            | "Chocolate"            | :chocolate  | none
-  lilac                | "Lilac"                | :lilac      | none
-  orange               | "Orange"               | none        | :orange
-  cream                | "Cream"                | none        | :cream
-  black_and_orange     | "Black and orange"     | :black      | :orange
+pub table Color        | label: Str              | dark: Dark? | ginger: Ginger? {
+  black                | "Black or brown"        | :black      | none
+  blue                 | "Gray (blue)"           | :blue       | none
+  chocolate            | "Chocolate"             | :chocolate  | none
+  lilac                | "Lilac"                 | :lilac      | none
+  orange               | "Orange"                | none        | :orange
+  cream                | "Cream"                 | none        | :cream
+  black_and_orange     | "Black and orange"      | :black      | :orange
   blue_and_cream       | "Gray (blue) and cream" | :blue       | :cream
-  chocolate_and_orange | "Chocolate and orange" | :chocolate  | :orange
-  lilac_and_cream      | "Lilac and cream"      | :lilac      | :cream
-  white                | "Pure white"           | none        | none
+  chocolate_and_orange | "Chocolate and orange"  | :chocolate  | :orange
+  lilac_and_cream      | "Lilac and cream"       | :lilac      | :cream
+  white                | "Pure white"            | none        | none
 }
 
 pub table Pattern | label: Str       | marks: Str {
