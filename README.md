@@ -7,7 +7,9 @@ A web page that grows a cat's coat from nine simplified genes, and paints it hai
 - **Siblings.** Meet a pair of possible parents, their other kittens, and the twins that are one switch away.
 - **Frame it.** Choose a name, eyes, a backdrop and a frame. "Save portrait" downloads a PNG.
 
-Your cat is kept in the page's address and nowhere else, so bookmark it or copy its link. You can type a name of 30 characters. A relative's name, or one in a link, is cut at 50.
+Your cat is kept in the page's address and nowhere else, so bookmark it or copy its link. You can type a name of 30 characters. A relative's name, or one in a link, is cut at 50. A reload loses the answers, the litter and Undo.
+
+**Keeping a relative.** "Keep this one" makes a relative your cat, under the name on its nameplate. Undo brings back the first cat with its name, and Redo the relative with the name that it last had. Other Undo steps leave the name alone. A keep is also the only change that adds a step for the browser's Back button, which brings back the first cat even after a reload. Undoing a keep goes Back, and redoing it puts that step in again. If Back or Forward reaches a cat that Undo and Redo can't, they start again from that cat.
 
 It's written in Stet, whose pages are experimental, and has only been tried in Chromium. You need Node 22.15 or later, and Chromium for the tests.
 
@@ -21,7 +23,6 @@ It's written in Stet, whose pages are experimental, and has only been tried in C
 The spec doesn't settle these.
 
 - **Should the Sex switch remember a tortoiseshell?** Oo becomes OY as a male, and then OO as a female, so switching there and back leaves an orange cat. Undo restores her. The page could remember her second X.
-- **Should a reload keep more than the cat?** It loses the answers under "Describe a cat", the litter on show, and Undo. So after "Keep this one", which gives the relative your cat's name and address, a reload loses your first cat. These could be kept in the tab's storage.
 - **Should a damaged link say so?** Genes that can't be read give the first calico, and any that are cut off are a plain black cat's. Either way the address is then rewritten. The page could show a warning.
 
 ## The model
@@ -63,7 +64,8 @@ The other rules:
 | No seed gives a cat white, orange or dark patches that its coat doesn't have. | Each of the 278 coats grows just the colors that its description names, with one seed each. All 10,000 seeds give the right amount of white, and give a tortoiseshell both colors. In both poses and at both lengths, they all leave a calico's three colors in view, and over 55% white on an SS cat. That's worked out from the cat's shapes, and read from the canvas for four seeds, including those with the least white. Every seed leaves color on an SS cat's body, which the next seed moves. |
 | The parents could have had your cat and each of the littermates. | The odds of each kitten, and that there are four. |
 | A twin has another coat, but your cat's seed, its sex and every gene but one. Each coat that one gene's switch can give has just one twin. | That the page shows them all. |
-| A change that a pose button asks for keeps the cat, and one from the seed's controls keeps the genes. One from "Try on" has the match's coat and sex, and keeps the seed. | That the changes are made, and all that the other controls, undo and links do. |
+| In the list of Undo steps, undoing a keep gives the first cat and its name, and redoing it gives the relative with the name that it last had. No step changes the name unless it goes to another cat. | That the buttons take those steps, and all that Back, Forward and a reload do. |
+| A change that a pose button asks for keeps the cat, and one from the seed's controls keeps the genes. One from "Try on" has the match's coat and sex, and keeps the seed. | That the changes are made, and all that the other controls, their undo and links do. |
 | Any fur that's painted for a portrait has its cat's hairs and length, in its pose. A framed picture only paints the portrait that it was given. | Which portrait the easel, a thumbnail and "Save portrait" ask for, and when they repaint. |
 | When the browser refuses "Copy link", the only message that's raised is "This browser wouldn't copy the link." | That a copy that's made is reported, and has the right link. No test sees a refusal, since a test's browser never refuses. |
 
@@ -83,7 +85,7 @@ It's all in site/src.
 | Working backward | recipe, sighting |
 | Fur on the skin, with no pose | anatomy, noise, patches, stripes, pelt, loupe |
 | Posing and painting | geometry, pose, brush, fur, face, scene, framing |
-| The state | portrait, link, studio |
+| The state | portrait, link, album, studio |
 | The views | app, stage, easel, thumbnail, choices and the four panels |
 
 A thumbnail is only painted once it's within half a window of being seen.

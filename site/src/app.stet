@@ -28,7 +28,7 @@ view Page() {
           class="ghost icon"
           aria-label="Undo"
           data-tip="Undo"
-          disabled={not studio.history.can_undo()}
+          disabled={not studio.album.history.can_undo()}
           on.click={studio.step_back()}
         >
           <Icon name={icons.undo_2}/>
@@ -37,7 +37,7 @@ view Page() {
           class="ghost icon"
           aria-label="Redo"
           data-tip="Redo"
-          disabled={not studio.history.can_redo()}
+          disabled={not studio.album.history.can_redo()}
           on.click={studio.step_forward()}
         >
           <Icon name={icons.redo_2}/>

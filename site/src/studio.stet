@@ -1,24 +1,55 @@
 // The portrait that's being worked on.
+import browser
 import router
-import extra/undo
+import ./album { Album }
 import ./cat { Cat, Seed, seed_count }
 import ./genes { Genes }
 import ./link { link_to, linked_portrait }
 import ./portrait { Portrait, fitted_name }
 
-pub var portrait = linked_portrait(field => router.query(field) else "")
-pub var history = undo.History<Portrait>.new()
+fn addressed_portrait() -> Portrait { linked_portrait(field => router.query(field) else "") }
 
-// The name isn't in the history, since its field has an undo of its own.
-pub var name = fitted_name(router.query("name") else "")
+fn addressed_name() -> Text { fitted_name(router.query("name") else "") }
 
-pub fn rename(typed: Str) { @name = typed }
+pub var album = Album(addressed_portrait(), addressed_name())
+pub live portrait = @album.draft.portrait
+pub live name = @album.draft.name
+
+pub fn rename(typed: Str) { @album.rename(typed) }
+
+// Which of the album's cats the address is about.
+var addressed_keeps = 0
 
 // The address is the only place where the work is kept.
 task update_address {
-  restart on @portrait, @name
+  restart on @album.draft
 
-  router.replace(link_to(@portrait, @name))
+  write_address(link_to(@portrait, @name), @album.draft.keeps)
+}
+
+// Each cat has its own place in the browser's history, so that one is never written over another.
+action write_address(link: Href, keeps: Int) {
+  queue if running
+
+  before = replace(edit @addressed_keeps, keeps)
+  if keeps < before {
+    // Going back takes a moment. No event comes if the browser has forgotten the earlier place.
+    window.history.back()
+    await race(() => await Window.wait_for(["popstate"]), () => await sleep(3s))
+  }
+
+  if keeps > before { router.step(link) } else { router.replace(link) }
+}
+
+task follow_address {
+  run while not write_address.running
+  restart on router.url
+
+  if router.arrival == :back_forward {
+    dismiss_guest()
+    @album.turn_to(addressed_portrait(), addressed_name())
+    @addressed_keeps = @album.draft.keeps
+  }
 }
 
 // A relative can sit for the portrait without replacing the person's own cat.
@@ -39,15 +70,11 @@ pub fn invite(take relative: Guest) { @guest = relative }
 pub fn dismiss_guest() { @guest = none }
 
 pub fn keep_guest() {
-  change(@shown)
+  @album.keep(@shown, @shown_name)
   dismiss_guest()
 }
 
-pub fn change(take changed: Portrait) {
-  if changed == @portrait { return }
-  @history.record(@portrait)
-  @portrait = changed
-}
+pub fn change(changed: Portrait) { @album.change(changed) }
 
 pub fn set_genes(genes: Genes) {
   change(Portrait { ..@portrait, cat: Cat { ..@portrait.cat, genes } })
@@ -64,10 +91,10 @@ pub fn shuffle() {
 
 pub fn step_back() {
   dismiss_guest()
-  @history.undo(edit @portrait)
+  @album.step(:back)
 }
 
 pub fn step_forward() {
   dismiss_guest()
-  @history.redo(edit @portrait)
+  @album.step(:forward)
 }

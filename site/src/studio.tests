@@ -1,3 +1,4 @@
+import random
 import test_tabs { BrowserTab, css, open_tab }
 import ./helpers { choose, shown_formula, shown_title }
 
@@ -118,16 +119,59 @@ test "Back brings back the first cat even after a reload, and Forward the relati
   expect on_show(tab) == father
 }
 
+test "Undo and Redo go on working after Back and Forward, and only a keep adds a Back step" {
+  set_time_limit(120s)
+  tab = open_tab("/?name=Tofu")
+  tab.visit("/?genes=WW&name=Miso")
+  tab.click("Sleeping")
+  keep_father(tab)
+  tab.click("Sitting")
+  father = tab.address()
+  tab.back()
+  tab.type("Name", "Mimi")
+  tab.forward()
+  expect tab.address() == father and tab.value("Name") == "Miso's father"
+  for _ in 0..3 { tab.click("Undo") }
+  expect tab.name_of(css("#portrait")) == "Solid white shorthair, sitting"
+  expect tab.value("Name") == "Mimi" and tab.is_disabled("Undo")
+  for _ in 0..3 { tab.click("Redo") }
+  expect tab.address() == father
+  tab.back()
+  expect on_show(tab) == ("Solid white shorthair", "7", "Mimi")
+  tab.back()
+  expect on_show(tab) == ("Calico shorthair", "7", "Tofu")
+}
+
+test "Back ends a look at a relative, and goes through each cat that was kept" {
+  set_time_limit(120s)
+  tab = open_tab("/?genes=WW&name=Miso")
+  keep_father(tab)
+  keep_father(tab)
+  expect tab.value("Name") == "Miso's father's father"
+  tab.click("Siblings")
+  for plate in ["Miso's father", "Miso"] {
+    tab.click(css(".kittens > :first-child"))
+    tab.back()
+    expect tab.texts(css(".nameplate")) == [plate] and not tab.is_visible("Keep this one")
+  }
+}
+
 type Move = keep | turn | rename | undo | redo | back | forward | reload
-type Moves = List<Move> where it.size <= 12
 
 // None of the moves changes a seed, so the first cat is the one with seed 7.
 fn is_first_cat(tab: BrowserTab) -> Bool { tab.value("Seed") == "7" }
 
-test "whatever is done after keeping a relative, Back finds my cat as I left her" (moves: Moves) {
+test "whatever is done after keeping a relative, Back finds my cat as I left her" {
   set_time_limit(300s)
+
+  // Each run takes seconds in Chromium, so there are a few long ones.
+  var rng = random.new(each(1..=5))
+  moves = List.filled_by(24, _ => Move.all[rng.below(Move.all.size)])
   tab = open_tab("/?genes=WW&seed=7&name=Miso")
   var her_name: Text = "Miso", her_address = tab.address()
+
+  // Forward can be pressed at least this many times.
+  var ahead = 0
   keep_father(tab)
   for i, move in moves {
     match move {
@@ -140,11 +184,18 @@ test "whatever is done after keeping a relative, Back finds my cat as I left her
       }
       :undo => if tab.is_enabled("Undo") { tab.click("Undo") }
       :redo => if tab.is_enabled("Redo") { tab.click("Redo") }
-      :back => if not is_first_cat(tab) { tab.back() }
-      :forward => tab.forward()
+      :back => if not is_first_cat(tab) {
+        tab.back()
+        ahead += 1
+      }
+      :forward => if ahead > 0 {
+        tab.forward()
+        ahead -= 1
+      }
       :reload => tab.reload()
     }
 
+    if move is :keep | :redo { ahead = 0 }
     expect is_first_cat(tab) == (on_show(tab).2 == her_name)
     if is_first_cat(tab) and move == :back { expect tab.address() == her_address }
     if is_first_cat(tab) { her_address = tab.address() }
