@@ -81,3 +81,9 @@ test "a white cat is told that it carries color, and a spotted one that it carri
     expect open_tab("/?genes={genes}").texts(css(".hiding strong")).has(note)
   }
 }
+
+test "a calico who's tried as a male comes back as a calico, though other switches moved" {
+  tab = open_tab("/")
+  for position in ["XY male", "dd dilute", "XX female"] { tab.click(position) }
+  expect tab.is_checked("Oo patchwork") and shown_title(tab) == "Dilute calico shorthair"
+}
