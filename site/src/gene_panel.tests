@@ -1,5 +1,6 @@
-import test_tabs { css, open_tab }
-import ./helpers { shown_formula, shown_title }
+import random
+import test_tabs { BrowserTab, css, open_tab }
+import ./helpers { choose, shown_formula, shown_title }
 
 with test_tabs
 
@@ -86,4 +87,56 @@ test "a calico who's tried as a male comes back as a calico, though other switch
   tab = open_tab("/")
   for position in ["XY male", "dd dilute", "XX female"] { tab.click(position) }
   expect tab.is_checked("Oo patchwork") and shown_title(tab) == "Dilute calico shorthair"
+}
+
+test "a female has the Orange that she began with, whatever else is pressed" {
+  set_time_limit(120s)
+  orange = each("OO", "Oo", "oo")
+  var rng = random.new(each(1, 2))
+  tab = open_tab("/?genes={orange}")
+  buttons = [
+    "XY male", "XX female", "XY male", "XX female", "Undo", "Undo", "Redo", "Shuffle", "Sleeping",
+    "dd dilute", "Ww white", "ww colored",
+  ]
+
+  for _ in 0..40 {
+    button = buttons[rng.below(buttons.size)]
+    if tab.is_enabled(button) { tab.click(button) }
+    if tab.is_checked("XX female") { expect shown_formula(tab).starts_with(orange) }
+  }
+}
+
+test "once he's no longer that calico, an orange male becomes an orange female" {
+  set_time_limit(120s)
+  tab = open_tab("/")
+  tab.click("XY male")
+  match each("Orange", "Try on", "Try on his own coat", "keep", "Back", "reload") {
+    "Orange" => for position in ["oY no orange", "OY orange"] { tab.click(position) }
+    "Try on" => try_on(tab, "Orange classic tabby and white shorthair")
+    "Try on his own coat" => try_on(tab, "Orange mackerel tabby and white shorthair")
+    "keep" => keep_dilute_twin(tab)
+    "Back" => {
+      keep_dilute_twin(tab)
+      tab.back()
+    }
+    else => tab.reload()
+  }
+
+  tab.click("Genes")
+  expect tab.is_checked("OY orange")
+  tab.click("XX female")
+  expect tab.is_checked("OO orange")
+}
+
+fn try_on(tab: BrowserTab, title: Str) {
+  tab.click("Describe a cat")
+  choose(tab, "Color", "Orange")
+  choose(tab, "White patches", "Less than half")
+  tab.click("Try on {title}")
+}
+
+fn keep_dilute_twin(tab: BrowserTab) {
+  tab.click("Siblings")
+  tab.click(css(".relative", showing: "with dd"))
+  tab.click("Keep this one")
 }
