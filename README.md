@@ -11,6 +11,8 @@ Your cat is kept in the page's address and nowhere else, so bookmark it or copy 
 
 **Keeping a relative.** "Keep this one" makes a relative your cat, under the name on its nameplate. Undo brings back the first cat with its name, and Redo the relative with the name that it last had. Other Undo steps leave the name alone. A keep is also the only change that adds a step for the browser's Back button, which brings back the first cat even after a reload. Undoing a keep goes Back, and redoing it puts that step in again. If Back or Forward reaches a cat that Undo and Redo can't, they start again from that cat.
 
+**The Sex switch.** An Oo female becomes OY as a male, and comes back as Oo, even if other switches have moved meanwhile. Moving Orange, "Try on", changing to another cat or reloading forgets this, and OY then becomes OO. Within one cat's steps, Undo and Redo bring back whatever was remembered at that step.
+
 It's written in Stet, whose pages are experimental, and has only been tried in Chromium. You need Node 22.15 or later, and Chromium for the tests.
 
     stet run --watch    # serves the page
@@ -22,7 +24,6 @@ It's written in Stet, whose pages are experimental, and has only been tried in C
 
 The spec doesn't settle these.
 
-- **Should the Sex switch remember a tortoiseshell?** Oo becomes OY as a male, and then OO as a female, so switching there and back leaves an orange cat. Undo restores her. The page could remember her second X.
 - **Should a damaged link say so?** Genes that can't be read give the first calico, and any that are cut off are a plain black cat's. Either way the address is then rewritten. The page could show a warning.
 
 ## The model
@@ -65,6 +66,7 @@ The other rules:
 | The parents could have had your cat and each of the littermates. | The odds of each kitten, and that there are four. |
 | A twin has another coat, but your cat's seed, its sex and every gene but one. Each coat that one gene's switch can give has just one twin. | That the page shows them all. |
 | In the list of Undo steps, undoing a keep gives the first cat and its name, and redoing it gives the relative with the name that it last had. No step changes the name unless it goes to another cat. | That the buttons take those steps, and all that Back, Forward and a reload do. |
+| A female who's made male and then female again has her own genes, even if one switch other than Orange is moved in between. | Longer runs of presses, and each way of forgetting a tortoiseshell. |
 | A change that a pose button asks for keeps the cat, and one from the seed's controls keeps the genes. One from "Try on" has the match's coat and sex, and keeps the seed. | That the changes are made, and all that the other controls, their undo and links do. |
 | Any fur that's painted for a portrait has its cat's hairs and length, in its pose. A framed picture only paints the portrait that it was given. | Which portrait the easel, a thumbnail and "Save portrait" ask for, and when they repaint. |
 | When the browser refuses "Copy link", the only message that's raised is "This browser wouldn't copy the link." | That a copy that's made is reported, and has the right link. No test sees a refusal, since a test's browser never refuses. |

@@ -152,7 +152,7 @@ view Match(recipe: Recipe) {
     <button
       aria-pressed={@is_worn}
       aria-label="Try on {@title}"
-      on.click={studio.set_genes(@cat.genes)}
+      on.click={studio.try_on(@cat.genes)}
     >
       "Try on"
     </button>

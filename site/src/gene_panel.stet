@@ -29,7 +29,7 @@ pub view GenePanel(genes: Genes) {
             letters={sex.chromosomes}
             meaning={sex.name}
             is_on={genes.sex == sex}
-            on.pick={studio.set_genes(genes.as_sex(sex))}
+            on.pick={studio.set_sex(sex)}
           />
         }
       </div>

@@ -128,6 +128,12 @@ test "once he's no longer that calico, an orange male becomes an orange female" 
   expect tab.is_checked("OO orange")
 }
 
+test "undoing a move of Orange brings back the calico that it forgot" {
+  tab = open_tab("/")
+  for button in ["XY male", "oY no orange", "Undo", "XX female"] { tab.click(button) }
+  expect tab.is_checked("Oo patchwork")
+}
+
 fn try_on(tab: BrowserTab, title: Str) {
   tab.click("Describe a cat")
   choose(tab, "Color", "Orange")

@@ -43,6 +43,10 @@ pub data Portrait {
   frame: Frame = :gilt,
 }
 
+pub fn Portrait.with_genes(self, genes: Genes) -> Portrait {
+  Portrait { ..self, cat: Cat { ..@cat, genes } }
+}
+
 pub const max_typed_name_length = 30
 
 // This leaves room for an ending such as "'s twin with Spsp".

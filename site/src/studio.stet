@@ -3,7 +3,7 @@ import browser
 import router
 import ./album { Album }
 import ./cat { Cat, Seed, seed_count }
-import ./genes { Genes }
+import ./genes { Genes, Sex }
 import ./link { link_to, linked_portrait }
 import ./portrait { Portrait, fitted_name }
 
@@ -76,8 +76,13 @@ pub fn keep_guest() {
 
 pub fn change(changed: Portrait) { @album.change(changed) }
 
-pub fn set_genes(genes: Genes) {
-  change(Portrait { ..@portrait, cat: Cat { ..@portrait.cat, genes } })
+pub fn set_genes(genes: Genes) { change(@portrait.with_genes(genes)) }
+
+pub fn set_sex(sex: Sex) { @album.set_sex(sex) }
+
+pub fn try_on(genes: Genes) {
+  set_genes(genes)
+  @album.forget_tortoiseshell()
 }
 
 pub fn set_seed(seed: Seed) {
