@@ -33,6 +33,20 @@ test "a damaged link keeps what it can" {
   expect tab.texts(css(".nameplate")) == ["x".repeat(50)]
 }
 
+fn notices(tab: BrowserTab) -> List<Text> { tab.texts(css(".notice p")) }
+
+test "a damaged link's notice names the parts that were filled in" {
+  tab = open_tab("/?genes=oY-bb-dd-A&seed=12x&pose=sleeping&eyes=green&backdrop=teal&frame=gilt")
+  expect tab.name_of(css("#portrait")) == "Calico shorthair, sleeping" and tab.value("Seed") == "7"
+  expect notices(tab)
+    == ["This link was incomplete or damaged, so the page filled in the genes and the seed."]
+  tab.visit("/?genes=oY-bb")
+  expect shown_title(tab) == "Solid chocolate shorthair"
+  expect notices(tab) == [
+    "This link was incomplete or damaged, so the page filled in the genes, the seed, the pose, the eyes, the backdrop and the frame.",
+  ]
+}
+
 test "two tabs keep their own cats" {
   (first, second) = (open_tab("/"), open_tab("/"))
   first.click("dd dilute")
