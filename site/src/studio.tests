@@ -1,5 +1,5 @@
 import random
-import test_tabs { BrowserTab, css, open_tab }
+import test_tabs { BrowserTab, css, open_blank_tab, open_tab }
 import ./helpers { choose, shown_formula, shown_title }
 
 with test_tabs
@@ -45,6 +45,60 @@ test "a damaged link's notice names the parts that were filled in" {
   expect notices(tab) == [
     "This link was incomplete or damaged, so the page filled in the genes, the seed, the pose, the eyes, the backdrop and the frame.",
   ]
+}
+
+// No part of this is as it is in the first portrait, or in a plain black cat.
+const whole_link: List<(Text, Text)> = [
+  ("genes", "OY-bb-Dd-Aa-mcmc-Spsp-Ss-Ww-ll"),
+  ("seed", "4321"),
+  ("pose", "sleeping"),
+  ("eyes", "blue"),
+  ("backdrop", "rose"),
+  ("frame", "ebony"),
+]
+
+fn parts_named(tab: BrowserTab) -> List<Text> {
+  words = notices(tab).join("")
+  whole_link.map(part => part.0).filter(field => words.contains("the {field}"))
+}
+
+test "whichever part of a link is lost or garbled, the notice names that part alone" {
+  set_time_limit(120s)
+  (field, value) = each(whole_link)
+  rest = whole_link.filter(part => part.0 != field).map(part => "{part.0}={part.1}").join("&")
+  for damage in ["", "&{field}=", "&{field}={value}x"] {
+    expect parts_named(open_tab("/?{rest}{damage}")) == [field]
+  }
+}
+
+test "wherever a link is cut before its name, the notice names each part that didn't arrive" {
+  set_time_limit(300s)
+  query = whole_link.map(part => "{part.0}={part.1}").join("&")
+  tab = open_blank_tab()
+  for size in "genes".size..=query.size {
+    tab.visit("/?{query[..size]}")
+
+    // The first digits of a seed are a seed too.
+    lost = whole_link.filter(((field, value)) => {
+      not query[..size].contains("{field}={if field == "seed" { value[..1] } else { value[..] }}")
+    })
+
+    expect parts_named(tab) == lost.map(part => part.0)
+  }
+}
+
+test "an address that the page made, or that's about no cat, gets no notice" {
+  set_time_limit(120s)
+  tab = open_tab("/?genes=oY-bb&name=Miso%20%26%20Co")
+  tab.click("Copy link")
+  (_, query) = (tab.copied() else "").cut('?')
+  link = "/?{query else ""}"
+  for address in ["/", "/?from=mail", "/?name=Miso", link, "{link}&from=mail"] {
+    tab.visit(address)
+    expect notices(tab) == []
+  }
+
+  expect on_show(tab) == ("Solid chocolate shorthair", "7", "Miso & Co")
 }
 
 test "two tabs keep their own cats" {
