@@ -13,18 +13,14 @@ Your cat is kept in the page's address and nowhere else, so bookmark it or copy 
 
 **The Sex switch.** An Oo female becomes OY as a male, and comes back as Oo, even if other switches have moved meanwhile. Moving Orange, "Try on", changing to another cat or reloading forgets this, and OY then becomes OO. Within one cat's steps, Undo and Redo bring back whatever was remembered at that step.
 
+**A damaged link.** A link gives nine genes, a seed, a pose, eyes, a backdrop and a frame. If an address has any of these fields, but lacks or garbles some, a notice under the portrait names the parts that were filled in. They're the first calico's, except that where only some genes are named, the rest are a plain black cat's. A gene that's named twice counts as garbled. The notice stays until it's dismissed, or the genes or the seed change. The address is rewritten in full, so a reload ends it too. Unknown fields are ignored. A name that's cut short can't be detected, and nor can a seed that has lost digits.
+
 It's written in Stet, whose pages are experimental, and has only been tried in Chromium. You need Node 22.15 or later, and Chromium for the tests.
 
     stet run --watch    # serves the page
     stet test
     stet prove
     stet release        # writes the site to site/dist
-
-## Questions for the owner
-
-The spec doesn't settle these.
-
-- **Should a damaged link say so?** Genes that can't be read give the first calico, and any that are cut off are a plain black cat's. Either way the address is then rewritten. The page could show a warning.
 
 ## The model
 
@@ -92,4 +88,4 @@ It's all in site/src.
 
 A thumbnail is only painted once it's within half a window of being seen.
 
-The page uses Stet's look, tabs, toasts, tooltips, icons and undo. It leaves out extra/data_table, since the matches are pictures with no columns to sort. The note on the fur isn't a tooltip, since it's about a point on the canvas and not a whole element.
+The page uses Stet's look, tabs, toasts, tooltips, icons and undo. It leaves out extra/data_table, since the matches are pictures with no columns to sort. The note on the fur isn't a tooltip, since it's about a point on the canvas and not a whole element. The notice about a link isn't a toast, since one that stays would cover some controls.

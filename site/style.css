@@ -36,6 +36,8 @@ h2 { font-family: var(--font-heading); font-size: 1.3rem; letter-spacing: 0 }
 .seed, .seed label { display: flex; gap: 6px; align-items: center }
 .tools > .segmented, .seed button { background: var(--rule) }
 .seed input { width: 4.4em; text-align: center }
+.notice { display: flex; gap: 8px; align-items: center; justify-content: space-between }
+.notice button { flex: none }
 .placard { display: grid; gap: 4px; text-align: center }
 .placard h2 { font-size: 1.5rem }
 .placard code { background: none; color: var(--muted-foreground) }

@@ -31,3 +31,26 @@ pub fn linked_portrait(field: fn(Str) -> Text) -> Portrait {
     frame: Frame.from_name(field("frame")) else first.frame,
   }
 }
+
+// The fields that `linked_portrait` has to fill in, wholly or partly. An address that has none of
+// them isn't a link to a cat, so it lacks nothing.
+pub fn filled_in(field: fn(Str) -> Text?) -> List<Text> {
+  checks: List<(Text, Bool)> = [
+    ("genes", names_each_gene(field("genes") else "")),
+    ("seed", parse_seed(field("seed") else "") is not none),
+    ("pose", Pose.from_name(field("pose") else "") is not none),
+    ("eyes", Eyes.from_name(field("eyes") else "") is not none),
+    ("backdrop", Backdrop.from_name(field("backdrop") else "") is not none),
+    ("frame", Frame.from_name(field("frame") else "") is not none),
+  ]
+
+  if checks.all(((name, _)) => field(name) is none) { return [] }
+  checks.filter(((_, is_whole)) => not is_whole).map(((name, _)) => name)
+}
+
+// Each of the nine has to be there just once, in any order.
+fn names_each_gene(written: Str) -> Bool {
+  formula = written.replace("-", " ")
+  genes = Genes.parse(formula) else return false
+  formula.words().list().sorted() == genes.formula().words().list().sorted()
+}

@@ -1,10 +1,21 @@
-test "any portrait's link reads back as the same portrait" (portrait: Portrait) {
-  link = "{link_to(portrait, "")}"
-  var fields = Map<Text, Text>()
-  for pair in link[1..].split('&') {
-    (field, value) = pair.cut('=')
-    fields[field] = value else ""
-  }
+import web
 
+fn fields_of(link: Href) -> Map<Text, Text> { Map.of(web.query_pairs("{link}"), pair => pair) }
+
+test "any portrait's link reads back as the same portrait and name, with nothing filled in" (
+  portrait: Portrait,
+  name: Text,
+) {
+  fields = fields_of(link_to(portrait, name))
   expect linked_portrait(field => fields.get(field) else "") == portrait
+  expect fields.get("name") == name and filled_in(field => fields.get(field)) == []
+}
+
+test names_each_gene {
+  "oY-bb-dd-Aa-mcmc-Spsp-Ss-ww-ll"    => true
+  "ll-ww-Ss-Spsp-mcmc-Aa-dd-bb-oY"    => true
+  "oY-bb-dd-Aa-mcmc-Spsp-Ss-ww"       => false
+  "oY-bb-dd-Aa-mcmc-Spsp-Ss-ww-ww"    => false
+  "oY-bb-dd-Aa-mcmc-Spsp-Ss-ww-ll-LL" => false
+  ""                                  => false
 }

@@ -5,6 +5,7 @@ import ./easel { Easel }
 import ./portrait { Portrait }
 import ./pose { Pose }
 import ./studio
+import ./wording { listed }
 
 pub view Stage(portrait: Portrait) {
   live description = portrait.cat.description()
@@ -22,12 +23,22 @@ pub view Stage(portrait: Portrait) {
         </div>
       }
     </div>
+    if not studio.guessed_fields.is_empty() { <LinkNotice fields={studio.guessed_fields}/> }
     <section class="placard" aria-label="Coat description" aria-live="polite">
       if studio.guest is some(guest) { <small>"Your cat's {guest.relation}"</small> }
       <h2>{@description.title}</h2>
       <p>{@description.detail}</p>
       <code>{portrait.cat.genes.formula()}</code>
     </section>
+  </div>
+}
+
+view LinkNotice(fields: [Text]) {
+  live parts = listed(fields.map(field => "the {field}"))
+
+  <div class="notice alert warning" role="status">
+    <p>"This link was incomplete or damaged, so the page filled in {@parts}."</p>
+    <button class="ghost small" on.click={studio.dismiss_notice()}>"Dismiss"</button>
   </div>
 }
 

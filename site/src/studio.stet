@@ -4,7 +4,7 @@ import router
 import ./album { Album }
 import ./cat { Cat, Seed, seed_count }
 import ./genes { Genes, Sex }
-import ./link { link_to, linked_portrait }
+import ./link { filled_in, link_to, linked_portrait }
 import ./portrait { Portrait, fitted_name }
 
 fn addressed_portrait() -> Portrait { linked_portrait(field => router.query(field) else "") }
@@ -16,6 +16,17 @@ pub live portrait = @album.draft.portrait
 pub live name = @album.draft.name
 
 pub fn rename(typed: Str) { @album.rename(typed) }
+
+// What a damaged link left the page to fill in, for as long as there's a notice about it.
+pub var guessed_fields = filled_in(field => router.query(field))
+
+pub fn dismiss_notice() { @guessed_fields = [] }
+
+task end_notice {
+  opened = @portrait.cat
+  await until @portrait.cat != opened
+  dismiss_notice()
+}
 
 // Which of the album's cats the address is about.
 var addressed_keeps = 0

@@ -1,5 +1,5 @@
 import random
-import test_tabs { BrowserTab, css, open_blank_tab, open_tab }
+import test_tabs { BrowserTab, css, open_blank_tab, open_tab, wait }
 import ./helpers { choose, shown_formula, shown_title }
 
 with test_tabs
@@ -99,6 +99,19 @@ test "an address that the page made, or that's about no cat, gets no notice" {
   }
 
   expect on_show(tab) == ("Solid chocolate shorthair", "7", "Miso & Co")
+}
+
+test "the notice stays until it's dismissed or the cat is changed, and Undo doesn't bring it back" {
+  set_time_limit(120s)
+  tab = open_tab("/?genes=oY-bb")
+  tab.click("Sleeping")
+  tab.set_frame_rate(1)
+  wait(30s)
+  expect notices(tab).size == 1
+  tab.click(each("Dismiss", "dd dilute", "XX female", "Shuffle"))
+  expect notices(tab) == []
+  tab.click("Undo")
+  expect notices(tab) == []
 }
 
 test "two tabs keep their own cats" {
