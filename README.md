@@ -32,9 +32,11 @@ It's written in Stet, whose pages are experimental, and has only been tried in C
 | Tabby, A/a | aa hides the pattern in dark fur. |
 | Stripe shape, Mc/mc | mcmc gives swirls in place of narrow stripes. |
 | Spots, Sp/sp | One Sp breaks the body's stripes into spots. |
-| White patches, S/s | Ss is less than half white, and SS is more than half, in either pose. SS leaves color on the ears, the crown, the base of the tail and three islands on the body. |
+| White patches, S/s | Ss is less than half white, and SS is more than half. |
 | All white, W/w | One W hides everything but the hair's length. |
-| Hair length, L/l | ll is long, with a ruff and a plumed tail. |
+| Hair length, L/l | ll is long. |
+
+An SS cat looks more than half white in either pose. It has color on its ears, its crown, the base of its tail and three islands on its body, which the seed moves. A longhair has a ruff and a plumed tail. These looks are only tested.
 
 Real cats are more complicated. There are no colorpoints, silvers, ticked tabbies, cinnamons or XXY males here, every gene is inherited separately, and eye color is only a choice for the portrait.
 
