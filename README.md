@@ -4,6 +4,7 @@ A web page that grows a cat's coat from nine simplified genes, and paints it hai
 
 - **Genes.** Move a switch, and the fur regrows. The page says which genes hide others, and which traits the cat carries unseen. The seed lays out the patches. To see why the fur has its color, point at it, tap it, or tab to the portrait and use the arrow keys.
 - **Describe a cat.** Answer what you can about a real cat. You get each coat that fits, with the settings that give it, or else the reason why there's none. A pure white cat's white patches count as "None".
+- **Markings.** Paint your own cat's white, dark and orange markings, as far as its genes allow.
 - **Siblings.** Meet a pair of possible parents, their other kittens, and the twins that are one switch away.
 - **Frame it.** Choose a name, eyes, a backdrop and a frame. "Save portrait" downloads a PNG.
 
@@ -13,7 +14,7 @@ Your cat is kept in the page's address and nowhere else, so bookmark it or copy 
 
 **The Sex switch.** An Oo female becomes OY as a male, and comes back as Oo, even if other switches have moved meanwhile. Moving Orange, "Try on", changing to another cat or reloading forgets this, and OY then becomes OO. Within one cat's steps, Undo and Redo bring back whatever was remembered at that step.
 
-**A damaged link.** A link gives nine genes, a seed, a pose, eyes, a backdrop and a frame. If an address has any of these fields, but lacks or garbles some, a notice under the portrait names the parts that were filled in. They're the first calico's, except that where only some genes are named, the rest are a plain black cat's. A gene that's named twice counts as garbled. The notice stays until it's dismissed, or the genes or the seed change. The address is rewritten in full, so a reload ends it too. Unknown fields are ignored. A name that's cut short can't be detected, and nor can a seed that has lost digits.
+**A damaged link.** A link gives nine genes, a seed, a pose, eyes, a backdrop and a frame. If an address has any of these fields, but lacks or garbles some, a notice under the portrait names the parts that were filled in. They're the first calico's, except that where only some genes are named, the rest are a plain black cat's. A gene that's named twice counts as garbled. The notice stays until it's dismissed, or the genes or the seed change, so painting doesn't end it. The address is rewritten in full, so a reload ends it too. Unknown fields are ignored. A name that's cut short can't be detected, and nor can a seed that has lost digits. A marked cat's link begins with `marked=yes` and ends with its markings and their checksum. If those are garbled, cut short or missing, the cat opens with none, and the notice names "the markings".
 
 It's written in Stet, whose pages are experimental, and has only been tried in Chromium. You need Node 22.15 or later, and Chromium for the tests.
 
@@ -39,6 +40,16 @@ It's written in Stet, whose pages are experimental, and has only been tried in C
 An SS cat looks more than half white in either pose. It has color on its ears, its crown, the base of its tail and three islands on its body, which the seed moves. A longhair has a ruff and a plumed tail. These looks are only tested.
 
 Real cats are more complicated. There are no colorpoints, silvers, ticked tabbies, cinnamons or XXY males here, every gene is inherited separately, and eye color is only a choice for the portrait.
+
+## Markings
+
+**Painting.** On the Markings tab, a click, a tap or Enter makes a spot, and a mouse's drag makes a streak that's straight in the pose where it's drawn. A marking has to begin on the cat, and stays on the skin of the body part where it began. Later ones cover earlier ones. A cat can have 60, and each addition, removal or clearing is one Undo step. They belong to the cat, so its twins and its matches wear them, and its parents and littermates don't.
+
+**The genes come first.** A coat with one color of fur shows both dark and orange markings in that color. ss hides white markings, and W hides all. A color that the coat lacks can't be chosen, and if it was chosen already, the first one that the coat has stands in for it. An all-white cat can be painted white, which W then hides.
+
+**The picture has to suit its description.** Each color that's named shows in at least one pose. An SS cat is more than half white in both poses, and an Ss cat is less than half white in at least one. If the markings that aren't hidden suit it all together, they all show. Otherwise they're added oldest first, and any that would stop it suiting is set aside. A marking that's hidden or set aside is kept, and the list says why. If it would both wipe out a color and upset the amount of white, the list names the color. Any other marking counts as showing, even if it's covered or matches the fur round it, and the saved portrait then says "marked by hand".
+
+**How that's measured.** A grid of 80 by 80 points is laid over the full-size portrait, in each pose and at the cat's hair length. Each point has the color of the hair that's painted on top there, before light and shadow, and a tabby's paler ground counts with its stripes. Points that are off the cat, or on its nose, its open eyes or the pink of its ears, are left out. The amount of white is white's share of the rest. A color shows in a pose if it has at least four points, which is about half of a Small spot.
 
 ## The rules that it keeps
 
