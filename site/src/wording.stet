@@ -46,8 +46,9 @@ fn tortoiseshell_name(coat: Coat) -> Text {
 fn detail(coat: Coat) -> Text {
   white = match coat.white {
     :no_patches => ""
-    :little => " White covers less than half, starting at the paws and chest."
-    :much => " White covers more than half, and leaves color mainly on the head, back and tail."
+    :little => " White covers less than half, usually starting at the paws and chest."
+    :much =>
+      " White covers more than half, and usually leaves color mainly on the head, back and tail."
   }
 
   "{coat.length.label} fur, {coloring(coat)}.{white}"

@@ -40,6 +40,8 @@ test "the detail says where the stripes and the white are" {
   expect sentence("Aa") == "Short fur, with narrow stripes of black on a paler ground."
   expect sentence("Oo Aa Spsp") == "Short fur, in patches of black and orange, with spots in both."
   expect sentence("Ss")
-    == "Short fur, black, with no stripes. White covers less than half, starting at the paws and chest."
-  expect sentence("SS").contains("White covers more than half")
+    == "Short fur, black, with no stripes. White covers less than half, usually starting at the paws and chest."
+  expect sentence("SS").ends_with(
+    " White covers more than half, and usually leaves color mainly on the head, back and tail."
+  )
 }
