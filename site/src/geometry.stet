@@ -16,6 +16,13 @@ pub fn Point.length(self) -> F64 { @dot(self).sqrt() }
 
 pub fn Point.distance(self, other: Point) -> F64 { @minus(other).length() }
 
+// How far it is to the nearest point between `from` and `to`, which may be the same.
+pub fn Point.distance_to_line(self, from: Point, to: Point) -> F64 {
+  (line, offset) = (to.minus(from), @minus(from))
+  share = (offset.dot(line) / max(line.dot(line), 0.000001)).clamp(0.0, 1.0)
+  offset.distance(line.times(share))
+}
+
 pub fn Point.unit(self) -> Point { @times(1.0 / max(@length(), 0.000001)) }
 
 pub fn Point.toward(self, other: Point, share: F64) -> Point {

@@ -1,12 +1,27 @@
 import test_tabs { BrowserTab, TestColor, css, wait }
+import ./anatomy { Part }
+import ./cat { Cat }
 import ./genes { Genes }
 import ./geometry { Point }
+import ./marking { Marking, Markings, Nib, Pin }
+import ./patches { Patch }
 import ./pose { scene_size }
 
 // A plain black female, apart from the genes that are named.
 pub fn genes_like(formula: Str) -> Genes {
   Genes.parse(formula) else panic("a test has mistyped its genes")
 }
+
+pub fn marked(formula: Str, markings: Markings) -> Cat {
+  Cat { genes: genes_like(formula), seed: 7, markings }
+}
+
+// A spot at a point of a sitting cat.
+pub fn dab(part: Part, patch: Patch, nib: Nib, x: Int, y: Int) -> Marking {
+  Marking { part, patch, nib, drawn_in: :sitting, from: Pin { x, y }, to: Pin { x, y } }
+}
+
+pub fn fill(part: Part, patch: Patch) -> Marking { dab(part, patch, :whole, 0, 0) }
 
 pub fn shown_title(tab: BrowserTab) -> Text { tab.texts(css(".placard h2")).join("") }
 

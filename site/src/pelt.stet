@@ -4,7 +4,8 @@ import ./cat { Cat, Seed }
 import ./coat { Coat, Dark, Ginger }
 import ./geometry { Point, mix, ramp }
 import ./noise { cell, scatter }
-import ./patches { Patch, patch_at }
+import ./patches { Patch }
+import ./skin { Skin, skin_of }
 import ./stripes { stripe_at }
 
 // Red, green and blue, each from 0 to 255.
@@ -27,7 +28,7 @@ pub data Hair { spot: Spot, patch: Patch, tint: Tint, quirk: F64 }
 pub fn grow(cat: Cat, part: Part, spacing: F64) -> List<Hair> {
   claim not result.is_empty()
   claim every hair in result {
-    hair.spot.part == part and hair.patch == patch_at(cat.coat(), cat.seed, hair.spot)
+    hair.spot.part == part and hair.patch == skin_of(cat).patch(hair.spot)
   }
 
   // The painter reads a hair's tint, and not its patch.
@@ -35,13 +36,13 @@ pub fn grow(cat: Cat, part: Part, spacing: F64) -> List<Hair> {
     identical(hair.tint, tint_at(cat.coat(), cat.seed, hair.spot, hair.patch))
   }
 
-  coat = cat.coat()
+  skin = skin_of(cat)
   (rows, columns) = (max(cell(part.length / spacing), 1), max(cell(part.width / spacing), 1))
   var hairs = List.filled_by(rows * columns, i => {
     (row, column) = (i / columns, i % columns)
     along = 1.0 - (F64(row) + scatter(1, column, row)) / F64(rows)
     across = (F64(column) + scatter(2, column, row)) / F64(columns)
-    hair_at(coat, cat.seed, Spot { part, along, across }, scatter(3, column, row))
+    hair_at(skin, Spot { part, along, across }, scatter(3, column, row))
   })
 
   if part == :head {
@@ -51,9 +52,9 @@ pub fn grow(cat: Cat, part: Part, spacing: F64) -> List<Hair> {
   hairs
 }
 
-fn hair_at(coat: Coat, seed: Seed, spot: Spot, quirk: F64) -> Hair {
-  patch = patch_at(coat, seed, spot)
-  Hair { spot, patch, tint: tint_at(coat, seed, spot, patch), quirk }
+fn hair_at(skin: Skin, spot: Spot, quirk: F64) -> Hair {
+  patch = skin.patch(spot)
+  Hair { spot, patch, tint: tint_at(skin.coat, skin.seed, spot, patch), quirk }
 }
 
 const white_fur = Tint(250, 246, 238)

@@ -4,8 +4,8 @@ import ./brush { fluff_over }
 import ./cat { Cat }
 import ./coat { Length }
 import ./geometry { Joint, Point, Tube }
-import ./patches { patch_at }
 import ./pelt { Hair, grow }
+import ./skin { skin_of }
 
 // A portrait is this many units wide and high, whatever its size in pixels.
 pub const scene_size = 1000.0
@@ -26,7 +26,7 @@ pub fn Pose.dress(self, cat: Cat, spacing: F64) -> List<Layer> {
   }
 
   claim every layer in result {
-    every hair in layer.hairs { hair.patch == patch_at(cat.coat(), cat.seed, hair.spot) }
+    every hair in layer.hairs { hair.patch == skin_of(cat).patch(hair.spot) }
   }
 
   back_to_front(self)

@@ -1,0 +1,76 @@
+// A marking that's painted by hand, and what a coat makes of its color.
+import ./anatomy { Part, Spot }
+import ./coat { Coat }
+import ./geometry { Point, Tube }
+import ./noise { hills }
+import ./patches { Patch }
+import ./pose { Pose }
+
+pub const max_markings = 60
+
+// They're in the order that they were painted.
+pub type Markings = List<Marking> where it.size <= max_markings
+
+// Small is as wide as the nose, and Large as a forepaw.
+pub table Nib | label: Str   | radius: F64? {
+  small       | "Small"      | 19.0
+  large       | "Large"      | 48.0
+  whole       | "Whole part" | none
+}
+
+pub type Coordinate = Int where 0 <= it <= 999
+
+// A point of the picture in whole units, which a link can hold exactly.
+pub data Pin { x: Coordinate, y: Coordinate }
+
+fn Pin.point(self) -> Point { Point(F64(@x), F64(@y)) }
+
+// It's on whichever of its part's skin lies near the line between its pins, when that part is bent
+// as in `drawn_in`. So it's round or straight where it's drawn, and no later pose has a say in it.
+pub data Marking { part: Part, patch: Patch, nib: Nib, drawn_in: Pose, from: Pin, to: Pin }
+
+// The fur that a coat grows under a marking of this color, or none if a gene hides it.
+pub fn grown_as(patch: Patch, coat: Coat) -> Patch? {
+  claim (result is none)
+    == (coat.color == :white or (patch == :white and coat.white == :no_patches))
+  claim if result is some(grown) {
+    coat_has(coat, grown)
+      and (grown == :white) == (patch == :white)
+      and (grown == patch or not coat_has(coat, patch))
+  }
+
+  if coat.color == :white { return none }
+  if coat_has(coat, patch) { return patch }
+  match patch {
+    :white => none
+    :ginger => :dark
+    :dark => :ginger
+  }
+}
+
+// Whether a coat's description names this color.
+pub fn coat_has(coat: Coat, patch: Patch) -> Bool {
+  match patch {
+    :white => coat.color == :white or coat.white != :no_patches
+    :ginger => coat.color.ginger is not none
+    :dark => coat.color.dark is not none
+  }
+}
+
+// A marking with its part's shape, which is too slow to work out for every hair.
+pub data Stencil { marking: Marking, shape: Tube }
+
+pub fn Marking.stencil(self) -> Stencil { Stencil { marking: self, shape: @drawn_in.shape(@part) } }
+
+pub fn Stencil.covers(self, spot: Spot) -> Bool {
+  claim if result { spot.part == @marking.part }
+  claim if @marking.nib == :whole and spot.part == @marking.part { result }
+
+  if spot.part != @marking.part { return false }
+  radius = @marking.nib.radius else return true
+  place = @shape.at(spot.along, spot.across)
+
+  // The edge wavers as a grown patch's does, but in the same way for every seed.
+  waver = 0.2 * hills(5, spot.on_chart(), 20)
+  place.distance_to_line(@marking.from.point(), @marking.to.point()) < radius * (1.0 + waver)
+}
