@@ -49,7 +49,7 @@ Real cats are more complicated. There are no colorpoints, silvers, ticked tabbie
 
 **The picture has to suit its description.** Each color that's named shows in at least one pose. An SS cat is more than half white in both poses, and an Ss cat is less than half white in at least one. If the markings that aren't hidden suit it all together, they all show. Otherwise they're added oldest first, and any that would stop it suiting is set aside. A marking that's hidden or set aside is kept, and the list says why. If it would both wipe out a color and upset the amount of white, the list names the color. Any other marking counts as showing, even if it's covered or matches the fur round it, and the saved portrait then says "marked by hand".
 
-**How that's measured.** A grid of 80 by 80 points is laid over the full-size portrait, in each pose and at the cat's hair length. Each point has the color of the hair that's painted on top there, before light and shadow, and a tabby's paler ground counts with its stripes. Points that are off the cat, or on its nose, its open eyes or the pink of its ears, are left out. The amount of white is white's share of the rest. A color shows in a pose if it has at least four points, which is about half of a Small spot.
+**How that's measured.** A grid of 80 by 80 points is laid over the full-size portrait, in each pose and at the cat's hair length. Each point has the color of the hair that's painted on top there, before light and shadow, and a tabby's paler ground counts with its stripes. The nose, open eyes and the pink of the ears have no color, and the amount of white has to be on the right side of half whether or not they're counted as part of the cat. A color shows in a pose if it has at least four points, which is about half of a Small spot.
 
 ## The rules that it keeps
 

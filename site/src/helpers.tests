@@ -1,3 +1,4 @@
+import random { Rng }
 import test_tabs { BrowserTab, TestColor, css, wait }
 import ./anatomy { Part }
 import ./cat { Cat }
@@ -5,7 +6,7 @@ import ./genes { Genes }
 import ./geometry { Point }
 import ./marking { Marking, Markings, Nib, Pin }
 import ./patches { Patch }
-import ./pose { scene_size }
+import ./pose { Pose, scene_size }
 
 // A plain black female, apart from the genes that are named.
 pub fn genes_like(formula: Str) -> Genes {
@@ -22,6 +23,25 @@ pub fn dab(part: Part, patch: Patch, nib: Nib, x: Int, y: Int) -> Marking {
 }
 
 pub fn fill(part: Part, patch: Patch) -> Marking { dab(part, patch, :whole, 0, 0) }
+
+// Spots, streaks and fills that each begin on their part. Most have one color, as it takes many
+// like that to make a picture stop suiting its description.
+pub fn scribbles(edit rng: Rng, count: Int) -> Markings {
+  favorite = Patch.all[rng.below(3)]
+  List.filled_by(count, _ => {
+    (part, drawn_in) = (Part.all[rng.below(10)], Pose.all[rng.below(2)])
+    start = drawn_in.shape(part).at(rng.float(), rng.float())
+    from = Pin { x: start.x.to_int_clamped(0, 999), y: start.y.to_int_clamped(0, 999) }
+    Marking {
+      part,
+      patch: if rng.chance(0.9) { favorite } else { Patch.all[rng.below(3)] },
+      nib: if rng.chance(0.4) { :whole } else { Nib.all[rng.below(3)] },
+      drawn_in,
+      from,
+      to: if rng.chance(0.5) { from } else { Pin { x: rng.below(1000), y: rng.below(1000) } },
+    }
+  })
+}
 
 pub fn shown_title(tab: BrowserTab) -> Text { tab.texts(css(".placard h2")).join("") }
 

@@ -48,7 +48,7 @@ pub proof fn a_pose_moves_no_patch(cat: Cat, spacing: F64, before: Pose, after: 
 }
 
 // Hairs lie several deep, so even ones that are this faint hide much of what's under them.
-const covering_opacity = 0.2
+pub const covering_opacity = 0.2
 
 // The skin whose fur is seen at a point of the picture.
 pub fn Pose.spot_at(self, point: Point, length: Length = :shorthair) -> Spot? {

@@ -1,0 +1,150 @@
+import random
+import ./anatomy { Part }
+import ./cat { Seed, seed_count }
+import ./coat { coat_of }
+import ./helpers { dab, fill, genes_like, marked, scribbles }
+import ./marking { Markings, max_markings }
+
+fn absences(formula: Str, markings: Markings) -> List<Absence?> {
+  verdicts(marked(formula, markings)).map(verdict => verdict.absence)
+}
+
+fn all_show(formula: Str, markings: Markings) -> Bool {
+  as_shown(marked(formula, markings)).markings == markings
+}
+
+// Whether about this much of the cat would be white, if no marking were set aside. The ticket's
+// figures are rough, and don't say whether the eyes, the nose and the ears count.
+fn is_about(formula: Str, markings: Markings, pose: Pose, percent: Int) -> Bool {
+  skin = skin_of(marked(formula, markings))
+  seen = colors_seen(skin, pose)
+  whole = seen.size + census_of(pose, skin.coat.length).feature_points
+  white = 100 * points(seen, :white)
+  white / whole - 1 <= percent <= white / seen.size + 1
+}
+
+test "an Ss cat can have a white front, but a white back as well needs SS" {
+  front = [Part.head, Part.chest, Part.left_leg, Part.right_leg].map(part => fill(part, :white))
+  expect all_show("oY Ss", front)
+  expect is_about("oY Ss", front, :sitting, 58) and is_about("oY Ss", front, :sleeping, 35)
+  five = front + [fill(:flank, :white)]
+  expect is_about("oY Ss", five, :sitting, 69) and is_about("oY Ss", five, :sleeping, 59)
+  expect absences("oY Ss", five) == [none, none, none, none, :set_aside(:too_much_white)]
+  expect all_show("oY SS", five)
+}
+
+test "an SS cat can have a dark tail, but a dark back as well needs Ss" {
+  three = [fill(:tail, :dark), fill(:flank, :dark), dab(:left_ear, :white, :small, 520, 150)]
+  expect is_about("oY SS", three[..1], :sleeping, 58)
+  expect is_about("oY SS", three[..2], :sleeping, 45)
+  expect absences("oY SS", three) == [none, :set_aside(:too_little_white), none]
+  expect all_show("oY Ss", three)
+}
+
+test "the fill that would cover the last white is set aside, until there's a white locket" {
+  (parts, last_with_white) =
+    each((Part.all.map(part => part), Part.hind_paw), (Part.all.reversed(), Part.head))
+  fills = parts.map(part => fill(part, :dark))
+  expect verdicts(marked("oY Ss", fills)).filter(verdict => verdict.absence is not none)
+    == [Verdict { marking: fill(last_with_white, :dark), absence: :set_aside(:lacks(:white)) }]
+  expect all_show("oY Ss", fills + [dab(:chest, :white, each(:large, :small), 420, 540)])
+}
+
+test "white that's under the pink of an ear, or that no pose shows, isn't white in sight" {
+  fills = Part.all.map(part => fill(part, :dark))
+  unseen = each(dab(:left_ear, :white, :small, 510, 185), dab(:chest, :white, :small, 416, 360))
+  expect not all_show("oY Ss", fills + [unseen])
+}
+
+test "a tortoiseshell keeps some of each of her colors" {
+  (patch, lost) = each((Patch.dark, Patch.ginger), (Patch.ginger, Patch.dark))
+  expect absences("Oo", Part.all.map(part => fill(part, patch))).filter_map(absence => absence)
+    == [:set_aside(:lacks(lost))]
+}
+
+test "ss hides white markings, and W hides all" {
+  three = [fill(:tail, :white), fill(:chest, :ginger), fill(:head, :dark)]
+  expect absences("Oo ss", three) == [:hidden, none, none]
+  expect absences("Oo Ss Ww", three) == [:hidden, :hidden, :hidden]
+}
+
+// The ticket's rule, with each picture looked at afresh.
+fn model_suits(cat: Cat) -> Bool {
+  (coat, skin) = (cat.coat(), skin_of(cat))
+  poses = Pose.all.map(pose => {
+    census = census_of(pose, coat.length)
+    (census.fur.map(spot => skin.patch(spot)), census.feature_points)
+  })
+
+  detail = cat.description().detail.lower_ascii()
+  for (patch, is_named) in [
+    (Patch.white, detail.contains("white")),
+    (Patch.ginger, ["orange", "cream"].any(word => detail.contains(word))),
+    (Patch.dark, ["black", "blue", "chocolate", "lilac"].any(word => detail.contains(word))),
+  ] {
+    if is_named != poses.any(((seen, _)) => seen.count(other => other == patch) >= 4) {
+      return false
+    }
+  }
+
+  white = poses.map(((seen, features)) => {
+    count = F64(seen.count(patch => patch == :white))
+    (count / F64(seen.size + features), count / F64(seen.size))
+  })
+
+  if detail.contains("more than half") { return white.all(((least, _)) => least > 0.5) }
+  not detail.contains("less than half") or white.any(((_, most)) => most < 0.5)
+}
+
+fn model_shown(cat: Cat) -> Markings {
+  unhidden = cat.markings.filter(marking => {
+    cat.genes.all_white == :zero and (marking.patch != :white or cat.genes.white_patches != :zero)
+  })
+
+  if model_suits(Cat { ..cat, markings: unhidden }) { return unhidden }
+  var shown = List<Marking>()
+  for marking in unhidden {
+    if model_suits(Cat { ..cat, markings: shown + [marking] }) { shown.push(marking) }
+  }
+
+  shown
+}
+
+test "whatever is painted, the markings that show are the ticket's, and the picture suits" {
+  set_time_limit(300s)
+  formula = each("oY Ss", "OY SS ll", "Oo", "Oo dd Ss ll", "Oo bb SS", "Aa", "Oo Ss Ww")
+  var rng = random.new(1), set_aside = 0
+  for _ in 0..30 {
+    markings = scribbles(edit rng, 1 + rng.below(max_markings))
+    cat = Cat { genes: genes_like(formula), seed: rng.below(seed_count), markings }
+    expect verdicts(cat).map(verdict => verdict.marking) == markings
+    expect as_shown(cat).markings == model_shown(cat) and model_suits(as_shown(cat))
+    set_aside += verdicts(cat).count(verdict => verdict.absence is some(:set_aside(_)))
+  }
+
+  expect (set_aside > 0) == (formula is not "Aa" | "Oo Ss Ww")
+}
+
+// Setting markings aside only works if the cat under them suits its description. White lies in the
+// same places whatever the other genes are, so the calicos stand for the cats of one color too.
+fn unsuitable_seeds(formula: Str) -> List<Seed> {
+  coat = coat_of(genes_like(formula))
+  List
+    .filled_by(seed_count, i => Seed(i))
+    .filter(seed => sight_of(Skin { coat, seed, stencils: [] }).flaw(coat) is not none)
+}
+
+test "with no markings, every seed suits a tortoiseshell" {
+  set_time_limit(300s)
+  expect unsuitable_seeds(each("Oo", "Oo ll")) == []
+}
+
+test "with no markings, every seed suits a calico" {
+  set_time_limit(300s)
+  expect unsuitable_seeds(each("Oo Ss", "Oo Ss ll")) == []
+}
+
+test "with no markings, every seed suits a mostly white calico" {
+  set_time_limit(300s)
+  expect unsuitable_seeds(each("Oo SS", "Oo SS ll")) == []
+}
