@@ -5,6 +5,8 @@ import ./cat { Cat }
 import ./genes { Genes }
 import ./geometry { Point }
 import ./marking { Marking, Markings, Nib, Pin }
+import ./link { link_to }
+import ./portrait { Portrait }
 import ./patches { Patch }
 import ./pose { Pose, scene_size }
 
@@ -41,6 +43,10 @@ pub fn scribbles(edit rng: Rng, count: Int) -> Markings {
       to: if rng.chance(0.5) { from } else { Pin { x: rng.below(1000), y: rng.below(1000) } },
     }
   })
+}
+
+pub fn address_of(cat: Cat, pose: Pose = :sitting) -> Text {
+  "/{link_to(Portrait { cat, pose }, "")}"
 }
 
 pub fn shown_title(tab: BrowserTab) -> Text { tab.texts(css(".placard h2")).join("") }

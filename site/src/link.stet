@@ -1,13 +1,23 @@
 // A portrait as an address, to bookmark or share.
+import crc { crc32 }
+import ./anatomy { Part }
 import ./cat { Cat, parse_seed }
 import ./genes { Genes }
+import ./marking { Marking, Markings, Nib, Pin }
+import ./patches { Patch }
 import ./portrait { Backdrop, Eyes, Frame, Portrait }
 import ./pose { Pose }
 
 pub fn link_to(portrait: Portrait, name: Str) -> Href {
   Portrait { cat, pose, eyes, backdrop, frame } = portrait
   genes = cat.genes.formula().replace(" ", "-")
-  "?genes={genes}&seed={cat.seed}&pose={pose.name}&eyes={eyes.name}&backdrop={backdrop.name}&frame={frame.name}&name={name}"
+  if cat.markings.is_empty() {
+    return "?genes={genes}&seed={cat.seed}&pose={pose.name}&eyes={eyes.name}&backdrop={backdrop.name}&frame={frame.name}&name={name}"
+  }
+
+  // The markings come last, so that a cut in them costs nothing else. `marked` tells a link that
+  // has lost them all from one that never had any.
+  "?marked=yes&genes={genes}&seed={cat.seed}&pose={pose.name}&eyes={eyes.name}&backdrop={backdrop.name}&frame={frame.name}&name={name}&markings={written_markings(cat.markings)}"
 }
 
 // A field that's missing or damaged is as it is in the first portrait. But `genes` may name only
@@ -24,6 +34,7 @@ pub fn linked_portrait(field: fn(Str) -> Text) -> Portrait {
     cat: Cat {
       genes: genes else first.cat.genes,
       seed: parse_seed(field("seed")) else first.cat.seed,
+      markings: parse_markings(field("markings")) else [],
     },
     pose: Pose.from_name(field("pose")) else first.pose,
     eyes: Eyes.from_name(field("eyes")) else first.eyes,
@@ -35,7 +46,7 @@ pub fn linked_portrait(field: fn(Str) -> Text) -> Portrait {
 // The fields that `linked_portrait` has to fill in, wholly or partly. An address that has none of
 // them isn't a link to a cat, so it lacks nothing.
 pub fn filled_in(field: fn(Str) -> Text?) -> List<Text> {
-  checks: List<(Text, Bool)> = [
+  var checks: List<(Text, Bool)> = [
     ("genes", names_each_gene(field("genes") else "")),
     ("seed", parse_seed(field("seed") else "") is not none),
     ("pose", Pose.from_name(field("pose") else "") is not none),
@@ -44,7 +55,12 @@ pub fn filled_in(field: fn(Str) -> Text?) -> List<Text> {
     ("frame", Frame.from_name(field("frame") else "") is not none),
   ]
 
-  if checks.all(((name, _)) => field(name) is none) { return [] }
+  if field("marked") is not none or field("markings") is not none {
+    checks.push(("markings", parse_markings(field("markings") else "") is not none))
+  } else if checks.all(((name, _)) => field(name) is none) {
+    return []
+  }
+
   checks.filter(((_, is_whole)) => not is_whole).map(((name, _)) => name)
 }
 
@@ -54,3 +70,40 @@ fn names_each_gene(written: Str) -> Bool {
   genes = Genes.parse(formula) else return false
   formula.words().list().sorted() == genes.formula().words().list().sorted()
 }
+
+// Any digits could be a marking, so only the checksum at the end shows that some are wrong or lost.
+fn written_markings(markings: [Marking]) -> Text {
+  digits = markings.map(written_marking).join("-")
+  "{digits}_{crc32(0, digits).hex(8)}"
+}
+
+fn parse_markings(written: Str) -> Markings? {
+  (digits, checksum) = written.cut('_')
+  if checksum != crc32(0, digits).hex(8) { return none }
+  var markings = List<Marking>()
+  for word in digits.split('-') { markings.push(try parse_marking(word)) }
+  Markings.of(markings)
+}
+
+// A digit for each choice, and three for each coordinate. A choice's digit is its place in its
+// type, so reordering one of those would change what old links mean.
+fn written_marking(marking: Marking) -> Text {
+  Marking { part, patch, nib, drawn_in, from, to } = marking
+  pins = [from.x, from.y, to.x, to.y].map(coordinate => coordinate.zero_pad(3)).join("")
+  "{Int(part)}{Int(patch)}{Int(nib)}{Int(drawn_in)}{pins}"
+}
+
+fn parse_marking(word: [u8]) -> Marking? {
+  if word.size != 16 or not word.all(byte => byte.is_digit()) { return none }
+  digits = word.map(byte => Int(byte - '0'))
+  Marking {
+    part: try Part.all.get(digits[0]),
+    patch: try Patch.all.get(digits[1]),
+    nib: try Nib.all.get(digits[2]),
+    drawn_in: try Pose.all.get(digits[3]),
+    from: Pin { x: number(digits[4..7]), y: number(digits[7..10]) },
+    to: Pin { x: number(digits[10..13]), y: number(digits[13..16]) },
+  }
+}
+
+fn number(digits: [Int]) -> Int { 100 * digits[0] + 10 * digits[1] + digits[2] }

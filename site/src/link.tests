@@ -1,4 +1,7 @@
+import random
 import web
+import ./helpers { dab, fill, marked, scribbles }
+import ./marking { max_markings }
 
 fn fields_of(link: Href) -> Map<Text, Text> { Map.of(web.query_pairs("{link}"), pair => pair) }
 
@@ -18,4 +21,65 @@ test names_each_gene {
   "oY-bb-dd-Aa-mcmc-Spsp-Ss-ww-ww"    => false
   "oY-bb-dd-Aa-mcmc-Spsp-Ss-ww-ll-LL" => false
   ""                                  => false
+}
+
+fn opened(query: Str) -> (Portrait, List<Text>) {
+  fields = Map.of(web.query_pairs(query), pair => pair)
+  (linked_portrait(field => fields.get(field) else ""), filled_in(field => fields.get(field)))
+}
+
+fn scribbled(count: Int) -> Portrait {
+  var rng = random.new(1)
+  Portrait {
+    cat: marked("Oo Ss", scribbles(edit rng, count)),
+    backdrop: :midnight,
+    pose: :sleeping,
+  }
+}
+
+test "a link holds 60 markings in under 2,000 characters" {
+  portrait = scribbled(max_markings)
+  link = "{link_to(portrait, "")}"
+  expect link.size < 1200 and opened(link) == (portrait, [])
+}
+
+test "wherever a marked cat's link is cut, it opens with no markings, and they're named" {
+  link = "{link_to(scribbled(3), "Miso")}"
+  for size in "?marked".size..link.size {
+    (portrait, named) = opened(link[..size])
+    expect portrait.cat.markings == [] and named.has("markings")
+    if link[..size].contains("&name") { expect (portrait, named) == (scribbled(0), ["markings"]) }
+  }
+}
+
+test "whichever character of the markings is changed or dropped, they open as none" {
+  (rest, written) = "{link_to(scribbled(3), "")}".cut_text("&markings=")
+  whole = written else ""
+  expect whole.size > 50
+  for i in 0..whole.size {
+    for other in ["", "0", "1", "-", "_", "x", "é"].filter(other => other != whole[i..i + 1]) {
+      expect opened("{rest}&markings={whole[..i]}{other}{whole[i + 1..]}")
+        == (scribbled(0), ["markings"])
+    }
+  }
+}
+
+test "a good checksum doesn't let in a 61st marking, or one that makes no sense" {
+  one = "9010840510840510"
+  digits =
+    each(List.filled(61, one).join("-"), "", "{one}-", "{one}0", "9310{one[4..]}", "é{one[2..]}")
+  expect parse_markings("{digits}_{crc32(0, digits).hex(8)}") is none
+}
+
+test "a bookmark's markings keep their meaning" {
+  streak = Marking {
+    ..dab(:head, :dark, :small, 290, 620),
+    drawn_in: :sleeping,
+    to: Pin { x: 5, y: 999 },
+  }
+
+  expect parse_markings("9010840510840510-0201290620005999-3120000000000000_e1fb9547")
+    == some([dab(:tail, :white, :large, 840, 510), streak, fill(:chest, :ginger)])
+  expect Part.all.map(part => part.name).join(" ")
+    == "head left_ear right_ear chest left_leg right_leg flank haunch hind_paw tail"
 }

@@ -34,12 +34,16 @@ pub view Stage(portrait: Portrait) {
 }
 
 view LinkNotice(fields: [Text]) {
-  live parts = listed(fields.map(field => "the {field}"))
-
   <div class="notice alert warning" role="status">
-    <p>"This link was incomplete or damaged, so the page filled in {@parts}."</p>
+    <p>"This link was incomplete or damaged, so the page {repairs(fields)}."</p>
     <button class="ghost small" on.click={studio.dismiss_notice()}>"Dismiss"</button>
   </div>
+}
+
+fn repairs(fields: [Text]) -> Text {
+  parts = listed(fields.filter(field => field != "markings").map(field => "the {field}"))
+  if not fields.has("markings") { return "filled in {parts}" }
+  "{if parts.is_empty() { "" } else { "filled in {parts}, and " }}left out the markings"
 }
 
 view PosePicker(chosen: Pose) {

@@ -24,7 +24,7 @@ pub fn dismiss_notice() { @guessed_fields = [] }
 
 task end_notice {
   opened = @portrait.cat
-  await until @portrait.cat != opened
+  await until @portrait.cat.genes != opened.genes or @portrait.cat.seed != opened.seed
   dismiss_notice()
 }
 

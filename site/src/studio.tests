@@ -1,6 +1,6 @@
 import random
 import test_tabs { BrowserTab, css, open_blank_tab, open_tab, wait }
-import ./helpers { choose, shown_formula, shown_title }
+import ./helpers { address_of, choose, fill, marked, shown_formula, shown_title }
 
 with test_tabs
 
@@ -112,6 +112,21 @@ test "the notice stays until it's dismissed or the cat is changed, and Undo does
   expect notices(tab) == []
   tab.click("Undo")
   expect notices(tab) == []
+}
+
+test "a link that has lost some of its markings says so, and a whole one keeps them" {
+  set_time_limit(120s)
+  link = address_of(marked("Oo Ss", [fill(:tail, :white), fill(:chest, :dark)]))
+  tab = open_tab(link)
+  tab.click("Copy link")
+  expect notices(tab) == [] and tab.address() == link and (tab.copied() else "").ends_with(link)
+  tab.visit(link[..link.size - 20])
+  expect notices(tab) == ["This link was incomplete or damaged, so the page left out the markings."]
+  expect tab.address() == address_of(marked("Oo Ss", []))
+  tab.visit(link.cut_text("&frame").0)
+  expect notices(tab) == [
+    "This link was incomplete or damaged, so the page filled in the frame, and left out the markings.",
+  ]
 }
 
 test "two tabs keep their own cats" {
