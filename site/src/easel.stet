@@ -9,6 +9,7 @@ import ./loupe { explain }
 import ./portrait { Frame, Portrait }
 import ./pose { scene_size }
 import ./scene { Finish, new_sheet, paint_scene, scene_pen, show }
+import ./verdict { as_shown }
 
 const pixels = Finish.fine.pixels
 const frame_depth = 56.0
@@ -28,6 +29,7 @@ table arrow_heading(key_name: Str) -> Point? {
 
 pub view Easel(portrait: Portrait, name: Str) {
   var pointer: Point? = none
+  live shown_cat = as_shown(portrait.cat)
   live pointed_spot = if @pointer is some(point) {
     portrait.pose.spot_at(point, length: portrait.cat.coat().length)
   } else {
@@ -91,7 +93,7 @@ pub view Easel(portrait: Portrait, name: Str) {
           <p>"Use the arrow keys to point at the fur."</p>
         }
       </div>
-      if @pointed_spot is some(spot) { <p class="loupe">{explain(portrait.cat, spot)}</p> }
+      if @pointed_spot is some(spot) { <p class="loupe">{explain(@shown_cat, spot)}</p> }
       if not name.is_empty() { <p class="nameplate">{name}</p> }
     </div>
   </div>

@@ -5,8 +5,9 @@ import math { tau }
 import ./anatomy { Spot }
 import ./cat { Cat }
 import ./fur { Pen }
-import ./patches { patch_at }
 import ./portrait { Eyes, Portrait }
+import ./skin { skin_of }
+import ./verdict { as_shown }
 
 const liner = "#211615"
 
@@ -95,7 +96,7 @@ fn paint_whiskers(pen: Pen) {
 fn nose_color(cat: Cat) -> Literal {
   coat = cat.coat()
   match (
-    patch_at(coat, cat.seed, Spot { part: :head, along: 0.68, across: 0.5 }),
+    skin_of(as_shown(cat)).patch(Spot { part: :head, along: 0.68, across: 0.5 }),
     coat.color.dark,
   ) {
     (:white, _) => "#eba3a3"

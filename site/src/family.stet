@@ -102,6 +102,8 @@ pub fn family_of(genes: Genes, pairing: Int, litter: Int) -> Family {
   spec parents_shown = Parents { mother: result.mother.genes, father: result.father.genes }
   claim parents_shown.could_have(genes)
   claim every kitten in result.kittens { parents_shown.could_have(kitten.genes) }
+  claim result.mother.markings.is_empty() and result.father.markings.is_empty()
+  claim every kitten in result.kittens { kitten.markings.is_empty() }
 
   var rng = random.new(pairing), litter_rng = random.stream(pairing, litter + 1)
   parents = invent_parents(genes, edit rng)
@@ -120,6 +122,7 @@ pub data Twin { gene: Gene, key cat: Cat }
 pub fn near_twins(cat: Cat) -> List<Twin> {
   claim every twin in result {
     twin.cat.seed == cat.seed
+      and twin.cat.markings == cat.markings
       and twin.cat.coat() != cat.coat()
       and twin.cat.genes.sex == cat.genes.sex
       and every gene: Gene {

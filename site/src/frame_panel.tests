@@ -1,6 +1,10 @@
 import test_tabs { BrowserTab, TestFile, css, open_tab, wait }
 import ./geometry { Point }
-import ./helpers { choose, color_at, let_fur_grow }
+import ./helpers {
+  address_of, first_calico, choose, color_at, color_word, dab, fill, let_fur_grow, marked,
+}
+import ./marking { Markings }
+import ./patches { Patch }
 import ./pose { Pose, scene_size }
 import ./raster { Raster, read_png }
 
@@ -71,6 +75,30 @@ test "the saved picture is the one on the easel" {
     "/?genes=Oo-bb-Aa-mcmc-SS-ll&seed=21&eyes=blue&backdrop=rose&pose={each(Pose.all).name}"
   )
   expect_same_as_easel(read_png(saved(tab).body), tab)
+}
+
+test "a saved picture has the markings that show, and its last line says so" {
+  set_time_limit(300s)
+  plain = read_png(saved(open_tab("/")).body)
+  tab = open_tab(address_of(marked(first_calico, [dab(:tail, :white, :large, 850, 500)])))
+  picture = read_png(saved(tab).body)
+  expect_same_as_easel(picture, tab)
+  expect color_word(plain.at(1164, 780)) == "black" and color_word(picture.at(1164, 780)) == "white"
+  expect changed_lines(plain, picture) == [false, false, true]
+  tab.click("Frame it")
+  expect tab.texts(css(".caption small")) == ["{first_calico} · seed 7 · marked by hand"]
+}
+
+test "a marking that's hidden or set aside leaves a saved picture as it would be without it" {
+  set_time_limit(300s)
+  (formula, earlier, patch) = each(
+    ("Oo ss", Markings([]), Patch.white),
+    ("Oo Ww", Markings([]), Patch.dark),
+    ("oY SS", Markings([fill(:tail, :dark)]), Patch.dark),
+  )
+
+  with_it = saved(open_tab(address_of(marked(formula, earlier + [fill(:flank, patch)]))))
+  expect with_it.body == saved(open_tab(address_of(marked(formula, earlier)))).body
 }
 
 test "a saved caption has a line for the name, one for the coat, and one for the genes and seed" {

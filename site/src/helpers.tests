@@ -49,6 +49,8 @@ pub fn address_of(cat: Cat, pose: Pose = :sitting) -> Text {
   "/{link_to(Portrait { cat, pose }, "")}"
 }
 
+pub const first_calico = "Oo Bb Dd aa Mcmc spsp Ss ww Ll"
+
 pub fn shown_title(tab: BrowserTab) -> Text { tab.texts(css(".placard h2")).join("") }
 
 pub fn shown_formula(tab: BrowserTab) -> Text { tab.texts(css(".placard code")).join("") }

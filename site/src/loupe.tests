@@ -1,6 +1,6 @@
 import ./anatomy { Part }
 import ./genes { Dose }
-import ./helpers { genes_like }
+import ./helpers { fill, genes_like, marked }
 import ./pelt { grow }
 
 fn on_tail(formula: Str) -> Text {
@@ -14,6 +14,19 @@ test "a color is put down to the genes that made it" {
   expect on_tail("OY dd") == "Tail: cream, from OY and dd"
   expect on_tail("bb Dd") == "Tail: chocolate pigment, from bb and Dd"
   expect on_tail("Ww SS") == "Tail: white, since Ww keeps out all pigment"
+}
+
+test "a marking is called one, in the color that it shows in, unless it's hidden" {
+  spot = Spot { part: :tail, along: 0.5, across: 0.5 }
+  notes = ["Oo", "Oo dd", "oo dd", "Ww"].map(
+    formula => explain(marked(formula, [fill(:tail, :ginger)]), spot)
+  )
+  expect notes == [
+    "Tail: orange, a marking painted by hand",
+    "Tail: cream, a marking painted by hand",
+    "Tail: blue-gray, a marking painted by hand",
+    "Tail: white, since Ww keeps out all pigment",
+  ]
 }
 
 test "the tabby gene is named where it makes a hair clearly paler, and not where it does nothing" (

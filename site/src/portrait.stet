@@ -1,9 +1,10 @@
-// All that goes into a picture. Only the cat's genes and seed affect its coat.
+// All that goes into a picture. Only the cat's genes, seed and markings affect its coat.
 import unicode
 import ./cat { Cat }
 import ./genes { Genes }
 import ./pelt { Tint }
 import ./pose { Pose }
+import ./verdict { as_shown }
 
 pub table Eyes | label: Str | inner: Literal | outer: Literal {
   green        | "Green"    | "#d3dc7a"      | "#5c9450"
@@ -66,7 +67,8 @@ pub fn fitted_name(written: Str) -> Text {
 // The three lines under a saved picture, from the largest to the smallest.
 pub fn Portrait.caption(self, name: Str) -> (Text, Text, Text) {
   heading = if name.is_empty() { "Portrait of a Cat" } else { name }
-  (heading, @cat.description().title, "{@cat.genes.formula()} · seed {@cat.seed}")
+  credit = if as_shown(@cat).markings.is_empty() { "" } else { " · marked by hand" }
+  (heading, @cat.description().title, "{@cat.genes.formula()} · seed {@cat.seed}{credit}")
 }
 
 // ASCII's punctuation is dropped, since some of it isn't allowed in a file's name.

@@ -5,6 +5,7 @@ import ./fur { Pen, paint_layer }
 import ./pelt { grow }
 import ./portrait { Backdrop, Portrait }
 import ./pose { scene_size }
+import ./verdict { as_shown }
 
 // A new, clear canvas that isn't on the page, which is drawn on in the scene's units.
 pub fn new_sheet(pixels: Int) -> Pen {
@@ -31,11 +32,11 @@ pub table Finish | pixels: Int | hair_spacing: F64 | pauses: Bool {
 }
 
 pub fn paint_scene(portrait: Portrait, finish: Finish) -> Pen {
-  // The painter only gets this cat's hairs, in this pose and at this coat's length.
+  // The painter only gets this cat's hairs, with the markings that show, in this pose and at this coat's length.
   claim before paint_layer(_, layer, length, _) {
     length == portrait.cat.coat().length
       and identical(layer.shape, portrait.pose.shape(layer.part))
-      and identical(layer.hairs, grow(portrait.cat, layer.part, finish.hair_spacing))
+      and identical(layer.hairs, grow(as_shown(portrait.cat), layer.part, finish.hair_spacing))
   }
 
   (pixels, spacing) = (finish.pixels, finish.hair_spacing)
@@ -43,7 +44,7 @@ pub fn paint_scene(portrait: Portrait, finish: Finish) -> Pen {
   // The control that was pressed gets to move first.
   await sleep(20ms)
   fur = new_sheet(pixels)
-  for layer in portrait.pose.dress(portrait.cat, spacing) {
+  for layer in portrait.pose.dress(as_shown(portrait.cat), spacing) {
     if finish.pauses { await sleep(1ms) }
     paint_layer(fur, layer, portrait.cat.coat().length, spacing)
   }

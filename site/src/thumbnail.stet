@@ -14,7 +14,9 @@ pub view Thumbnail(cat: Cat) {
   // The key leaves out the hidden genes, since they don't change the picture.
   <canvas
     class="thumbnail"
-    key={(cat.coat(), cat.seed, @portrait.pose, @portrait.eyes, @portrait.backdrop)}
+    key={
+      (cat.coat(), cat.seed, copy cat.markings, @portrait.pose, @portrait.eyes, @portrait.backdrop)
+    }
     width={pixels}
     height={pixels}
     aria-hidden="true"

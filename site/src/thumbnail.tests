@@ -1,7 +1,9 @@
 import test_tabs { BrowserTab, TestColor, css, open_tab }
 import ./anatomy { Part }
 import ./geometry { Point }
-import ./helpers { choose, color_at, color_word, let_fur_grow }
+import ./helpers {
+  address_of, first_calico, choose, color_at, color_word, dab, let_fur_grow, marked,
+}
 import ./pose { Pose }
 
 with test_tabs
@@ -48,6 +50,27 @@ test "a father's thumbnail follows his coat, though his seed stays the same" {
   tab = open_tab("/?genes=OO")
   tab.click("oo no orange")
   expect_repainted(tab, "Siblings", ".parents .relative:last-child canvas", ["Undo"])
+}
+
+test "matches and twins wear the cat's markings, under their own genes" {
+  set_time_limit(300s)
+  tab = open_tab(address_of(marked(first_calico, [dab(:tail, :white, :large, 850, 500)])))
+  tab.resize(1280, 1400)
+  tab.click("Siblings")
+  let_fur_grow(tab)
+  twins = tab.texts(css(".twins b"))
+  expect twins[3] == "Twin with dd" and twins[7] == "Twin with ss"
+  expect [4, 8].map(place => tail_tip(tab, ".twins :nth-child({place}) > canvas"))
+    == ["white", "orange"]
+  tab.click("Describe a cat")
+  choose(tab, "Color", "Black or brown")
+  choose(tab, "White patches", "Less than half")
+  let_fur_grow(tab)
+  expect tail_tip(tab, ".recipes li:first-child canvas") == "white"
+}
+
+fn tail_tip(tab: BrowserTab, canvas: Str) -> Text {
+  color_word(color_at(tab, Point(840, 510), canvas: canvas))
 }
 
 // Twenty points in a row, 30 units off one edge of a part. That's four pixels in a thumbnail.

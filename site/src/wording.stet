@@ -1,5 +1,5 @@
 // How a coat is put into words.
-import ./coat { Coat }
+import ./coat { Coat, Dark }
 
 pub data Description { title: Text, detail: Text }
 
@@ -55,7 +55,7 @@ fn detail(coat: Coat) -> Text {
 }
 
 fn coloring(coat: Coat) -> Text {
-  shade = coat.color.dark.map(dark => if dark == :blue { "blue-gray" } else { "{dark.name}" })
+  shade = coat.color.dark.map(dark_name)
   marks = coat.pattern?.marks else return "{shade else "white all over"}, with no stripes"
   match (shade, coat.color.ginger?.name) {
     (some(dark), some(ginger)) => {
@@ -68,7 +68,9 @@ fn coloring(coat: Coat) -> Text {
   }
 }
 
-fn capitalized(words: Str) -> Text { "{words[..1].upper_ascii()}{words[1..]}" }
+pub fn dark_name(dark: Dark) -> Text { if dark == :blue { "blue-gray" } else { "{dark.name}" } }
+
+pub fn capitalized(words: Str) -> Text { "{words[..1].upper_ascii()}{words[1..]}" }
 
 pub fn listed(items: [Text]) -> Text {
   if items.size < 2 { return items.join("") }
