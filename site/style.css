@@ -59,7 +59,7 @@ h2 { font-family: var(--font-heading); font-size: 1.3rem; letter-spacing: 0 }
 /* The genes */
 .gene { display: grid; grid-template-columns: 1fr minmax(210px, 54%); gap: 8px; align-items: center; padding: 4px 0 }
 .gene small { display: block; line-height: 1.25; color: var(--muted-foreground) }
-.gene .hider { display: flex; gap: 5px; align-items: center; color: var(--rust) }
+.gene .hider, .markings .hider { display: flex; gap: 5px; align-items: center; color: var(--rust) }
 .positions { display: flex; padding: 2px; border-radius: 11px; background: var(--wall) }
 .positions .choice { flex: 1; display: flex; flex-direction: column; gap: 0; align-items: center; padding: 3px 0; border-radius: 9px; line-height: 1.15 }
 .positions span { font-size: 0.75rem }
@@ -94,6 +94,20 @@ h2 { font-family: var(--font-heading); font-size: 1.3rem; letter-spacing: 0 }
 .recipes .worn button { background: var(--primary); color: var(--primary-foreground) }
 .needs { display: flex; flex-wrap: wrap; gap: 4px; margin: 5px 0 }
 .needs code { padding: 1px 6px; border-radius: 5px; background: var(--wall) }
+
+/* The markings */
+.painting #portrait { cursor: crosshair }
+.streak { position: absolute; inset: 5.5%; width: 89%; height: 89%; stroke: #fff8ec; stroke-width: 6; stroke-linecap: round; filter: drop-shadow(0 0 1px #1e1612) drop-shadow(0 0 1px #1e1612); pointer-events: none }
+#palette { scroll-margin-bottom: 12px }
+.choice:has(:disabled) { border-style: dashed; background: none; color: var(--muted-foreground) }
+.choice:has(:disabled), .choice :disabled { cursor: not-allowed }
+#palette .swatch, .markings .swatch, .markings svg { flex: none }
+.markings { display: grid; margin: 0; padding: 0; list-style: none }
+.markings li { display: flex; gap: 8px; align-items: center; justify-content: space-between; margin: 0; padding: 5px 0; border-top: 1px solid var(--rule) }
+.markings p, .markings span { display: flex; flex-wrap: wrap; gap: 0 6px; align-items: center }
+.markings b { min-width: 7.2em }
+.markings p small { color: var(--muted-foreground) }
+.markings button { flex: none }
 
 /* The relatives */
 .cats { display: grid; grid-template-columns: repeat(4, minmax(0, 1fr)); gap: 12px; align-items: start }

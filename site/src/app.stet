@@ -5,6 +5,7 @@ import widgets/tooltips
 import ./describe_panel { DescribePanel }
 import ./frame_panel { FramePanel, ShareButtons }
 import ./gene_panel { GenePanel }
+import ./markings_panel { MarkingsPanel }
 import ./sibling_panel { SiblingPanel }
 import ./stage { Stage }
 import ./studio
@@ -12,11 +13,14 @@ import ./studio
 table Tab  | label: Str {
   genes    | "Genes"
   describe | "Describe a cat"
+  markings | "Markings"
   siblings | "Siblings"
   frame    | "Frame it"
 }
 
 view Page() {
+  var tab = Tab.genes
+
   <div class="studio">
     <header>
       <hgroup>
@@ -46,8 +50,8 @@ view Page() {
       </div>
     </header>
     <main>
-      <Stage portrait={studio.shown}/>
-      <Bench/>
+      <Stage portrait={studio.shown} is_painting={@tab == :markings}/>
+      <Bench tab={edit @tab}/>
     </main>
     <footer>
       "These genes are a simplified model. Real cats have many more, and this is no DNA test."
@@ -57,9 +61,7 @@ view Page() {
   </div>
 }
 
-view Bench() {
-  var tab = Tab.genes
-
+view Bench(edit tab: Tab) {
   <div class="bench">
     <tabs.Tabs
       id="bench"
@@ -77,6 +79,7 @@ view Bench() {
       match @tab {
         :genes => <GenePanel genes={studio.portrait.cat.genes}/>
         :describe => <DescribePanel/>
+        :markings => <MarkingsPanel genes={studio.portrait.cat.genes}/>
         :siblings => <SiblingPanel cat={studio.portrait.cat}/>
         :frame => <FramePanel portrait={studio.portrait}/>
       }

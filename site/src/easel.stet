@@ -1,11 +1,13 @@
 // The large portrait, which regrows whenever it changes.
 import browser
 import math { tau }
+import ./cat { Cat }
 import ./face { paint_face }
 import ./framing { paint_frame }
 import ./fur { Pen }
 import ./geometry { Point }
 import ./loupe { explain }
+import ./placing { Gesture }
 import ./portrait { Frame, Portrait }
 import ./pose { scene_size }
 import ./scene { Finish, new_sheet, paint_scene, scene_pen, show }
@@ -27,8 +29,14 @@ table arrow_heading(key_name: Str) -> Point? {
   else         => none
 }
 
-pub view Easel(portrait: Portrait, name: Str) {
+// A mouse that moves no more than this many pixels has clicked, and not dragged.
+const click_slack = 4.0
+
+data Press { start: Point, is_finger: Bool }
+
+pub view Easel(portrait: Portrait, name: Str, is_painting: Bool, on.paint: Gesture) {
   var pointer: Point? = none
+  var press: Press? = none
   live shown_cat = as_shown(portrait.cat)
   live pointed_spot = if @pointer is some(point) {
     portrait.pose.spot_at(point, length: portrait.cat.coat().length)
@@ -36,11 +44,18 @@ pub view Easel(portrait: Portrait, name: Str) {
     none
   }
 
+  // A finger never moves away, so its note goes when the picture changes. But after a marking, the
+  // arrow keys go on from where they were.
+  task stop_pointing {
+    restart on Portrait { ..portrait, cat: Cat { ..portrait.cat, markings: [] } }, is_painting
+
+    @pointer = none
+    @press = none
+  }
+
   task paint {
     restart on portrait
 
-    // A finger never moves away, so its note goes when the picture changes.
-    @pointer = none
     await next_draw()
     pen = scene_pen(document.element("canvas#portrait"))
     scene = await paint_scene(portrait, :fine)
@@ -61,8 +76,30 @@ pub view Easel(portrait: Portrait, name: Str) {
     @pointer = Point(moved.x.clamp(0, scene_size), moved.y.clamp(0, scene_size))
   }
 
-  <div class="easel">
-    <div class="framed">
+  fn paint_at_mark(event: KeyEvent) {
+    point = @pointer else return
+    if is_painting and not event.repeat { on.paint(Gesture { from: point, to: point }) }
+  }
+
+  fn begin_press(event: PointerEvent) {
+    @pointer = scene_point(event)
+    @press = if is_painting and event.button == 0 and not event.ctrl {
+      Press { start: scene_point(event), is_finger: event.touch }
+    } else {
+      none
+    }
+  }
+
+  fn end_press(event: PointerEvent) {
+    Press { start, is_finger } = @press.take() else return
+    end = scene_point(event)
+    is_drag = not is_finger and end.distance(start) > click_slack * scene_size / event.width
+    on.paint(Gesture { from: start, to: if is_drag { end } else { start } })
+  }
+
+  <div class="easel" class.painting={is_painting}>
+    // Only the browser can tell a finger's tap from a touch that scrolls, and a tap clicks.
+    <div class="framed" role="presentation" on.click={end_press(event)}>
       <canvas
         id="frame"
         key={portrait.frame}
@@ -78,21 +115,32 @@ pub view Easel(portrait: Portrait, name: Str) {
         role="img"
         aria-label="{portrait.cat.description().title}, {portrait.pose.name}"
         tabindex="0"
-        on.keydown={steer(event)}
+        on.keydown={if event.key == "Enter" { paint_at_mark(event) } else { steer(event) }}
         on.blur={@pointer = none}
         on.pointermove={@pointer = scene_point(event)}
-        on.pointerdown={@pointer = scene_point(event)}
+        on.pointerdown={begin_press(event)}
+        on.pointerup={if not event.touch { end_press(event) }}
         on.pointerleave={if not event.touch { @pointer = none }}
-        on.pointercancel={@pointer = none}
+        on.pointercancel={
+          @pointer = none
+          @press = none
+        }
       ></canvas>
       <div class="key-guide">
         if @pointer is some(point) {
           percent = point.times(100.0 / scene_size)
           <i class="mark" style.left="{percent.x}%" style.top="{percent.y}%"></i>
+        } else if is_painting {
+          <p>"Use the arrow keys to point at the fur, and Enter to paint."</p>
         } else {
           <p>"Use the arrow keys to point at the fur."</p>
         }
       </div>
+      if @press is some(Press { start, is_finger: false }) and @pointer is some(end) {
+        <svg class="streak" viewBox="0 0 {scene_size} {scene_size}" aria-hidden="true">
+          <line x1={start.x} y1={start.y} x2={end.x} y2={end.y}/>
+        </svg>
+      }
       if @pointed_spot is some(spot) { <p class="loupe">{explain(@shown_cat, spot)}</p> }
       if not name.is_empty() { <p class="nameplate">{name}</p> }
     </div>

@@ -32,7 +32,8 @@ pub table Finish | pixels: Int | hair_spacing: F64 | pauses: Bool {
 }
 
 pub fn paint_scene(portrait: Portrait, finish: Finish) -> Pen {
-  // The painter only gets this cat's hairs, with the markings that show, in this pose and at this coat's length.
+  // The painter only gets this cat's hairs, with the markings that show, in this pose and at this
+  // coat's length.
   claim before paint_layer(_, layer, length, _) {
     length == portrait.cat.coat().length
       and identical(layer.shape, portrait.pose.shape(layer.part))

@@ -2,16 +2,22 @@
 import icons { Icon }
 import ./cat { Seed, parse_seed, seed_count }
 import ./easel { Easel }
+import ./markings_panel
 import ./portrait { Portrait }
 import ./pose { Pose }
 import ./studio
 import ./wording { listed }
 
-pub view Stage(portrait: Portrait) {
+pub view Stage(portrait: Portrait, is_painting: Bool) {
   live description = portrait.cat.description()
 
   <div class="stage">
-    <Easel portrait={portrait} name={studio.shown_name}/>
+    <Easel
+      portrait={portrait}
+      name={studio.shown_name}
+      is_painting={is_painting}
+      on.paint={markings_panel.paint(value)}
+    />
     <div class="tools">
       <PosePicker chosen={portrait.pose}/>
       if studio.guest is none {

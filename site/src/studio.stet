@@ -5,6 +5,7 @@ import ./album { Album }
 import ./cat { Cat, Seed, seed_count }
 import ./genes { Genes, Sex }
 import ./link { filled_in, link_to, linked_portrait }
+import ./marking { Markings }
 import ./portrait { Portrait, fitted_name }
 
 fn addressed_portrait() -> Portrait { linked_portrait(field => router.query(field) else "") }
@@ -98,6 +99,10 @@ pub fn try_on(genes: Genes) {
 
 pub fn set_seed(seed: Seed) {
   change(Portrait { ..@portrait, cat: Cat { ..@portrait.cat, seed } })
+}
+
+pub fn set_markings(markings: Markings) {
+  change(Portrait { ..@portrait, cat: Cat { ..@portrait.cat, markings } })
 }
 
 // This picks any seed but the present one.

@@ -68,7 +68,9 @@ fn coloring(coat: Coat) -> Text {
   }
 }
 
-pub fn dark_name(dark: Dark) -> Text { if dark == :blue { "blue-gray" } else { "{dark.name}" } }
+pub fn dark_name(dark: Dark) -> Text {
+  if dark == :blue { "blue-gray" } else { "{dark.name}" }
+}
 
 pub fn capitalized(words: Str) -> Text { "{words[..1].upper_ascii()}{words[1..]}" }
 

@@ -1,0 +1,315 @@
+import random
+import test_tabs { BrowserTab, TestColor, css, open_tab, wait }
+import ./anatomy { Part }
+import ./geometry { Point }
+import ./helpers {
+  address_of, choose, color_at, color_word, dab, fill, first_calico, let_fur_grow, marked,
+  scribbles, shown_formula, shown_title,
+}
+import ./pose { Pose, scene_size }
+
+with test_tabs
+
+// These are on a sitting cat.
+const tail_tip = Point(850, 500)
+const chest = Point(420, 550)
+const back = Point(600, 560)
+
+fn open_to_paint(address: Str) -> BrowserTab {
+  tab = open_tab(address)
+  tab.set_frame_rate(5)
+  tab.click("Markings")
+  tab
+}
+
+fn on_screen(tab: BrowserTab, point: Point) -> Point {
+  point.times(tab.bounding_box(css("#portrait")).width / scene_size)
+}
+
+fn point_to(tab: BrowserTab, point: Point) {
+  Point { x, y } = on_screen(tab, point)
+  tab.point_at(css("#portrait"), x, y)
+}
+
+fn drag(tab: BrowserTab, from: Point, to: Point) {
+  point_to(tab, from)
+  tab.pointer_down()
+  point_to(tab, to)
+  tab.pointer_up()
+}
+
+fn put(tab: BrowserTab, shade: Str, size: Str, point: Point) {
+  choose(tab, "Color", shade)
+  choose(tab, "Size", size)
+  drag(tab, point, point)
+}
+
+fn listing(tab: BrowserTab) -> List<Text> { tab.texts(css(".markings li > div")) }
+
+fn excuses(tab: BrowserTab) -> List<Text> { tab.texts(css(".markings .hider")) }
+
+fn fur_at(tab: BrowserTab, point: Point) -> Text { color_word(color_at(tab, point)) }
+
+fn switch_to(tab: BrowserTab, position: Str) {
+  tab.click("Genes")
+  tab.click(position)
+  tab.click("Markings")
+}
+
+fn last_line(tab: BrowserTab) -> Text {
+  tab.click("Frame it")
+  line = tab.texts(css(".caption small"))[0]
+  tab.click("Markings")
+  line
+}
+
+// A column of pixels down a sitting cat's chest.
+fn bib(tab: BrowserTab) -> List<TestColor> {
+  let_fur_grow(tab)
+  List.filled_by(24, i => color_at(tab, Point(420, 470.0 + 5.0 * F64(i))))
+}
+
+test "a spot and a streak stay on their own parts, in both poses" {
+  set_time_limit(300s)
+  tab = open_to_paint("/")
+  unmarked = bib(tab)
+  put(tab, "White", "Large", tail_tip)
+  choose(tab, "Color", "Black")
+  choose(tab, "Size", "Small")
+  drag(tab, Point(417, 385), chest)
+  expect listing(tab) == ["Tail White Large spot", "Face Black Small streak"]
+  expect bib(tab) == unmarked and tab.count(css(".toast")) == 0
+  for pose in Pose.all {
+    tab.click(pose.label)
+    let_fur_grow(tab)
+    tip = pose.shape(:tail).at(0.93, 0.5)
+    expect fur_at(tab, tip) == "white"
+    expect fur_at(tab, pose.head.plus(Point(0, 108).rotated(pose.head_tilt))) == "black"
+    point_to(tab, tip)
+    expect tab.texts(css(".loupe")) == ["Tail: white, a marking painted by hand"]
+  }
+
+  expect shown_title(tab) == "Calico shorthair"
+  expect last_line(tab) == "Oo Bb Dd aa Mcmc spsp Ss ww Ll · seed 7 · marked by hand"
+}
+
+fn red_range(colors: [TestColor]) -> Int {
+  reds = colors.map(pixel => pixel.r).sorted()
+  reds[reds.size - 1] - reds[0]
+}
+
+test "the genes decide a marking's shade, and whether it shows, and none of them loses it" {
+  set_time_limit(300s)
+  tab = open_to_paint("/")
+  put(tab, "Orange", "Whole part", chest)
+  put(tab, "White", "Whole part", tail_tip)
+  painted = bib(tab)
+  expect painted.all(pixel => pixel.r > pixel.b + 50) and red_range(painted) > 20
+  expect fur_at(tab, tail_tip) == "white"
+
+  switch_to(tab, "dd dilute")
+  expect tab.texts(css("[aria-label=Color] label")) == ["White", "Blue-gray", "Cream"]
+  expect listing(tab) == ["Chest Cream Whole part", "Tail White Whole part"]
+  expect bib(tab).count(pixel => color_word(pixel) == "cream") > 8
+
+  switch_to(tab, "oo no orange")
+  expect bib(tab).all(pixel => color_word(pixel) == "blue")
+  expect listing(tab)[0] == "Chest Blue-gray Whole part"
+  expect tab.is_disabled("Cream needs Orange (Oo or OO)")
+
+  switch_to(tab, "ss none")
+  let_fur_grow(tab)
+  expect fur_at(tab, tail_tip) == "blue" and excuses(tab) == ["Hidden by White patches (ss)."]
+  expect tab.is_disabled("White needs White patches (Ss or SS)") and tab.is_checked("Blue-gray")
+
+  switch_to(tab, "Ww white")
+  expect bib(tab).all(pixel => color_word(pixel) == "white")
+  expect excuses(tab) == ["Hidden by All white (Ww).", "Hidden by All white (Ww)."]
+  expect last_line(tab).ends_with("seed 7")
+
+  for position in ["Oo patchwork", "Dd full color", "Ss some", "ww colored"] {
+    switch_to(tab, position)
+  }
+
+  expect bib(tab) == painted and fur_at(tab, tail_tip) == "white" and excuses(tab) == []
+}
+
+test "I'm told at once when a new marking doesn't show, and the list says why" {
+  set_time_limit(300s)
+  front = [Part.head, Part.chest, Part.left_leg, Part.right_leg].map(part => fill(part, :white))
+  rest = Part.all.filter(part => part != :flank).map(part => fill(part, :dark))
+  (cat, shade, why) = each(
+    (marked("oY Ss", front), "White", "Set aside, since so much white needs White patches (SS)."),
+    (
+      marked("oY SS", [fill(:tail, :dark)]),
+      "Black",
+      "Set aside, since so much color needs White patches (Ss).",
+    ),
+    (marked("oY Ss", rest), "Black", "Set aside, since it would cover the last white in sight."),
+    (marked("WW", []), "White", "Hidden by All white (WW)."),
+  )
+
+  tab = open_to_paint(address_of(cat))
+  expect excuses(tab) == []
+  put(tab, shade, "Whole part", back)
+  expect excuses(tab) == [why] and listing(tab)[cat.markings.size].ends_with(why)
+  expect tab.has_text(css(".toast"), "That marking is kept, but it doesn't show. {why}")
+}
+
+test "a marking that's set aside isn't in the fur or its note, and returns with the genes it needs" {
+  set_time_limit(300s)
+  five = [Part.head, Part.chest, Part.left_leg, Part.right_leg, Part.flank]
+  tab = open_to_paint(address_of(marked("oY Ss", five.map(part => fill(part, :white)))))
+  for (pose, point) in [(Pose.sleeping, Point(560, 380)), (Pose.sitting, Point(660, 560))] {
+    tab.click(pose.label)
+    let_fur_grow(tab)
+    point_to(tab, point)
+    expect fur_at(tab, point) == "black"
+    expect tab.texts(css(".loupe")) == ["Back and side: black pigment, from BB and DD"]
+  }
+
+  switch_to(tab, "SS lots")
+  point_to(tab, Point(660, 560))
+  expect excuses(tab) == []
+  expect tab.texts(css(".loupe")) == ["Back and side: white, a marking painted by hand"]
+}
+
+test "nothing is painted off the cat, by the right button, from another tab or on a relative" {
+  set_time_limit(120s)
+  tab = open_to_paint("/")
+  drag(tab, Point(100, 100), Point(100, 100))
+  drag(tab, Point(100, 100), chest)
+  point_to(tab, chest)
+  tab.right_click(css("#portrait"))
+  for other in ["Genes", "Describe a cat", "Frame it", "Siblings"] {
+    tab.click(other)
+    drag(tab, chest, chest)
+    tab.press_in(css("#portrait"), "enter")
+  }
+
+  tab.click(css(".relative", showing: "with dd"))
+  drag(tab, chest, chest)
+  tab.click("Markings")
+  expect listing(tab) == [] and tab.is_disabled("Undo") and shown_title(tab) == "Calico shorthair"
+}
+
+test "a shaky click is a spot, and a drag that leaves the picture is a streak" {
+  set_time_limit(120s)
+  tab = open_to_paint("/")
+  drag(tab, chest, chest.plus(Point(4, 4)))
+  drag(tab, back, Point(1500, -200))
+  expect listing(tab) == ["Chest White Large spot", "Back and side White Large streak"]
+}
+
+test "each addition, removal and clearing is one Undo step, and the keys alone can paint" {
+  set_time_limit(120s)
+  tab = open_to_paint("/")
+  tab.press("tab")
+  while not tab.is_focused("White") { tab.press("tab") }
+  for key_name in ["right", "tab", "left"] { tab.press(key_name) }
+  tab.press_in("Save portrait", "tab")
+  expect tab.is_visible("Use the arrow keys to point at the fur, and Enter to paint.")
+  for key_name in ["enter", "left", "enter"] { tab.press(key_name) }
+  expect listing(tab) == ["Chest Black Small spot"]
+
+  // The mark stays where it was, and a held key paints once.
+  let_fur_grow(tab)
+  expect tab.texts(css(".loupe")) == ["Chest: black, a marking painted by hand"]
+  for _ in 0..9 { tab.press("right") }
+  tab.key_down("enter")
+  tab.key_repeat("enter")
+  tab.key_up("enter")
+  put(tab, "White", "Large", tail_tip)
+  three: List<Text> = [
+    "Chest Black Small spot",
+    "Back and side Black Small spot",
+    "Tail White Large spot",
+  ]
+  expect listing(tab) == three
+
+  tab.click("Remove marking 2, Back and side")
+  tab.click("Clear all")
+  expect listing(tab) == [] and tab.is_disabled("Clear all")
+  for left in [[0, 2][..], [0, 1, 2], [0, 1], [0], []] {
+    tab.click("Undo")
+    expect listing(tab) == left.map(i => three[i])
+  }
+
+  expect tab.is_disabled("Undo")
+}
+
+fn picture(tab: BrowserTab) -> List<TestColor> {
+  let_fur_grow(tab)
+  List.filled_by(
+    100,
+    i => color_at(tab, Point(280.0 + 62.0 * F64(i % 10), 400.0 + 52.0 * F64(i / 10))),
+  )
+}
+
+test "a 61st marking is refused, and a link opens the same sixty in the same picture" {
+  set_time_limit(300s)
+  var rng = random.new(2)
+  tab = open_to_paint(address_of(marked(first_calico, scribbles(edit rng, 58))))
+  drag(tab, back, chest)
+  put(tab, "Orange", "Small", chest)
+  sixty = listing(tab)
+  drag(tab, tail_tip, tail_tip)
+  expect tab.has_text(css(".toasts"), "A cat can have 60 markings. Remove one to add another.")
+  expect listing(tab) == sixty and sixty.size == 60
+  tab.click("Undo")
+  expect listing(tab).size == 59
+  tab.click("Redo")
+  tab.click("Copy link")
+  link = tab.copied() else ""
+  expect link.size < 2000
+
+  sent = picture(tab)
+  friend = open_to_paint("/?{link.cut('?').1 else ""}")
+  expect listing(friend) == sixty and picture(friend) == sent and friend.count(css(".notice")) == 0
+}
+
+test "markings survive the Sex switch, a new seed and \"Try on\", and don't end a link's notice" {
+  set_time_limit(120s)
+  tab = open_to_paint("/?genes=Oo-Ss")
+  put(tab, "White", "Large", tail_tip)
+  expect tab.count(css(".notice")) == 1
+  switch_to(tab, "XY male")
+  put(tab, "Orange", "Small", chest)
+  switch_to(tab, "XX female")
+  expect shown_title(tab) == "Calico shorthair"
+  tab.click("Shuffle")
+  tab.click("Describe a cat")
+  tab.click("Try on Solid black shorthair")
+  tab.click("Markings")
+  expect listing(tab)
+    == ["Tail White Large spot Hidden by White patches (ss).", "Chest Black Small spot"]
+}
+
+test "a kept father has no markings, Back restores mine, and a kept twin has them" {
+  set_time_limit(300s)
+  tab = open_to_paint("/")
+  put(tab, "White", "Large", tail_tip)
+  put(tab, "Black", "Small", Point(417, 410))
+  mine = listing(tab)
+  tab.click("Siblings")
+  tab.click(css(".parents .relative:last-child"))
+  tab.click("Keep this one")
+  tab.click("Markings")
+  expect listing(tab) == []
+  tab.click("Undo")
+  expect listing(tab) == mine
+  tab.click("Redo")
+  tab.reload()
+  tab.back()
+  tab.click("Markings")
+  expect listing(tab) == mine and mine.size == 2 and shown_formula(tab) == first_calico
+
+  tab.click("Siblings")
+  tab.click(css(".relative", showing: "with ss"))
+  tab.click("Keep this one")
+  let_fur_grow(tab)
+  expect fur_at(tab, tail_tip) != "white"
+  switch_to(tab, "Ss some")
+  let_fur_grow(tab)
+  expect fur_at(tab, tail_tip) == "white" and listing(tab) == mine
+}
