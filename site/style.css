@@ -134,9 +134,15 @@ h2 { font-family: var(--font-heading); font-size: 1.3rem; letter-spacing: 0 }
   .easel { position: sticky; top: 0; z-index: 2; margin: 0 -12px; padding: 8px 0; background: var(--wall) }
   .framed { width: min(92vw, 38vh); margin: auto }
   .bench { padding: 6px 12px 14px }
+  .bench [role=tablist] { flex-wrap: wrap; gap: 0 6px; justify-content: space-between; max-width: 26rem }
   .question { grid-template-columns: 1fr }
+  .markings b { min-width: 0 }
   .recipes li { grid-template-columns: 84px 1fr; gap: 8px 12px; padding: 8px }
   .recipes button { grid-column: 1 / -1 }
   .cats { grid-template-columns: repeat(auto-fill, minmax(120px, 1fr)) }
   html { scroll-padding-top: 42vh }
+}
+
+@media (max-width: 420px) {
+  .bench [role=tab] { font-size: 0.8rem }
 }

@@ -95,6 +95,7 @@ pub view Easel(portrait: Portrait, name: Str, is_painting: Bool, on.paint: Gestu
     end = scene_point(event)
     is_drag = not is_finger and end.distance(start) > click_slack * scene_size / event.width
     on.paint(Gesture { from: start, to: if is_drag { end } else { start } })
+    if is_finger { @pointer = none }
   }
 
   <div class="easel" class.painting={is_painting}>

@@ -52,6 +52,12 @@ fn remove(index: Int) {
 }
 
 pub view MarkingsPanel(genes: Genes) {
+  // On a phone, the tabs can be at the very bottom of the window.
+  task bring_palette_into_view {
+    await next_draw()
+    Window.scroll_into_view("palette")
+  }
+
   <div class="stack">
     <div id="palette" class="questions">
       <Choices

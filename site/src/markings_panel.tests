@@ -1,5 +1,5 @@
 import random
-import test_tabs { BrowserTab, TestColor, css, open_tab, wait }
+import test_tabs { BrowserTab, TestColor, css, open_blank_tab, open_tab }
 import ./anatomy { Part }
 import ./geometry { Point }
 import ./helpers {
@@ -312,4 +312,51 @@ test "a kept father has no markings, Back restores mine, and a kept twin has the
   switch_to(tab, "Ss some")
   let_fur_grow(tab)
   expect fur_at(tab, tail_tip) == "white" and listing(tab) == mine
+}
+
+fn open_on_phone(address: Str, height: Int) -> BrowserTab {
+  tab = open_blank_tab()
+  tab.add_touch_screen()
+  tab.visit(address)
+  tab.resize(360, height)
+  tab.set_frame_rate(5)
+  tab.tap("Markings")
+  let_fur_grow(tab)
+  tab
+}
+
+test "on a phone, the colors, the sizes and the cat are in view together, and so are all the tabs" {
+  set_time_limit(120s)
+
+  // The second cat has the most to say about its disabled colors.
+  (address, height) = each(("/", 740), ("/?genes=OO-WW", 560))
+  tab = open_on_phone(address, height)
+  cat = tab.bounding_box(css("#portrait"))
+  expect cat.y >= 0.0
+  for box in tab.bounding_boxes(css("#palette label")) {
+    expect box.y >= cat.y + cat.height and box.y + box.height <= F64(height)
+  }
+
+  tabs = tab.bounding_boxes(css("[role=tab]"))
+  expect tabs.all(box => box.y == tabs[0].y)
+    and not tab.overflows_horizontally(css("[role=tablist]"))
+}
+
+test "a finger's tap makes one spot, and its drag scrolls and paints nothing" {
+  set_time_limit(120s)
+  tab = open_on_phone("/", 640)
+  Point { x, y } = on_screen(tab, chest)
+  tab.finger_down(css("#portrait"), x, y)
+  tab.finger_up()
+  expect listing(tab) == ["Chest White Large spot"]
+
+  for (right, up) in [(70.0, 0.0), (0.0, 90.0)] {
+    tab.finger_down(css("#portrait"), x, y)
+    before = tab.bounding_box(css("#palette")).y
+    tab.finger_move(css("#portrait"), x + right, y - up)
+    tab.finger_up()
+    expect (tab.bounding_box(css("#palette")).y < before - 40.0) == (up > 0.0)
+  }
+
+  expect listing(tab).size == 1
 }
