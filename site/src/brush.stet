@@ -42,6 +42,11 @@ pub fn fluff_over(point: Point, part: Part, shape: Tube) -> Spot? {
   top
 }
 
+// Roughly how far from its spot a long hair's color is seen, since its root is under other hairs.
+pub fn overhang(spot: Spot, shape: Tube) -> Point {
+  lie(spot, shape.rib(spot.along), :longhair).times(0.45)
+}
+
 // From the root of an average hair to its tip.
 fn lie(spot: Spot, rib: Rib, length: Length) -> Point {
   flare = if length == :longhair { fluff(spot) } else { 0.0 }

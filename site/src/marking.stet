@@ -29,6 +29,9 @@ fn Pin.point(self) -> Point { Point(F64(@x), F64(@y)) }
 // as in `drawn_in`. So it's round or straight where it's drawn, and no later pose has a say in it.
 pub data Marking { part: Part, patch: Patch, nib: Nib, drawn_in: Pose, from: Pin, to: Pin }
 
+// A spot in long fur has its pins a little way apart too.
+pub fn Marking.is_streak(self) -> Bool { @from.point().distance(@to.point()) > 20.0 }
+
 // The fur that a coat grows under a marking of this color, or none if a gene hides it.
 pub fn grown_as(patch: Patch, coat: Coat) -> Patch? {
   claim (result is none)

@@ -129,5 +129,5 @@ view Row(genes: Genes, verdict: Verdict, index: Int) {
 
 fn form(marking: Marking) -> Text {
   if marking.nib == :whole { return marking.nib.label }
-  "{marking.nib.label} {if marking.from == marking.to { "spot" } else { "streak" }}"
+  "{marking.nib.label} {if marking.is_streak() { "streak" } else { "spot" }}"
 }

@@ -93,6 +93,25 @@ test "a spot and a streak stay on their own parts, in both poses" {
   expect last_line(tab) == "Oo Bb Dd aa Mcmc spsp Ss ww Ll · seed 7 · marked by hand"
 }
 
+test "a Small spot is seen where it's put, in long fur as in short" {
+  set_time_limit(300s)
+  tab = open_to_paint(address_of(marked("oY Ss {each("LL", "ll")}", [fill(:chest, :dark)])))
+  points = [
+    chest,
+    Point(650, 600),
+    Point(670, 760),
+    Point(872, 700),
+    Point(400, 240),
+    Point(280, 340),
+  ]
+  for point in points { put(tab, "White", "Small", point) }
+  let_fur_grow(tab)
+  for point in points {
+    around = List.filled_by(25, i => point.plus(Point(F64(i % 5 - 2), F64(i / 5 - 2)).times(4)))
+    expect around.count(near => color_at(tab, near).r > 150) > 12
+  }
+}
+
 fn red_range(colors: [TestColor]) -> Int {
   reds = colors.map(pixel => pixel.r).sorted()
   reds[reds.size - 1] - reds[0]

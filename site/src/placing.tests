@@ -26,6 +26,8 @@ test "wherever a spot is put, the fur that's pointed at there wears it" {
     point = Point(16.0 + 33.0 * F64(i % 30), 16.0 + 33.0 * F64(i / 30))
     spot = pose.spot_at(point, length: length) else continue
     marking = Gesture { from: point, to: point }.marking(pose, length, :white, :small)
-    expect marking is some(made) and skin_of(marked("Ss", [made])).painted(spot) == :white
+    expect marking is some(made)
+      and not made.is_streak()
+      and skin_of(marked("Ss", [made])).painted(spot) == :white
   }
 }
