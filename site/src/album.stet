@@ -30,6 +30,7 @@ pub fn Album.change(edit self, portrait: Portrait) {
 
 pub fn Album.set_sex(edit self, sex: Sex) {
   claim @draft.genes().sex == sex
+  claim @draft.portrait.cat.markings == old @draft.portrait.cat.markings
 
   genes = @draft.genes()
   if sex == genes.sex { return }

@@ -67,6 +67,7 @@ const rib_gaps = 60
 // A smooth shape, in which a place is named by how far along and how far across it is, each from
 // 0 to 1. The ribs are evenly spaced, so that stripes stay even however the tube is bent.
 pub type Tube { pub readonly ribs: List<Rib>, pub readonly length: F64 }
+  claim @ribs.size == rib_gaps + 1
 
 pub fn Tube.new(joints: [Joint]) -> Tube {
   require joints.size >= 2

@@ -66,6 +66,7 @@ pub data Stencil { marking: Marking, shape: Tube }
 pub fn Marking.stencil(self) -> Stencil { Stencil { marking: self, shape: @drawn_in.shape(@part) } }
 
 pub fn Stencil.covers(self, spot: Spot) -> Bool {
+  claim never panics
   claim if result { spot.part == @marking.part }
   claim if @marking.nib == :whole and spot.part == @marking.part { result }
 

@@ -29,6 +29,15 @@ live color = if @lacking.has(@picked) {
 live rows = verdicts(studio.portrait.cat)
 
 pub fn paint(gesture: Gesture) {
+  // Painting adds one marking after the others, and changes nothing else about the cat.
+  claim before studio.change(changed) {
+    (before, after) = (studio.portrait.cat, changed.cat)
+    after.genes == before.genes
+      and after.seed == before.seed
+      and after.markings.size == before.markings.size + 1
+      and after.markings[..before.markings.size] == before.markings
+  }
+
   cat = studio.portrait.cat
   marking = gesture.marking(studio.portrait.pose, cat.coat().length, @color, @nib) else return
   markings = Markings.of(cat.markings + [marking]) else {

@@ -68,7 +68,10 @@ view PosePicker(chosen: Pose) {
 }
 
 view SeedPicker(seed: Seed) {
-  claim before studio.change(changed) { changed.cat.genes == studio.portrait.cat.genes }
+  claim before studio.change(changed) {
+    changed.cat.genes == studio.portrait.cat.genes
+      and changed.cat.markings == studio.portrait.cat.markings
+  }
 
   var typed = "{seed}"
   live typed_seed = parse_seed(@typed)

@@ -88,7 +88,11 @@ pub fn keep_guest() {
 
 pub fn change(changed: Portrait) { @album.change(changed) }
 
-pub fn set_genes(genes: Genes) { change(@portrait.with_genes(genes)) }
+pub fn set_genes(genes: Genes) {
+  claim before change(changed) { changed.cat.markings == @portrait.cat.markings }
+
+  change(@portrait.with_genes(genes))
+}
 
 pub fn set_sex(sex: Sex) { @album.set_sex(sex) }
 
