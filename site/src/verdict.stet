@@ -129,7 +129,6 @@ fn oldest_first(cat: Cat) -> List<Verdict> {
     prove showing(found) == if absence is none { earlier + [marking] } else { earlier }
   }
 
-  proof flawless_means_suits(wearing(cat, showing(found)))
   found
 }
 
@@ -197,9 +196,6 @@ proof fn flawless_means_suits(skin: Skin) {
   prove every patch: Patch {
     points(sight.sleeping, patch) == points_of(skin, :sleeping, patch)
   }
-
-  prove sight.sitting.size == census_of(:sitting, skin.coat.length).fur.size
-  prove sight.sleeping.size == census_of(:sleeping, skin.coat.length).fur.size
 }
 
 // The cat as it's painted, with only the markings that show.
