@@ -1,6 +1,7 @@
 import test_tabs { TestColor, css, open_tab }
 import ./geometry { Point }
-import ./helpers { choose, color_at, let_fur_grow }
+import ./anatomy { Part }
+import ./helpers { address_of, choose, color_at, fill, let_fur_grow, marked }
 
 with test_tabs
 
@@ -60,4 +61,14 @@ test "a sleeping cat shuts its eyes and keeps its nose, in a thumbnail too" {
       expect nose == TestColor { r: 223, g: 138, b: 124, a: 255 }
     }
   }
+}
+
+test "the nose follows a marking on the face, unless that's set aside" {
+  set_time_limit(120s)
+  others = Part.all.filter(part => part != :head).map(part => fill(part, :dark))
+  (earlier, is_pink) = each((others[..0], false), (others[..], true))
+  tab = open_tab(address_of(marked("oY Ss", earlier + [fill(:head, :dark)])))
+  let_fur_grow(tab)
+  nose = Pose.sitting.head.plus(Point(2, 48).rotated(Pose.sitting.head_tilt))
+  expect (color_at(tab, nose).r > 200) == is_pink
 }

@@ -2,7 +2,7 @@ import test_tabs { BrowserTab, TestColor, css, open_tab }
 import ./anatomy { Part }
 import ./geometry { Point }
 import ./helpers {
-  address_of, first_calico, choose, color_at, color_word, dab, let_fur_grow, marked,
+  address_of, first_calico, choose, color_at, color_word, dab, fill, let_fur_grow, marked,
 }
 import ./pose { Pose }
 
@@ -67,6 +67,16 @@ test "matches and twins wear the cat's markings, under their own genes" {
   choose(tab, "White patches", "Less than half")
   let_fur_grow(tab)
   expect tail_tip(tab, ".recipes li:first-child canvas") == "white"
+}
+
+test "a match's thumbnail follows the markings, which Undo and Redo can change while it's on show" {
+  set_time_limit(300s)
+  tab = open_tab(address_of(marked(first_calico, [fill(:chest, :ginger)])))
+  tab.click("Describe a cat")
+  choose(tab, "Color", "Black and orange")
+  tab.click("Markings")
+  tab.click("Clear all")
+  expect_repainted(tab, "Describe a cat", ".recipes li:first-child canvas", ["Undo", "Redo"])
 }
 
 fn tail_tip(tab: BrowserTab, canvas: Str) -> Text {
