@@ -37,13 +37,13 @@ It's written in Stet, whose pages are experimental, and has only been tried in C
 | All white, W/w | One W hides everything but the hair's length. |
 | Hair length, L/l | ll is long. |
 
-An SS cat looks more than half white in either pose. It has color on its ears, its crown, the base of its tail and three islands on its body, which the seed moves. A longhair has a ruff and a plumed tail. These looks are only tested.
+An SS cat looks more than half white in either pose. Without markings, it has color on its ears, its crown, the base of its tail and three islands on its body, which the seed moves. A longhair has a ruff and a plumed tail. These looks are only tested.
 
 Real cats are more complicated. There are no colorpoints, silvers, ticked tabbies, cinnamons or XXY males here, every gene is inherited separately, and eye color is only a choice for the portrait.
 
 ## Markings
 
-**Painting.** On the Markings tab, a click, a tap or Enter makes a spot, and a mouse's drag makes a streak that's straight in the pose where it's drawn. A marking has to begin on the cat, and stays on the skin of the body part where it began. Later ones cover earlier ones. A cat can have 60, and each addition, removal or clearing is one Undo step. They belong to the cat, so its twins and its matches wear them, and its parents and littermates don't.
+**Painting.** On the Markings tab, a click, a tap or Enter makes a spot, and a mouse's drag makes a streak that's straight in the pose where it's drawn. A marking has to begin on the cat, and stays on the skin of the body part where it began. Later ones cover earlier ones, and the nose takes the color of the fur round it. A cat can have 60, and each addition, removal or clearing is one Undo step. They belong to the cat, so its twins and its matches wear them, and its parents and littermates don't.
 
 **The genes come first.** A coat with one color of fur shows both dark and orange markings in that color. ss hides white markings, and W hides all. A color that the coat lacks can't be chosen, and if it was chosen already, the first one that the coat has stands in for it. An all-white cat can be painted white, which W then hides.
 
@@ -64,6 +64,15 @@ A proof here is about calls that return. None says that the page can't panic, or
 3. **Changing the pose never moves a patch to another body part.**
    - Proved: both poses have every body part, with the very same hairs, each on its own part's shape. Each part has at least one hair. A hair is tinted for the patch that it grows in, so it's white in a white one, and has no stripe in a solid dark one.
    - Only tested: the tints of orange and tabby fur, that the hairs cover a part, that each shape is in its part's place and the right way round, and the painting, by reading patches and stripes back from both poses.
+4. **Whatever is painted, the picture has just the colors and the amount of white that its description allows.**
+   - Proved: no marking grows a color that the coat lacks. If a cat suits its description without markings, by the measure above, it still does with the ones that show. If the unhidden markings suit it all together, they all show. Every marking is listed, and is called hidden just when ss or W hides it. Markings don't change the description.
+   - Only tested: that a cat without markings suits its description, for all 10,000 seeds of a tortoiseshell and of both kinds of calico, at both lengths. That the measure agrees with the canvas, to within 3 points in 100 for four heavily marked cats. Which markings are set aside and why, against a plain model and the page's words.
+5. **A marking stays where it's put.**
+   - Proved: a marking is on the part where it began, covers the earlier ones, and changes no patch beyond its own edge or on another part. Rule 3's proofs count the markings in.
+   - Only tested: its size and shape, that it's seen under the pointer, and that it's the same in a link and in the saved portrait. So is what a damaged link does.
+6. **No switch or seed loses a marking.**
+   - Proved: the change that's asked for by setting the genes or the sex, by the seed's controls, by a pose button or by "Try on" keeps the markings. Painting keeps the others, the genes and the seed. Twins have your cat's markings, and parents and littermates have none.
+   - Only tested: that the controls make those changes, and "Remove", "Clear all", the limit of 60, Undo and Back.
 
 The other rules:
 
@@ -77,14 +86,14 @@ The other rules:
 | In the list of Undo steps, undoing a keep gives the first cat and its name, and redoing it gives the relative with the name that it last had. No step changes the name unless it goes to another cat. | That the buttons take those steps, and all that Back, Forward and a reload do. |
 | A female who's made male and then female again has her own genes, even if one switch other than Orange is moved in between. | Longer runs of presses, and each way of forgetting a tortoiseshell. |
 | A change that a pose button asks for keeps the cat, and one from the seed's controls keeps the genes. One from "Try on" has the match's coat and sex, and keeps the seed. | That the changes are made, and all that the other controls, their undo and links do. |
-| Any fur that's painted for a portrait has its cat's hairs and length, in its pose. A framed picture only paints the portrait that it was given. | Which portrait the easel, a thumbnail and "Save portrait" ask for, and when they repaint. |
+| Any fur that's painted for a portrait has its cat's hairs and length, with the markings that show, in its pose. A framed picture only paints the portrait that it was given. | Which portrait the easel, a thumbnail and "Save portrait" ask for, and when they repaint. |
 | When the browser refuses "Copy link", the only message that's raised is "This browser wouldn't copy the link." | That a copy that's made is reported, and has the right link. No test sees a refusal, since a test's browser never refuses. |
 
-The last three rows rely on Stet's experimental model of how a page runs.
+The last three rows, and rule 6's proofs about controls, rely on Stet's experimental model of how a page runs.
 
 Page tests read pixels back from the canvases for the fur's colors, a longhair's outline, the eyes, the backdrop and the frame. They also decode a saved PNG, and compare a grid of its pixels with the easel's. For its caption, they check that each line is dark on the pale mat, and which lines change with the name, the coat and the seed. The letters' shapes, the message for a failed save, and whether it all looks like a cat have no test. The swatches beside the answers are checked by their rules in style.css, since a test can't read pixels outside a canvas.
 
-The range of a seed, a male's single orange copy and that a match's coat is possible are in their types. They're checked at run time wherever they aren't proved.
+The range of a seed, the limit of 60 markings, a male's single orange copy and that a match's coat is possible are in their types. They're checked at run time wherever they aren't proved.
 
 ## The code
 
@@ -94,11 +103,14 @@ It's all in site/src.
 |-|-|
 | The genetics | genes, coat, wording, cat, hiding, family |
 | Working backward | recipe, sighting |
-| Fur on the skin, with no pose | anatomy, noise, patches, stripes, pelt, loupe |
+| Fur on the skin, with no pose | anatomy, noise, patches, skin, stripes, pelt, loupe |
+| Markings | marking, placing, census, verdict, palette |
 | Posing and painting | geometry, pose, brush, fur, face, scene, framing |
 | The state | portrait, link, album, studio |
-| The views | app, stage, easel, thumbnail, choices and the four panels |
+| The views | app, stage, easel, thumbnail, choices and the five panels |
+
+The build works out which hair is on top at each point of the measuring grid, so that the page doesn't have to. That takes a few seconds, and Stet prints four notes that those constants are slow.
 
 A thumbnail is only painted once it's within half a window of being seen.
 
-The page uses Stet's look, tabs, toasts, tooltips, icons and undo. It leaves out extra/data_table, since the matches are pictures with no columns to sort. The note on the fur isn't a tooltip, since it's about a point on the canvas and not a whole element. The notice about a link isn't a toast, since one that stays would cover some controls.
+The page uses Stet's look, tabs, toasts, tooltips, icons and undo. It leaves out extra/data_table, since the matches are pictures with no columns to sort, and the markings are a plain list whose order is fixed. The note on the fur isn't a tooltip, since it's about a point on the canvas and not a whole element. The notice about a link isn't a toast, since one that stays would cover some controls.
