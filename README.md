@@ -51,6 +51,16 @@ Real cats are more complicated. There are no colorpoints, silvers, ticked tabbie
 
 **How that's measured.** A grid of 80 by 80 points is laid over the full-size portrait, in each pose and at the cat's hair length. Each point has the color of the hair that's painted on top there, before light and shadow, and a tabby's paler ground counts with its stripes. The nose, open eyes and the pink of the ears have no color, and the amount of white has to be on the right side of half whether or not they're counted as part of the cat. A color shows in a pose if it has at least four points, which is about half of a Small spot.
 
+## Turning around
+
+"Turn around" puts the cat's head on the right and its tail on the left, in either pose, and each press is one Undo step. The direction belongs to the portrait, as the pose does, so thumbnails and relatives share it. The room, the frame, the z's and the caption aren't reversed.
+
+**A turned cat isn't a mirror image,** since that would move a patch from its left ear to its right. Its outline and its shading are mirrored, but it still looks out at you, so its left ear, its left foreleg and the left of its face and chest stay on your right. The model has only one side, one haunch and one hind paw, so those and the tail look the same from either side.
+
+**Markings.** Turning brings a little fur into sight and hides some, chiefly on a sleeper's chest and forelegs. A turned cat shows the same markings as an unturned one, unless its own two pictures then wouldn't suit its description. In that case those markings are added oldest first again, and any that doesn't suit is set aside until the cat turns back. The caption is always the unturned cat's.
+
+**Links.** A turned cat's link has `direction=right` before its genes, so a cut can't lose just that. A link with no direction opens unturned, with no notice. One whose direction is garbled opens unturned too, and the notice names "the direction".
+
 ## The rules that it keeps
 
 A proof here is about calls that return. None says that the page can't panic, or what a view or the canvas shows.
