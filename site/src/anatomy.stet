@@ -2,7 +2,7 @@
 import ./geometry { Joint, Point, Tube, ramp }
 
 // Each part's skin is a rectangle on one flat chart, beside the parts that it joins, so that a
-// patch can run from one to the next. Every pose shows the cat's front and its left side.
+// patch can run from one to the next. Every pose shows the cat's front and one side.
 pub table Part | label: Str      | left: F64 | top: F64 | width: F64 | length: F64 {
   head         | "Face"          | -166      | -260     | 332        | 260
   left_ear     | "Left ear"      | 50        | -370     | 124        | 150

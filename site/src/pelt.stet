@@ -2,6 +2,7 @@
 import ./anatomy { Part, Spot, nose }
 import ./cat { Cat, Seed }
 import ./coat { Coat, Dark, Ginger }
+import ./facing { Facing }
 import ./geometry { Point, mix, ramp }
 import ./noise { cell, scatter }
 import ./patches { Patch }
@@ -24,16 +25,18 @@ fn byte(level: F64) -> Int { level.to_int_clamped(0, 255) }
 // `quirk`, from 0 to 1, makes a hair lie and shine a little differently from its neighbors.
 pub data Hair { spot: Spot, patch: Patch, tint: Tint, quirk: F64 }
 
-// One part's hairs, about `spacing` apart. Each comes after the ones that its tip lies over.
-pub fn grow(cat: Cat, part: Part, spacing: F64) -> List<Hair> {
+// The hairs on one part's shape, about `spacing` apart. Each comes after the ones that its tip lies
+// over. They lie in the same places whichever way the cat faces, which only decides whose fur it
+// is.
+pub fn grow(cat: Cat, part: Part, spacing: F64, facing: Facing = :left) -> List<Hair> {
   claim not result.is_empty()
   claim every hair in result {
-    hair.spot.part == part and hair.patch == skin_of(cat).patch(hair.spot)
+    hair.spot.part == part and hair.patch == skin_of(cat).patch(facing.spot(hair.spot))
   }
 
   // The painter reads a hair's tint, and not its patch.
   claim every hair in result {
-    identical(hair.tint, tint_at(cat.coat(), cat.seed, hair.spot, hair.patch))
+    identical(hair.tint, tint_at(cat.coat(), cat.seed, facing.spot(hair.spot), hair.patch))
   }
 
   skin = skin_of(cat)
@@ -42,7 +45,7 @@ pub fn grow(cat: Cat, part: Part, spacing: F64) -> List<Hair> {
     (row, column) = (i / columns, i % columns)
     along = 1.0 - (F64(row) + scatter(1, column, row)) / F64(rows)
     across = (F64(column) + scatter(2, column, row)) / F64(columns)
-    hair_at(skin, Spot { part, along, across }, scatter(3, column, row))
+    hair_at(skin, Spot { part, along, across }, facing, scatter(3, column, row))
   })
 
   if part == :head {
@@ -52,9 +55,10 @@ pub fn grow(cat: Cat, part: Part, spacing: F64) -> List<Hair> {
   hairs
 }
 
-fn hair_at(skin: Skin, spot: Spot, quirk: F64) -> Hair {
-  patch = skin.patch(spot)
-  Hair { spot, patch, tint: tint_at(skin.coat, skin.seed, spot, patch), quirk }
+fn hair_at(skin: Skin, spot: Spot, facing: Facing, quirk: F64) -> Hair {
+  root = facing.spot(spot)
+  patch = skin.patch(root)
+  Hair { spot, patch, tint: tint_at(skin.coat, skin.seed, root, patch), quirk }
 }
 
 const white_fur = Tint(250, 246, 238)

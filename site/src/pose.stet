@@ -3,6 +3,7 @@ import ./anatomy { Part, Spot, skull_joints }
 import ./brush { fluff_over }
 import ./cat { Cat }
 import ./coat { Length }
+import ./facing { Facing }
 import ./geometry { Joint, Point, Tube }
 import ./pelt { Hair, grow }
 import ./skin { skin_of }
@@ -16,33 +17,45 @@ pub table Pose | label: Str | head: Point     | head_tilt: F64 | ground: F64 {
   sleeping     | "Sleeping" | Point(288, 554) | -0.2           | 745
 }
 
-// One body part as it's drawn, with its hairs on it.
+// One body part's shape, with the hairs that are drawn on it. A turned cat's are mirrored
+// afterward.
 pub data Layer { part: Part, shape: Tube, hairs: List<Hair> }
 
-pub fn Pose.dress(self, cat: Cat, spacing: F64) -> List<Layer> {
+pub fn Pose.dress(self, cat: Cat, spacing: F64, facing: Facing = :left) -> List<Layer> {
   // No part is bald, and each wears this cat's patches.
   claim every part: Part {
-    any layer in result { layer.part == part and not layer.hairs.is_empty() }
+    any layer in result {
+      facing.part(layer.part) == part and not layer.hairs.is_empty()
+    }
   }
 
   claim every layer in result {
-    every hair in layer.hairs { hair.patch == skin_of(cat).patch(hair.spot) }
+    every hair in layer.hairs { hair.patch == skin_of(cat).patch(facing.spot(hair.spot)) }
   }
 
-  back_to_front(self)
-    .map(part => Layer { part, shape: @shape(part), hairs: grow(cat, part, spacing) })
+  back_to_front(self).map(part => Layer {
+    part,
+    shape: @shape(part),
+    hairs: grow(cat, part, spacing, facing: facing),
+  })
 }
 
-pub proof fn a_pose_moves_no_patch(cat: Cat, spacing: F64, before: Pose, after: Pose) {
+pub proof fn a_pose_moves_no_patch(
+  cat: Cat,
+  spacing: F64,
+  facing: Facing,
+  before: Pose,
+  after: Pose,
+) {
   // Each part is there in the other pose too, with the very same hairs.
-  claim every layer in before.dress(cat, spacing) {
-    any other in after.dress(cat, spacing) {
+  claim every layer in before.dress(cat, spacing, facing: facing) {
+    any other in after.dress(cat, spacing, facing: facing) {
       other.part == layer.part and identical(other.hairs, layer.hairs)
     }
   }
 
   // No hair is laid on the shape of another part.
-  claim every layer in after.dress(cat, spacing) {
+  claim every layer in after.dress(cat, spacing, facing: facing) {
     every hair in layer.hairs { identical(layer.shape, after.shape(hair.spot.part)) }
   }
 }
@@ -51,7 +64,16 @@ pub proof fn a_pose_moves_no_patch(cat: Cat, spacing: F64, before: Pose, after: 
 pub const covering_opacity = 0.2
 
 // The skin whose fur is seen at a point of the picture.
-pub fn Pose.spot_at(self, point: Point, length: Length = :shorthair) -> Spot? {
+pub fn Pose.spot_at(
+  self,
+  point: Point,
+  length: Length = :shorthair,
+  facing: Facing = :left,
+) -> Spot? {
+  facing.spot(try @place_at(facing.point(point), length))
+}
+
+fn Pose.place_at(self, point: Point, length: Length) -> Spot? {
   for part in back_to_front(self).reversed() {
     shape = @shape(part)
     if length == :longhair and fluff_over(point, part, shape) is some(spot) { return spot }
