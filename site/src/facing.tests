@@ -1,6 +1,7 @@
 import ./cat { Cat }
 import ./helpers { dab, fill, first_calico, marked }
 import ./patches { Patch }
+import ./placing { Gesture }
 import ./pose { Pose }
 
 test "a turned cat has its tail on the left, and still has its left ear and paw on the viewer's right" {
@@ -49,6 +50,18 @@ test "a spot on the left of the face, the chest, an ear or a paw stays on the vi
     spot = white_places(marked("Ss", dark + [dab(part, :white, :small, x, y)]), :sitting, facing)
     whole = white_places(marked("Ss", dark + [fill(part, :white)]), :sitting, facing)
     expect middle(spot).x > middle(whole).x + 10.0
+  }
+}
+
+test "a streak on a turned cat is where it's dragged, and is on the same paw once the cat turns back" {
+  (from, to) = (Point(830, 700), Point(790, 715))
+  streak = Gesture { from, to }.marking(:sleeping, :shorthair, :white, :small, facing: :right)
+  cat = marked("Ss", Part.all.map(part => fill(part, :dark)) + [streak else panic("it missed")])
+  seen = white_places(cat, :sleeping, :right)
+  expect seen.all(place => place.distance_to_line(from, to) < 23.0)
+  expect [from, to].all(end => seen.any(place => place.distance(end) < 8.0))
+  for pose in Pose.all {
+    expect pose.spot_at(middle(white_places(cat, pose, :left)))?.part == :left_leg
   }
 }
 

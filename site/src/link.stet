@@ -2,6 +2,7 @@
 import crc { crc32 }
 import ./anatomy { Part }
 import ./cat { Cat, parse_seed }
+import ./facing { Facing }
 import ./genes { Genes }
 import ./marking { Marking, Markings, Nib, Pin }
 import ./patches { Patch }
@@ -86,11 +87,12 @@ fn parse_markings(written: Str) -> Markings? {
 }
 
 // A digit for each choice, and three for each coordinate. A choice's digit is its place in its
-// type, so reordering one of those would change what old links mean.
+// type, so reordering one of those would change what old links mean. The pose shares its digit with
+// the direction, so that a marking from before cats could turn reads as drawn on an unturned one.
 fn written_marking(marking: Marking) -> Text {
-  Marking { part, patch, nib, drawn_in, from, to } = marking
+  Marking { part, patch, nib, drawn_in, drawn_facing, from, to } = marking
   pins = [from.x, from.y, to.x, to.y].map(coordinate => coordinate.zero_pad(3)).join("")
-  "{Int(part)}{Int(patch)}{Int(nib)}{Int(drawn_in)}{pins}"
+  "{Int(part)}{Int(patch)}{Int(nib)}{Int(drawn_in) + 2 * Int(drawn_facing)}{pins}"
 }
 
 fn parse_marking(word: [u8]) -> Marking? {
@@ -100,7 +102,8 @@ fn parse_marking(word: [u8]) -> Marking? {
     part: try Part.all.get(digits[0]),
     patch: try Patch.all.get(digits[1]),
     nib: try Nib.all.get(digits[2]),
-    drawn_in: try Pose.all.get(digits[3]),
+    drawn_in: try Pose.all.get(digits[3] % 2),
+    drawn_facing: try Facing.all.get(digits[3] / 2),
     from: Pin { x: number(digits[4..7]), y: number(digits[7..10]) },
     to: Pin { x: number(digits[10..13]), y: number(digits[13..16]) },
   }

@@ -66,8 +66,15 @@ test "whichever character of the markings is changed or dropped, they open as no
 
 test "a good checksum doesn't let in a 61st marking, or one that makes no sense" {
   one = "9010840510840510"
-  digits =
-    each(List.filled(61, one).join("-"), "", "{one}-", "{one}0", "9310{one[4..]}", "é{one[2..]}")
+  digits = each(
+    List.filled(61, one).join("-"),
+    "",
+    "{one}-",
+    "{one}0",
+    "9310{one[4..]}",
+    "9014{one[4..]}",
+    "é{one[2..]}",
+  )
   expect parse_markings("{digits}_{crc32(0, digits).hex(8)}") is none
 }
 
@@ -82,4 +89,10 @@ test "a bookmark's markings keep their meaning" {
     == some([dab(:tail, :white, :large, 840, 510), streak, fill(:chest, :ginger)])
   expect Part.all.map(part => part.name).join(" ")
     == "head left_ear right_ear chest left_leg right_leg flank haunch hind_paw tail"
+}
+
+test "a marking that was drawn on a turned cat says so in its pose's digit" {
+  turned = Marking { ..dab(:left_ear, :white, :small, 280, 165), drawn_facing: :right }
+  expect [turned, Marking { ..turned, drawn_in: :sleeping }].map(written_marking)
+    == ["1002280165280165", "1003280165280165"]
 }

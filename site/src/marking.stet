@@ -1,6 +1,7 @@
 // A marking that's painted by hand, and what a coat makes of its color.
 import ./anatomy { Part, Spot }
 import ./coat { Coat }
+import ./facing { Facing }
 import ./geometry { Point, Tube }
 import ./noise { hills }
 import ./patches { Patch }
@@ -20,14 +21,15 @@ pub table Nib | label: Str   | radius: F64? {
 
 pub type Coordinate = Int where 0 <= it <= 999
 
-// A point of the picture in whole units, which a link can hold exactly.
+// A point of an unturned picture in whole units, which a link can hold exactly.
 pub data Pin { x: Coordinate, y: Coordinate }
 
 fn Pin.point(self) -> Point { Point(F64(@x), F64(@y)) }
 
 // It's on whichever of its part's skin lies near the line between its pins, when that part is bent
-// as in `drawn_in`. So it's round or straight where it's drawn, and no later pose has a say in it.
-pub data Marking { part: Part, patch: Patch, nib: Nib, drawn_in: Pose, from: Pin, to: Pin }
+// as in `drawn_in` and `drawn_facing`. So it's round or straight where it's drawn, and no later pose
+// or turn has a say in it.
+pub data Marking { part: Part, patch: Patch, nib: Nib, drawn_in: Pose, drawn_facing: Facing = :left, from: Pin, to: Pin }
 
 // A spot in long fur has its pins a little way apart too.
 pub fn Marking.is_streak(self) -> Bool { @from.point().distance(@to.point()) > 20.0 }
@@ -60,10 +62,10 @@ pub fn coat_has(coat: Coat, patch: Patch) -> Bool {
   }
 }
 
-// A marking with its part's shape, which is too slow to work out for every hair.
+// A marking with the shape that it was drawn on, which is too slow to work out for every hair.
 pub data Stencil { marking: Marking, shape: Tube }
 
-pub fn Marking.stencil(self) -> Stencil { Stencil { marking: self, shape: @drawn_in.shape(@part) } }
+pub fn Marking.stencil(self) -> Stencil { Stencil { marking: self, shape: @drawn_in.shape(@drawn_facing.part(@part)) } }
 
 pub fn Stencil.covers(self, spot: Spot) -> Bool {
   claim never panics
@@ -72,7 +74,8 @@ pub fn Stencil.covers(self, spot: Spot) -> Bool {
 
   if spot.part != @marking.part { return false }
   radius = @marking.nib.radius else return true
-  place = @shape.at(spot.along, spot.across)
+  Spot { along, across, .. } = @marking.drawn_facing.spot(spot)
+  place = @shape.at(along, across)
 
   // The edge wavers as a grown patch's does, but in the same way for every seed.
   waver = 0.2 * hills(5, spot.on_chart(), 20)

@@ -2,6 +2,7 @@
 import ./anatomy { Part }
 import ./brush { overhang }
 import ./coat { Length }
+import ./facing { Facing }
 import ./geometry { Point }
 import ./marking { Marking, Nib, Pin }
 import ./patches { Patch }
@@ -10,14 +11,22 @@ import ./pose { Pose }
 // A drag across the picture. A spot's ends are the same.
 pub data Gesture { from: Point, to: Point }
 
-pub fn Gesture.marking(self, pose: Pose, length: Length, patch: Patch, nib: Nib) -> Marking? {
+pub fn Gesture.marking(
+  self,
+  pose: Pose,
+  length: Length,
+  patch: Patch,
+  nib: Nib,
+  facing: Facing = :left,
+) -> Marking? {
   // Nothing is painted off the cat, and a marking is on the part where it began.
-  claim result?.part == pose.spot_at(@from, length: length)?.part
+  claim result?.part == pose.spot_at(@from, length: length, facing: facing)?.part
 
-  part = (try pose.spot_at(@from, length: length)).part
-  from = skin_under(@from, part, pose, length, first_setback)
-  to = cut_at_edge(from, skin_under(@to, part, pose, length, last_setback))
-  Marking { part, patch, nib, drawn_in: pose, from: pin(from), to: pin(to) }
+  part = (try pose.spot_at(@from, length: length, facing: facing)).part
+  drawn_on = facing.part(part)
+  from = skin_under(facing.point(@from), drawn_on, pose, length, first_setback)
+  to = cut_at_edge(from, skin_under(facing.point(@to), drawn_on, pose, length, last_setback))
+  Marking { part, patch, nib, drawn_in: pose, drawn_facing: facing, from: pin(from), to: pin(to) }
 }
 
 // Long fur grows from skin that's some way from where it's seen. So a marking begins that far back,

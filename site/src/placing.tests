@@ -21,11 +21,12 @@ test "a drag that leaves the picture keeps its heading" {
 
 test "wherever a spot is put, the fur that's pointed at there wears it" {
   set_time_limit(120s)
-  (pose, length) = (each(Pose.all), each(Length.all))
+  (pose, length, facing) = (each(Pose.all), each(Length.all), each(Facing.all))
   for i in 0..900 {
     point = Point(16.0 + 33.0 * F64(i % 30), 16.0 + 33.0 * F64(i / 30))
-    spot = pose.spot_at(point, length: length) else continue
-    marking = Gesture { from: point, to: point }.marking(pose, length, :white, :small)
+    spot = pose.spot_at(point, length: length, facing: facing) else continue
+    marking =
+      Gesture { from: point, to: point }.marking(pose, length, :white, :small, facing: facing)
     expect marking is some(made)
       and not made.is_streak()
       and skin_of(marked("Ss", [made])).painted(spot) == :white
