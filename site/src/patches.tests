@@ -1,6 +1,7 @@
 import ./anatomy { Part }
 import ./cat { Cat }
 import ./coat { Length, coat_of }
+import ./facing { Facing }
 import ./geometry { Point }
 import ./helpers { genes_like }
 import ./pose { Pose }
@@ -43,10 +44,10 @@ test "every seed gives a tortoiseshell or a calico both of her colors" {
 }
 
 // The skin whose fur shows at each point of a grid over the picture.
-fn spots_in_view(pose: Pose, length: Length) -> List<Spot> {
+fn spots_in_view(pose: Pose, length: Length, facing: Facing = :left) -> List<Spot> {
   List
     .filled_by(2500, i => Point(10.0 + 20.0 * F64(i % 50), 10.0 + 20.0 * F64(i / 50)))
-    .filter_map(point => pose.spot_at(point, length: length))
+    .filter_map(point => pose.spot_at(point, length: length, facing: facing))
 }
 
 test "every seed shows a calico's three colors, and as much white as her description says" {
@@ -64,7 +65,7 @@ test "every seed shows a calico's three colors, and as much white as her descrip
   )
 
   coat = coat_of(genes_like(formula))
-  spots = spots_in_view(pose, coat.length)
+  spots = spots_in_view(pose, coat.length, facing: each(Facing.all))
   wrong = seeds_without(seed => {
     seen = spots.map(spot => patch_at(coat, seed, spot))
     least < share_of(seen, :white) < most and Patch.all.all(patch => share_of(seen, patch) > 0.01)

@@ -17,7 +17,7 @@ fn all_show(formula: Str, markings: Markings) -> Bool {
 // figures are rough, and don't say whether the eyes, the nose and the ears count.
 fn is_about(formula: Str, markings: Markings, pose: Pose, percent: Int) -> Bool {
   skin = skin_of(marked(formula, markings))
-  seen = colors_seen(skin, pose)
+  seen = colors_seen(skin, pose, :left)
   whole = seen.size + census_of(pose, skin.coat.length).feature_points
   white = 100 * points(seen, :white)
   white / whole - 1 <= percent <= white / seen.size + 1
@@ -68,12 +68,32 @@ test "ss hides white markings, and W hides all" {
   expect absences("Oo Ss Ww", three) == [:hidden, :hidden, :hidden]
 }
 
+fn turned_absences(formula: Str, markings: Markings) -> List<Absence?> {
+  verdicts(marked(formula, markings), facing: :right).map(verdict => verdict.absence)
+}
+
+// A sleeper's right foreleg is mostly under its left, and it's the other way round once it's
+// turned.
+test "a marking is set aside while the cat is turned, if it would then be less than half white" {
+  two = [fill(:right_leg, :dark), fill(:flank, :dark)]
+  expect absences("oY SS", two) == [none, none]
+  expect turned_absences("oY SS", two) == [none, :set_aside(:too_little_white)]
+  expect turned_absences("oY Ss", two) == [none, none]
+}
+
+test "turning doesn't bring back a marking that's set aside or hidden" {
+  two = [fill(:left_leg, :dark), fill(:flank, :dark)]
+  expect model_suits(marked("oY SS", two), :right)
+  expect turned_absences("oY SS", two) == [none, :set_aside(:too_little_white)]
+  expect turned_absences("oY SS Ww", two) == [:hidden, :hidden]
+}
+
 // The ticket's rule, with each picture looked at afresh.
-fn model_suits(cat: Cat) -> Bool {
+fn model_suits(cat: Cat, facing: Facing) -> Bool {
   (coat, skin) = (cat.coat(), skin_of(cat))
   poses = Pose.all.map(pose => {
     census = census_of(pose, coat.length)
-    (census.fur.map(spot => skin.patch(spot)), census.feature_points)
+    (census.fur.map(spot => skin.patch(facing.spot(spot))), census.feature_points)
   })
 
   detail = cat.description().detail.lower_ascii()
@@ -96,15 +116,15 @@ fn model_suits(cat: Cat) -> Bool {
   not detail.contains("less than half") or white.any(((_, most)) => most < 0.5)
 }
 
-fn model_shown(cat: Cat) -> Markings {
+fn model_shown(cat: Cat, facing: Facing) -> Markings {
   unhidden = cat.markings.filter(marking => {
     cat.genes.all_white == :zero and (marking.patch != :white or cat.genes.white_patches != :zero)
   })
 
-  if model_suits(Cat { ..cat, markings: unhidden }) { return unhidden }
+  if model_suits(Cat { ..cat, markings: unhidden }, facing) { return unhidden }
   var shown = List<Marking>()
   for marking in unhidden {
-    if model_suits(Cat { ..cat, markings: shown + [marking] }) { shown.push(marking) }
+    if model_suits(Cat { ..cat, markings: shown + [marking] }, facing) { shown.push(marking) }
   }
 
   shown
@@ -118,7 +138,9 @@ test "whatever is painted, the markings that show are the ticket's, and the pict
     markings = scribbles(edit rng, 1 + rng.below(max_markings))
     cat = Cat { genes: genes_like(formula), seed: rng.below(seed_count), markings }
     expect verdicts(cat).map(verdict => verdict.marking) == markings
-    expect as_shown(cat).markings == model_shown(cat) and model_suits(as_shown(cat))
+    expect as_shown(cat).markings == model_shown(cat, :left) and model_suits(as_shown(cat), :left)
+    turned = as_shown(cat, facing: :right)
+    expect turned.markings == model_shown(as_shown(cat), :right) and model_suits(turned, :right)
     set_aside += verdicts(cat).count(verdict => verdict.absence is some(:set_aside(_)))
   }
 
@@ -131,7 +153,11 @@ fn unsuitable_seeds(formula: Str) -> List<Seed> {
   coat = coat_of(genes_like(formula))
   List
     .filled_by(seed_count, i => Seed(i))
-    .filter(seed => sight_of(Skin { coat, seed, stencils: [] }).flaw(coat) is not none)
+    .filter(
+      seed => Facing.all.any(
+        facing => sight_of(Skin { coat, seed, stencils: [] }, facing).flaw(coat) is not none
+      )
+    )
 }
 
 test "with no markings, every seed suits a tortoiseshell" {
