@@ -1,5 +1,6 @@
 // A portrait as an address, to bookmark or share.
 import crc { crc32 }
+import web
 import ./anatomy { Part }
 import ./cat { Cat, parse_seed }
 import ./facing { Facing }
@@ -10,15 +11,21 @@ import ./portrait { Backdrop, Eyes, Frame, Portrait }
 import ./pose { Pose }
 
 pub fn link_to(portrait: Portrait, name: Str) -> Href {
-  Portrait { cat, pose, eyes, backdrop, frame } = portrait
+  link = link_with_direction(portrait, name)
+  if portrait.facing == :left { web.with_query_param(link, "direction", none) } else { link }
+}
+
+// The direction comes early. A link may do without one, so a cut that lost it would go unnoticed.
+fn link_with_direction(portrait: Portrait, name: Str) -> Href {
+  Portrait { cat, pose, facing, eyes, backdrop, frame } = portrait
   genes = cat.genes.formula().replace(" ", "-")
   if cat.markings.is_empty() {
-    return "?genes={genes}&seed={cat.seed}&pose={pose.name}&eyes={eyes.name}&backdrop={backdrop.name}&frame={frame.name}&name={name}"
+    return "?direction={facing.name}&genes={genes}&seed={cat.seed}&pose={pose.name}&eyes={eyes.name}&backdrop={backdrop.name}&frame={frame.name}&name={name}"
   }
 
   // The markings come last, so that a cut in them costs nothing else. `marked` tells a link that
   // has lost them all from one that never had any.
-  "?marked=yes&genes={genes}&seed={cat.seed}&pose={pose.name}&eyes={eyes.name}&backdrop={backdrop.name}&frame={frame.name}&name={name}&markings={written_markings(cat.markings)}"
+  "?marked=yes&direction={facing.name}&genes={genes}&seed={cat.seed}&pose={pose.name}&eyes={eyes.name}&backdrop={backdrop.name}&frame={frame.name}&name={name}&markings={written_markings(cat.markings)}"
 }
 
 // A field that's missing or damaged is as it is in the first portrait. But `genes` may name only
@@ -38,6 +45,7 @@ pub fn linked_portrait(field: fn(Str) -> Text) -> Portrait {
       markings: parse_markings(field("markings")) else [],
     },
     pose: Pose.from_name(field("pose")) else first.pose,
+    facing: Facing.from_name(field("direction")) else first.facing,
     eyes: Eyes.from_name(field("eyes")) else first.eyes,
     backdrop: Backdrop.from_name(field("backdrop")) else first.backdrop,
     frame: Frame.from_name(field("frame")) else first.frame,
@@ -55,6 +63,11 @@ pub fn filled_in(field: fn(Str) -> Text?) -> List<Text> {
     ("backdrop", Backdrop.from_name(field("backdrop") else "") is not none),
     ("frame", Frame.from_name(field("frame") else "") is not none),
   ]
+
+  // Only a turned cat's link needs a direction.
+  if field("direction") is some(written) {
+    checks.push(("direction", Facing.from_name(written) is not none))
+  }
 
   if field("marked") is not none or field("markings") is not none {
     checks.push(("markings", parse_markings(field("markings") else "") is not none))

@@ -96,3 +96,28 @@ test "a marking that was drawn on a turned cat says so in its pose's digit" {
   expect [turned, Marking { ..turned, drawn_in: :sleeping }].map(written_marking)
     == ["1002280165280165", "1003280165280165"]
 }
+
+const black_sleeper = "?genes=oo-BB-DD-aa-McMc-spsp-ss-ww-LL&seed=7&pose=sleeping&eyes=green&backdrop=teal&frame=gilt&name="
+
+test "a link from before cats could turn opens unturned, and is still what an unturned cat gets" {
+  portrait = Portrait { cat: marked("", []), pose: :sleeping }
+  expect opened(black_sleeper) == (portrait, []) and "{link_to(portrait, "")}" == black_sleeper
+  expect "{link_to(scribbled(3), "")}".starts_with("?marked=yes&genes=")
+}
+
+test "a garbled direction opens unturned, and is named alone" {
+  unturned = scribbled(each(0, 3))
+  link = "{link_to(Portrait { ..unturned, facing: :right }, "Soot")}"
+  garbled = link.replace("direction=right", "direction={each("", "righ", "rightx", "Right", "1")}")
+  expect opened(garbled) == (unturned, ["direction"])
+}
+
+test "wherever a turned cat's link is cut, it opens turned, or the direction is named" {
+  link = "{link_to(Portrait { ..scribbled(each(0, 3)), facing: :right }, "Soot")}"
+  (before, _) = link.cut_text("direction")
+  expect before is "?" | "?marked=yes&"
+  for size in before.size + "direction".size..=link.size {
+    (portrait, named) = opened(link[..size])
+    expect (portrait.facing == :right) != named.has("direction")
+  }
+}

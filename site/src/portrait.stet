@@ -1,6 +1,7 @@
 // All that goes into a picture. Only the cat's genes, seed and markings affect its coat.
 import unicode
 import ./cat { Cat }
+import ./facing { Facing }
 import ./genes { Genes }
 import ./pelt { Tint }
 import ./pose { Pose }
@@ -39,6 +40,7 @@ const calico = Genes {
 pub data Portrait {
   cat: Cat = Cat { genes: calico, seed: 7 },
   pose: Pose = :sitting,
+  facing: Facing = :left,
   eyes: Eyes = :green,
   backdrop: Backdrop = :teal,
   frame: Frame = :gilt,
@@ -64,7 +66,7 @@ pub fn fitted_name(written: Str) -> Text {
   unicode.trim(name)
 }
 
-// The three lines under a saved picture, from the largest to the smallest.
+// The three lines under a saved picture, from the largest to the smallest. Turning changes none.
 pub fn Portrait.caption(self, name: Str) -> (Text, Text, Text) {
   heading = if name.is_empty() { "Portrait of a Cat" } else { name }
   credit = if as_shown(@cat).markings.is_empty() { "" } else { " · marked by hand" }
