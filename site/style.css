@@ -33,8 +33,8 @@ h2 { font-family: var(--font-heading); font-size: 1.3rem; letter-spacing: 0 }
 #portrait:focus-visible + .key-guide { display: block }
 .mark { position: absolute; width: 16px; height: 16px; translate: -50% -50%; border: 2px solid #fff8ec; border-radius: 50%; box-shadow: 0 0 0 2px #1e1612 }
 .tools { display: flex; flex-wrap: wrap; gap: 8px; justify-content: space-between }
-.seed, .seed label { display: flex; gap: 6px; align-items: center }
-.tools > .segmented, .seed button { background: var(--rule) }
+.posing, .seed, .seed label { display: flex; gap: 6px; align-items: center }
+.posing > .segmented, .seed button { background: var(--rule) }
 .seed input { width: 4.4em; text-align: center }
 .notice { display: flex; gap: 8px; align-items: center; justify-content: space-between }
 .notice button { flex: none }

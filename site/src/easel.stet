@@ -166,13 +166,14 @@ fn with_face(scene: Pen, portrait: Portrait, is_blinking: Bool) -> Pen {
 // The new coat spreads from the face over whatever was there. Each frame adds a thin layer of it,
 // which leaves the edge soft.
 fn spread(pen: Pen, picture: Pen, portrait: Portrait) {
+  head = portrait.facing.point(portrait.pose.head)
   start = await Window.next_frame()
   loop {
     progress = (await Window.next_frame() - start) / regrowth_ms
     if progress >= 1.0 { return }
     pen.save()
     pen.begin_path()
-    pen.arc(portrait.pose.head.x, portrait.pose.head.y, 1.2 * scene_size * progress, 0, tau)
+    pen.arc(head.x, head.y, 1.2 * scene_size * progress, 0, tau)
     pen.clip()
     pen.global_alpha = 0.3
     show(pen, picture)

@@ -4,7 +4,7 @@ import browser
 import math { tau }
 import ./anatomy { Spot }
 import ./cat { Cat }
-import ./fur { Pen }
+import ./fur { Pen, aim }
 import ./portrait { Eyes, Portrait }
 import ./skin { skin_of }
 import ./verdict { as_shown }
@@ -14,6 +14,7 @@ const liner = "#211615"
 pub fn paint_face(pen: Pen, portrait: Portrait, is_blinking: Bool = false) {
   pose = portrait.pose
   pen.save()
+  aim(pen, portrait.facing)
   pen.translate(pose.head.x, pose.head.y)
   pen.rotate(pose.head_tilt)
   pen.line_cap = :round
@@ -32,7 +33,7 @@ pub fn paint_face(pen: Pen, portrait: Portrait, is_blinking: Bool = false) {
     pen.restore()
   }
 
-  paint_nose(pen, nose_color(portrait.cat))
+  paint_nose(pen, nose_color(as_shown(portrait.cat, facing: portrait.facing)))
   pen.restore()
 }
 
@@ -93,12 +94,10 @@ fn paint_whiskers(pen: Pen) {
   }
 }
 
+// The cat is as it's shown, with no marking that's set aside.
 fn nose_color(cat: Cat) -> Literal {
   coat = cat.coat()
-  match (
-    skin_of(as_shown(cat)).patch(Spot { part: :head, along: 0.68, across: 0.5 }),
-    coat.color.dark,
-  ) {
+  match (skin_of(cat).patch(Spot { part: :head, along: 0.68, across: 0.5 }), coat.color.dark) {
     (:white, _) => "#eba3a3"
     (:ginger, _) => "#df8a7c"
     _ if coat.striping == :all_over => "#b56c60"

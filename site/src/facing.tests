@@ -1,6 +1,5 @@
 import ./cat { Cat }
 import ./helpers { dab, fill, first_calico, marked }
-import ./patches { Patch }
 import ./placing { Gesture }
 import ./pose { Pose }
 

@@ -1,7 +1,8 @@
 import test_tabs { BrowserTab, TestFile, css, open_tab, wait }
 import ./geometry { Point }
 import ./helpers {
-  address_of, first_calico, choose, color_at, color_word, dab, fill, let_fur_grow, marked,
+  address_of, first_calico, choose, color_at, color_word, dab, fill, is_turned, let_fur_grow,
+  marked, open_black_cat, tail_side,
 }
 import ./marking { Markings }
 import ./patches { Patch }
@@ -192,4 +193,35 @@ test "a copy that's made is reported as made" {
   tab = open_tab("/")
   tab.click("Copy link")
   expect tab.is_visible("Copied a link to this cat.") and tab.copied() is not none
+}
+
+test "a turned cat is turned in her saved portrait and her link, and has the same caption" {
+  set_time_limit(300s)
+  tab = open_black_cat()
+  tab.click("Frame it")
+  tab.type("Name", "Soot")
+  unturned = saved(tab)
+  tab.click("Turn around")
+  file = saved(tab)
+  picture = read_png(file.body)
+  expect file.name == "soot-portrait.png" and color_word(picture.at(348, 780)) == "black"
+  expect color_word(picture.at(1164, 780)) != "black"
+  expect changed_lines(read_png(unturned.body), picture) == [false, false, false]
+  expect_same_as_easel(picture, tab)
+
+  tab.click("Copy link")
+  link = "/?{(tab.copied() else "").cut('?').1 else ""}"
+  tab.reload()
+  for opened in [tab, open_tab(link, browser: "friend")] {
+    let_fur_grow(opened)
+    expect is_turned(opened) and tail_side(opened) == "left" and opened.count(css(".notice")) == 0
+  }
+
+  tab.visit(link.replace("=right", "=rihgt"))
+  expect not is_turned(tab) and tab.texts(css(".nameplate")) == ["Soot"]
+  expect tab.texts(css(".notice p"))
+    == ["This link was incomplete or damaged, so the page filled in the direction."]
+  tab.click("Turn around")
+  tab.click("Turn around")
+  expect saved(tab).body == unturned.body
 }

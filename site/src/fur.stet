@@ -4,12 +4,18 @@ import math { tau }
 import ./anatomy { Spot }
 import ./brush { Stroke, stroke }
 import ./coat { Length }
+import ./facing { Facing }
 import ./geometry { Tube, mix }
 import ./noise { scatter }
 import ./pelt { Tint }
-import ./pose { Layer }
+import ./pose { Layer, scene_size }
 
 pub type Pen = CanvasRenderingContext2D
+
+// Until the pen is restored, it draws a pose's shapes where a cat that faces this way has them.
+pub fn aim(pen: Pen, facing: Facing) {
+  if facing == :right { pen.transform(-1, 0, 0, 1, scene_size, 0) }
+}
 
 pub fn paint_layer(pen: Pen, layer: Layer, length: Length, spacing: F64) {
   cast_shadow(pen, layer)

@@ -1,7 +1,8 @@
 import random { Rng }
-import test_tabs { BrowserTab, TestColor, css, wait }
+import test_tabs { BrowserTab, TestColor, css, open_tab, wait }
 import ./anatomy { Part }
 import ./cat { Cat }
+import ./facing { Facing }
 import ./genes { Genes }
 import ./geometry { Point }
 import ./marking { Marking, Markings, Nib, Pin }
@@ -45,11 +46,19 @@ pub fn scribbles(edit rng: Rng, count: Int) -> Markings {
   })
 }
 
-pub fn address_of(cat: Cat, pose: Pose = :sitting) -> Text {
-  "/{link_to(Portrait { cat, pose }, "")}"
+pub fn address_of(cat: Cat, pose: Pose = :sitting, facing: Facing = :left) -> Text {
+  "/{link_to(Portrait { cat, pose, facing }, "")}"
 }
 
 pub const first_calico = "Oo Bb Dd aa Mcmc spsp Ss ww Ll"
+
+pub fn open_black_cat() -> BrowserTab {
+  tab = open_tab(address_of(marked("", [])))
+  tab.set_frame_rate(5)
+  tab
+}
+
+pub fn is_turned(tab: BrowserTab) -> Bool { tab.attribute("Turn around", "aria-pressed") == "true" }
 
 pub fn shown_title(tab: BrowserTab) -> Text { tab.texts(css(".placard h2")).join("") }
 
@@ -67,6 +76,17 @@ pub fn let_fur_grow(tab: BrowserTab) {
 pub fn color_at(tab: BrowserTab, point: Point, canvas: Str = "#portrait") -> TestColor {
   scale = tab.bounding_box(css(canvas)).width / scene_size
   tab.color_at(css(canvas), point.x * scale, point.y * scale)
+}
+
+// The side of a canvas that has a sitting cat's tail. The other has only the teal wall.
+pub fn tail_side(tab: BrowserTab, canvas: Str = "#portrait") -> Text {
+  walls = [160.0, 840.0].map(x => {
+    TestColor { r, g, b, .. } = color_at(tab, Point(x, 520), canvas: canvas)
+    g > r + 25 and g >= b
+  })
+
+  expect walls[0] != walls[1]
+  if walls[0] { "right" } else { "left" }
 }
 
 // What a person would call a fur's color. It goes by the words, and not by the page's own tints.

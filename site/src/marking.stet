@@ -27,9 +27,17 @@ pub data Pin { x: Coordinate, y: Coordinate }
 fn Pin.point(self) -> Point { Point(F64(@x), F64(@y)) }
 
 // It's on whichever of its part's skin lies near the line between its pins, when that part is bent
-// as in `drawn_in` and `drawn_facing`. So it's round or straight where it's drawn, and no later pose
-// or turn has a say in it.
-pub data Marking { part: Part, patch: Patch, nib: Nib, drawn_in: Pose, drawn_facing: Facing = :left, from: Pin, to: Pin }
+// as in `drawn_in` and `drawn_facing`. So it's round or straight where it's drawn, and no later
+// pose or turn has a say in it.
+pub data Marking {
+  part: Part,
+  patch: Patch,
+  nib: Nib,
+  drawn_in: Pose,
+  drawn_facing: Facing = :left,
+  from: Pin,
+  to: Pin,
+}
 
 // A spot in long fur has its pins a little way apart too.
 pub fn Marking.is_streak(self) -> Bool { @from.point().distance(@to.point()) > 20.0 }
@@ -65,7 +73,9 @@ pub fn coat_has(coat: Coat, patch: Patch) -> Bool {
 // A marking with the shape that it was drawn on, which is too slow to work out for every hair.
 pub data Stencil { marking: Marking, shape: Tube }
 
-pub fn Marking.stencil(self) -> Stencil { Stencil { marking: self, shape: @drawn_in.shape(@drawn_facing.part(@part)) } }
+pub fn Marking.stencil(self) -> Stencil {
+  Stencil { marking: self, shape: @drawn_in.shape(@drawn_facing.part(@part)) }
+}
 
 pub fn Stencil.covers(self, spot: Spot) -> Bool {
   claim never panics

@@ -1,7 +1,9 @@
 // Paints a cat on its cushion. The face is left for last, so that it can blink.
 import browser
 import ./face { paint_oval }
-import ./fur { Pen, paint_layer }
+import ./facing { Facing }
+import ./fur { Pen, aim, paint_layer }
+import ./geometry { Point }
 import ./pelt { grow }
 import ./portrait { Backdrop, Portrait }
 import ./pose { scene_size }
@@ -32,20 +34,34 @@ pub table Finish | pixels: Int | hair_spacing: F64 | pauses: Bool {
 }
 
 pub fn paint_scene(portrait: Portrait, finish: Finish) -> Pen {
-  // The painter only gets this cat's hairs, with the markings that show, in this pose and at this
-  // coat's length.
+  // The painter only gets this cat's hairs, with the markings that show, in this pose and direction
+  // and at this coat's length.
   claim before paint_layer(_, layer, length, _) {
     length == portrait.cat.coat().length
       and identical(layer.shape, portrait.pose.shape(layer.part))
-      and identical(layer.hairs, grow(as_shown(portrait.cat), layer.part, finish.hair_spacing))
+      and identical(
+        layer.hairs,
+        grow(
+          as_shown(portrait.cat, facing: portrait.facing),
+          layer.part,
+          finish.hair_spacing,
+          facing: portrait.facing,
+        ),
+      )
   }
 
-  (pixels, spacing) = (finish.pixels, finish.hair_spacing)
+  claim before aim(_, facing) { facing == portrait.facing }
+
+  (pixels, spacing, facing) = (finish.pixels, finish.hair_spacing, portrait.facing)
 
   // The control that was pressed gets to move first.
   await sleep(20ms)
   fur = new_sheet(pixels)
-  for layer in portrait.pose.dress(as_shown(portrait.cat), spacing) {
+  for layer in portrait.pose.dress(
+    as_shown(portrait.cat, facing: facing),
+    spacing,
+    facing: facing,
+  ) {
     if finish.pauses { await sleep(1ms) }
     paint_layer(fur, layer, portrait.cat.coat().length, spacing)
   }
@@ -58,9 +74,10 @@ pub fn paint_scene(portrait: Portrait, finish: Finish) -> Pen {
   pen.shadow_color = "rgb(15 8 12 / 0.45)"
   pen.shadow_blur = 0.025 * F64(pixels)
   pen.shadow_offset_y = 0.008 * F64(pixels)
+  aim(pen, facing)
   pen.draw_image(fur.canvas, 0, 0, scene_size, scene_size)
   pen.restore()
-  if portrait.pose == :sleeping { paint_snores(pen) }
+  if portrait.pose == :sleeping { paint_snores(pen, facing) }
   pen
 }
 
@@ -124,10 +141,12 @@ fn shading(pen: Pen, top: F64, bottom: F64, top_color: Str, bottom_color: Str) -
   gradient
 }
 
-fn paint_snores(pen: Pen) {
+// Turning moves the letters, and doesn't mirror them.
+fn paint_snores(pen: Pen, facing: Facing) {
+  pen.text_align = if facing == :left { :left } else { :right }
   pen.fill_style = "rgb(255 250 238 / 0.6)"
-  for (x, y, size) in [(226, 360, 44), (264, 300, 60), (322, 230, 80)] {
+  for (x, y, size) in [(226.0, 360.0, 44), (264.0, 300.0, 60), (322.0, 230.0, 80)] {
     pen.font = "italic {size}px Georgia, serif"
-    pen.fill_text("z", x, y)
+    pen.fill_text("z", facing.point(Point(x, y)).x, y)
   }
 }

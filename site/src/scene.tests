@@ -1,8 +1,8 @@
-import test_tabs { BrowserTab, open_tab }
+import test_tabs { BrowserTab, TestColor, open_tab }
 import ./anatomy { Spot }
 import ./coat { Pattern }
 import ./geometry { Point }
-import ./helpers { color_at, color_word, let_fur_grow, shown_title }
+import ./helpers { color_at, color_word, let_fur_grow, open_black_cat, shown_title, tail_side }
 import ./pose { Pose }
 import ./stripes { stripe_at }
 
@@ -81,5 +81,64 @@ test "a tabby's marks are on the same skin in both poses" {
     tab.click(pose.label)
     let_fur_grow(tab)
     expect mean_red(tab, pose, marks) < 65 and mean_red(tab, pose, ground) > 135
+  }
+}
+
+test "a turned cat has her head on the right and her tail on the left, in both poses" {
+  set_time_limit(120s)
+  tab = open_black_cat()
+  tab.click("Turn around")
+  let_fur_grow(tab)
+  expect tail_side(tab) == "left" and color_word(color_at(tab, Point(680, 240))) == "black"
+  iris = color_at(tab, Point(501, 296))
+  expect iris.g > iris.b + 40
+  tab.click("Sleeping")
+  let_fur_grow(tab)
+
+  // These are her nose, the pink of an ear, and her rump, where that ear was before she turned.
+  expect color_at(tab, Point(700, 601)) == TestColor { r: 27, g: 22, b: 24, a: 255 }
+  (ear, rump) = (color_at(tab, Point(860, 425)), color_at(tab, Point(140, 425)))
+  expect ear.r > ear.g + 20 and color_word(rump) == "black"
+  expect shown_title(tab) == "Solid black shorthair"
+}
+
+// The pale points of a square that stands on `foot`, against the midnight backdrop.
+fn ink(tab: BrowserTab, foot: Point, side: F64) -> List<Point> {
+  List
+    .filled_by(400, i => foot.plus(Point(F64(i % 20), -F64(i / 20)).times(side / 20.0)))
+    .filter(point => color_at(tab, point).r > 150)
+}
+
+// A z's diagonal rises to the right, so the upper half of its ink is further right than the lower.
+fn is_forward(letter: [Point]) -> Bool {
+  middle = letter.sum(point => point.y) / F64(letter.size)
+  (upper, lower) =
+    (letter.filter(point => point.y < middle), letter.filter(point => point.y >= middle))
+  mean_x(upper) > mean_x(lower)
+}
+
+fn mean_x(points: [Point]) -> F64 { points.sum(point => point.x) / F64(points.size) }
+
+test "a turned sleeper's z's rise from her head, and none is backward" {
+  set_time_limit(300s)
+  tab = open_tab("/?direction=right&genes=oo&pose=sleeping&backdrop=midnight")
+  let_fur_grow(tab)
+  for (foot, side) in [(Point(750, 361), 26.0), (Point(704, 301), 34.0), (Point(636, 231), 44.0)] {
+    letter = ink(tab, foot, side)
+    expect letter.size > 30 and is_forward(letter)
+  }
+
+  expect ink(tab, Point(320, 231), 44) == []
+}
+
+test "a turned calico's face has its black and its orange on the same sides as before" {
+  set_time_limit(120s)
+  tab = open_tab("/")
+  for forehead in [Point(406, 240), Point(594, 240)] {
+    let_fur_grow(tab)
+    (left, right) =
+      (color_at(tab, forehead.minus(Point(30, 0))), color_at(tab, forehead.plus(Point(30, 0))))
+    expect left.r > left.b + 100 and color_word(right) == "black"
+    tab.click("Turn around")
   }
 }

@@ -2,6 +2,7 @@
 import icons { Icon }
 import ./cat { Seed, parse_seed, seed_count }
 import ./easel { Easel }
+import ./facing { Facing }
 import ./markings_panel
 import ./portrait { Portrait }
 import ./pose { Pose }
@@ -19,7 +20,10 @@ pub view Stage(portrait: Portrait, is_painting: Bool) {
       on.paint={markings_panel.paint(value)}
     />
     <div class="tools">
-      <PosePicker chosen={portrait.pose}/>
+      <div class="posing">
+        <PosePicker chosen={portrait.pose}/>
+        <TurnButton facing={portrait.facing}/>
+      </div>
       if studio.guest is none {
         <SeedPicker seed={portrait.cat.seed}/>
       } else {
@@ -53,7 +57,9 @@ fn repairs(fields: [Text]) -> Text {
 }
 
 view PosePicker(chosen: Pose) {
-  claim before studio.change(changed) { changed.cat == studio.portrait.cat }
+  claim before studio.change(changed) {
+    changed.cat == studio.portrait.cat and changed.facing == studio.portrait.facing
+  }
 
   <div class="segmented" role="group" aria-label="Pose">
     for pose in Pose.all {
@@ -64,6 +70,26 @@ view PosePicker(chosen: Pose) {
         {pose.label}
       </button>
     }
+  </div>
+}
+
+view TurnButton(facing: Facing) {
+  // A press changes the direction and nothing else, so a second one gives back the first portrait.
+  claim before studio.change(changed) {
+    changed.facing != studio.portrait.facing
+      and Portrait { ..changed, facing: studio.portrait.facing } == studio.portrait
+  }
+
+  <div class="segmented">
+    <button
+      aria-pressed={facing == :right}
+      on.click={studio.change(Portrait {
+        ..studio.portrait,
+        facing: studio.portrait.facing.turned(),
+      })}
+    >
+      "Turn around"
+    </button>
   </div>
 }
 

@@ -1,5 +1,8 @@
-import test_tabs { css, open_tab, role }
-import ./helpers { shown_title }
+import test_tabs { BrowserTab, TestColor, css, open_tab, role }
+import ./geometry { Point }
+import ./helpers {
+  choose, color_at, is_turned, let_fur_grow, open_black_cat, shown_title, tail_side,
+}
 
 with test_tabs
 
@@ -46,4 +49,50 @@ test "undo and redo go through genes and seeds, and skip what changed nothing" {
   tab.click("Redo")
   tab.click("Redo")
   expect tab.value("Seed") == "9999" and tab.is_checked("dd dilute") and tab.is_disabled("Redo")
+}
+
+fn picture(tab: BrowserTab) -> List<TestColor> {
+  let_fur_grow(tab)
+  List.filled_by(
+    144,
+    i => color_at(tab, Point(F64(i % 12), F64(i / 12)).times(70).plus(Point(115, 150))),
+  )
+}
+
+test "turning twice gives the first picture, and each press is one Undo step" {
+  set_time_limit(120s)
+  tab = open_black_cat()
+  first = picture(tab)
+  expect tab.attribute("Turn around", "aria-pressed") == "false" and tail_side(tab) == "right"
+  tab.click("Turn around")
+  turned = picture(tab)
+  expect is_turned(tab) and tail_side(tab) == "left"
+  tab.click("Turn around")
+  expect picture(tab) == first and not is_turned(tab)
+  tab.click("Undo")
+  expect picture(tab) == turned and is_turned(tab)
+  tab.click("Undo")
+  expect picture(tab) == first and not is_turned(tab) and tab.is_disabled("Undo")
+}
+
+test "the direction stays through switches, seeds, poses, \"Try on\" and the finishing touches" {
+  set_time_limit(120s)
+  tab = open_black_cat()
+  for control in [
+    "Turn around", "Ss some", "XY male", "Shuffle", "Sleeping", "Sitting", "Describe a cat",
+    "Try on Solid black shorthair", "Frame it", "Blue", "Rose", "Ebony",
+  ] {
+    tab.click(control)
+    expect is_turned(tab) and tab.address().starts_with("/?direction=right&")
+  }
+}
+
+test "on a phone, \"Turn around\" fits beside Sitting and Sleeping" {
+  set_time_limit(120s)
+  tab = open_black_cat()
+  tab.resize(360, 740)
+  tab.click("Turn around")
+  (sleeping, turn) = (tab.bounding_box("Sleeping"), tab.bounding_box("Turn around"))
+  expect turn.y == sleeping.y and sleeping.x < turn.x and turn.x + turn.width <= 360.0
+  expect not tab.overflows_horizontally(css("html"))
 }

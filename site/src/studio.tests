@@ -1,6 +1,6 @@
 import random
 import test_tabs { BrowserTab, css, open_blank_tab, open_tab, wait }
-import ./helpers { address_of, choose, fill, marked, shown_formula, shown_title }
+import ./helpers { address_of, choose, fill, is_turned, marked, shown_formula, shown_title }
 
 with test_tabs
 
@@ -303,4 +303,23 @@ test "whatever is done after keeping a relative, Back finds my cat as I left her
   }
 
   expect is_first_cat(tab) and on_show(tab).2 == her_name and tab.address() == her_address
+}
+
+test "a link from before cats could turn opens unturned, with no notice" {
+  tab = open_tab(
+    "/?genes=oo-BB-DD-aa-McMc-spsp-ss-ww-LL&seed=7&pose=sleeping&eyes=green&backdrop=teal&frame=gilt&name="
+  )
+  expect tab.attribute("Turn around", "aria-pressed") == "false" and notices(tab) == []
+}
+
+test "Back and Forward bring each cat back facing the way that it was left" {
+  set_time_limit(120s)
+  tab = open_tab("/?genes=WW&name=Miso")
+  tab.click("Turn around")
+  keep_father(tab)
+  tab.click("Turn around")
+  tab.back()
+  expect is_turned(tab) and tab.value("Name") == "Miso"
+  tab.forward()
+  expect not is_turned(tab) and tab.value("Name") == "Miso's father"
 }

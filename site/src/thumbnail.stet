@@ -7,7 +7,7 @@ import ./studio
 
 const pixels = Finish.sketch.pixels
 
-// A small picture of any cat, in the studio's pose and colors.
+// A small picture of any cat, in the studio's pose, direction and colors.
 pub view Thumbnail(cat: Cat) {
   live portrait = Portrait { ..studio.portrait, cat }
 
@@ -15,7 +15,15 @@ pub view Thumbnail(cat: Cat) {
   <canvas
     class="thumbnail"
     key={
-      (cat.coat(), cat.seed, copy cat.markings, @portrait.pose, @portrait.eyes, @portrait.backdrop)
+      (
+        cat.coat(),
+        cat.seed,
+        copy cat.markings,
+        @portrait.pose,
+        @portrait.facing,
+        @portrait.eyes,
+        @portrait.backdrop,
+      )
     }
     width={pixels}
     height={pixels}

@@ -2,7 +2,8 @@ import test_tabs { BrowserTab, TestColor, css, open_tab }
 import ./anatomy { Part }
 import ./geometry { Point }
 import ./helpers {
-  address_of, first_calico, choose, color_at, color_word, dab, fill, let_fur_grow, marked,
+  address_of, first_calico, choose, color_at, color_word, dab, fill, is_turned, let_fur_grow,
+  marked, open_black_cat, tail_side,
 }
 import ./pose { Pose }
 
@@ -30,7 +31,7 @@ fn expect_repainted(tab: BrowserTab, panel: Str, canvas: Str, buttons: [Str]) {
   }
 }
 
-test "a match's thumbnail follows the eyes, the backdrop, the seed and the pose" {
+test "a match's thumbnail follows the eyes, the backdrop, the seed, the pose and the direction" {
   set_time_limit(300s)
   tab = open_tab("/")
   tab.click("Describe a cat")
@@ -41,7 +42,7 @@ test "a match's thumbnail follows the eyes, the backdrop, the seed and the pose"
   choose(tab, "Backdrop", "Rose")
   choose(tab, "Eyes", "Blue")
   expect_repainted(tab, "Describe a cat", ".recipes li:first-child canvas", [
-    "Undo", "Undo", "Shuffle", "Sleeping",
+    "Undo", "Undo", "Shuffle", "Sleeping", "Turn around",
   ])
 }
 
@@ -163,4 +164,36 @@ test "a thumbnail is painted once scrolling or a taller window brings it into vi
   tab.hover(css(".recipes li:nth-child(20)"))
   let_fur_grow(tab)
   expect is_painted(tab, 20)
+}
+
+test "relatives face the way that my cat does, in their thumbnails, on a visit and once kept" {
+  set_time_limit(300s)
+  tab = open_black_cat()
+  tab.resize(1280, 1400)
+  tab.click("Turn around")
+  tab.click("Siblings")
+  let_fur_grow(tab)
+  expect tab.count(css(".thumbnail")) == 15
+  for (group, first, last) in [("kittens", 1, 4), ("parents", 2, 3), ("twins", 1, 9)] {
+    for place in first..=last {
+      expect tail_side(tab, canvas: ".{group} :nth-child({place}) > canvas") == "left"
+    }
+  }
+
+  for control in [css(".parents .relative:last-child"), "Keep this one"] {
+    tab.click(control)
+    let_fur_grow(tab)
+    expect tail_side(tab) == "left" and is_turned(tab) and tab.has_text(css(".placard code"), "Y")
+  }
+}
+
+test "turning a visitor turns my cat too, and doesn't keep the visitor" {
+  set_time_limit(300s)
+  tab = open_black_cat()
+  tab.click("Siblings")
+  for control in [css(".relative", showing: "with Ww"), "Turn around", "Back to my cat"] {
+    tab.click(control)
+  }
+
+  expect is_turned(tab) and tab.address() == address_of(marked("", []), facing: :right)
 }
