@@ -17,7 +17,7 @@ const pixels = Finish.fine.pixels
 const frame_depth = 56.0
 const regrowth_ms = 550.0
 
-// The arrow keys start from here, which is on the cat in both poses.
+// The arrow keys start from here, which is on an unturned cat in both poses.
 const first_mark = Point(460, 560)
 const mark_step = 20.0
 
@@ -37,9 +37,9 @@ data Press { start: Point, is_finger: Bool }
 pub view Easel(portrait: Portrait, name: Str, is_painting: Bool, on.paint: Gesture) {
   var pointer: Point? = none
   var press: Press? = none
-  live shown_cat = as_shown(portrait.cat)
+  live shown_cat = as_shown(portrait.cat, facing: portrait.facing)
   live pointed_spot = if @pointer is some(point) {
-    portrait.pose.spot_at(point, length: portrait.cat.coat().length)
+    portrait.pose.spot_at(point, length: portrait.cat.coat().length, facing: portrait.facing)
   } else {
     none
   }
@@ -72,7 +72,7 @@ pub view Easel(portrait: Portrait, name: Str, is_painting: Bool, on.paint: Gestu
     heading = arrow_heading(event.key) else return
     if event.alt or event.ctrl or event.meta { return }
     event.prevent_default()
-    moved = (@pointer else first_mark).plus(heading.times(mark_step))
+    moved = (@pointer else portrait.facing.point(first_mark)).plus(heading.times(mark_step))
     @pointer = Point(moved.x.clamp(0, scene_size), moved.y.clamp(0, scene_size))
   }
 

@@ -1,6 +1,6 @@
 import test_tabs { BrowserTab, TestColor, css, open_tab }
 import ./anatomy { Part }
-import ./helpers { color_at, color_word, let_fur_grow }
+import ./helpers { color_at, color_word, is_turned, let_fur_grow, open_black_cat }
 import ./pose { Pose }
 
 with test_tabs
@@ -144,4 +144,33 @@ test "the mark stays in the picture, and goes when the focus does" {
   tab.press("tab")
   expect tab.is_focused("Sitting") and tab.count(css(".loupe, .mark")) == 0
   expect not tab.is_visible("Use the arrow keys to point at the fur.")
+}
+
+test "pointing at a turned cat names the part and the color that are under the pointer" {
+  set_time_limit(120s)
+  tab = open_tab("/")
+  tab.click("Turn around")
+  expect pointed_at(tab, 164, 520) == ["Tail: black, since her orange X is switched off here"]
+  expect pointed_at(tab, 836, 520).is_empty()
+  expect pointed_at(tab, 550, 230) == ["Face: orange, since her orange X is switched on here"]
+  expect pointed_at(tab, 624, 240) == ["Face: black, since her orange X is switched off here"]
+  expect pointed_at(tab, 635, 870)[0].starts_with("Left foreleg: white")
+}
+
+test "the keys alone can turn a cat, and the left arrow then goes left from her chest to her side" {
+  set_time_limit(120s)
+  tab = open_black_cat()
+  tab.press_in("Sleeping", "tab")
+  tab.press("enter")
+  expect is_turned(tab) and tab.is_focused("Turn around")
+  for _ in 0..3 { tab.press("shift+tab") }
+  tab.press("left")
+  var parts = List<Text>()
+  for step in 0..6 {
+    expect marked_point(tab).distance(Point(520.0 - 20.0 * F64(step), 560)) < 1.0
+    parts.push(tab.texts(css(".loupe"))[0].cut(':').0)
+    tab.press("left")
+  }
+
+  expect parts[0] == "Chest" and parts[5] == "Back and side"
 }

@@ -8,6 +8,7 @@ import ./marking { Marking, Markings, Nib, coat_has, grown_as, max_markings }
 import ./palette { excuse, needed_for, shade, shade_name }
 import ./patches { Patch }
 import ./placing { Gesture }
+import ./portrait { Portrait }
 import ./studio
 import ./verdict { Verdict, verdicts }
 import ./wording { capitalized }
@@ -26,7 +27,7 @@ live color = if @lacking.has(@picked) {
   @picked
 }
 
-live rows = verdicts(studio.portrait.cat)
+live rows = verdicts(studio.portrait.cat, facing: studio.portrait.facing)
 
 pub fn paint(gesture: Gesture) {
   // Painting adds one marking after the others, and changes nothing else about the cat.
@@ -38,8 +39,8 @@ pub fn paint(gesture: Gesture) {
       and after.markings[..before.markings.size] == before.markings
   }
 
-  cat = studio.portrait.cat
-  marking = gesture.marking(studio.portrait.pose, cat.coat().length, @color, @nib) else return
+  Portrait { cat, pose, facing, .. } = studio.portrait
+  marking = gesture.marking(pose, cat.coat().length, @color, @nib, facing: facing) else return
   markings = Markings.of(cat.markings + [marking]) else {
     toasts.show("A cat can have {max_markings} markings. Remove one to add another.", kind: :error)
     return

@@ -3,8 +3,8 @@ import test_tabs { BrowserTab, TestColor, css, open_blank_tab, open_tab }
 import ./anatomy { Part }
 import ./geometry { Point }
 import ./helpers {
-  address_of, choose, color_at, color_word, dab, fill, first_calico, let_fur_grow, marked,
-  scribbles, shown_formula, shown_title,
+  address_of, choose, color_at, color_word, dab, fill, first_calico, is_turned, let_fur_grow,
+  marked, open_black_cat, scribbles, shown_formula, shown_title,
 }
 import ./pose { Pose, scene_size }
 
@@ -378,4 +378,68 @@ test "a finger's tap makes one spot, and its drag scrolls and paints nothing" {
   }
 
   expect listing(tab).size == 1
+}
+
+test "a spot on a turned cat's tail is under the pointer, and is still on its tip when she sleeps" {
+  set_time_limit(300s)
+  tab = open_black_cat()
+  tab.click("Turn around")
+  switch_to(tab, "Ss some")
+  tip = Point(150, 500)
+  put(tab, "White", "Large", tip)
+  let_fur_grow(tab)
+  expect is_turned(tab)
+    and fur_at(tab, tip) == "white"
+    and listing(tab) == ["Tail White Large spot"]
+  point_to(tab, tip)
+  expect tab.texts(css(".loupe")) == ["Tail: white, a marking painted by hand"]
+  tab.click("Sleeping")
+  let_fur_grow(tab)
+  expect fur_at(tab, Point(510, 750)) == "white" and fur_at(tab, Point(300, 750)) == "black"
+}
+
+// The fur of each forepaw of a sitting cat, and over each eye, from the viewer's left to the right.
+fn paws_and_brows(tab: BrowserTab) -> List<Text> {
+  let_fur_grow(tab)
+  places: List<(F64, F64)> = if is_turned(tab) {
+    [(525, 850), (635, 850), (555, 235), (660, 245)]
+  } else {
+    [(365, 850), (475, 850), (370, 240), (470, 240)]
+  }
+
+  places.map(((x, y)) => fur_at(tab, Point(x, y)))
+}
+
+test "markings on a cat's left stay on its left, whichever way it faced when they were painted" {
+  set_time_limit(300s)
+  (is_turned_first, paw, brow) =
+    each((false, Point(475, 850), Point(470, 240)), (true, Point(635, 850), Point(660, 245)))
+  tab = open_to_paint(address_of(marked("oY Ss", [])))
+  if is_turned_first { tab.click("Turn around") }
+  put(tab, "Black", "Whole part", paw)
+  put(tab, "White", "Large", brow)
+  tab.reload()
+  tab.click("Markings")
+  for _ in 0..2 {
+    expect listing(tab) == ["Left foreleg Black Whole part", "Face White Large spot"]
+    expect paws_and_brows(tab) == ["white", "black", "black", "white"]
+    tab.click("Turn around")
+  }
+}
+
+test "a marking that would make a turned cat belie its description is set aside until it turns back" {
+  set_time_limit(300s)
+  cat = marked("oY SS", [fill(:right_leg, :dark), fill(:flank, :dark)])
+  tab = open_to_paint(address_of(cat, pose: :sleeping))
+  for is_aside in [false, true, false] {
+    point = Point(if is_aside { 480 } else { 520 }, 520)
+    let_fur_grow(tab)
+    point_to(tab, point)
+    expect fur_at(tab, point) == if is_aside { "white" } else { "black" }
+    expect tab.has_text(css(".loupe"), "Back and side")
+    expect tab.has_text(css(".loupe"), "painted by hand") != is_aside
+    expect excuses(tab).join("")
+      == if is_aside { "Set aside, since so much color needs White patches (Ss)." } else { "" }
+    tab.click("Turn around")
+  }
 }
