@@ -1,5 +1,6 @@
 import random
 import test_tabs { TestColor, open_tab }
+import ./facing { Facing }
 import ./marking { Marking }
 import ./helpers { color_at, let_fur_grow, marked, scribbles }
 import ./portrait { Portrait }
@@ -21,6 +22,7 @@ test "the census finds as much white as the canvas has, for a cat that's scribbl
     ("oY SS ll", Pose.sitting, 2),
   )
 
+  facing = each(Facing.all)
   var rng = random.new(scrawl)
   is_much = formula.contains("SS")
   markings = scribbles(edit rng, 60).map(marking => {
@@ -28,16 +30,16 @@ test "the census finds as much white as the canvas has, for a cat that's scribbl
   })
 
   cat = marked(formula, markings)
-  skin = skin_of(as_shown(cat))
+  skin = skin_of(as_shown(cat, facing: facing))
   census = census_of(pose, skin.coat.length)
-  white = census.fur.count(spot => skin.patch(spot) == :white)
+  white = census.fur.count(spot => skin.patch(facing.spot(spot)) == :white)
   counted = F64(white) / F64(census.fur.size)
 
-  tab = open_tab("/{link_to(Portrait { cat, pose, backdrop: :midnight }, "")}")
+  tab = open_tab("/{link_to(Portrait { cat, pose, facing, backdrop: :midnight }, "")}")
   let_fur_grow(tab)
   fur = List
     .filled_by(1600, i => Point(12.0 + 25.0 * F64(i % 40), 12.0 + 25.0 * F64(i / 40)))
-    .filter(point => pose.spot_at(point, length: skin.coat.length) is not none)
+    .filter(point => pose.spot_at(point, length: skin.coat.length, facing: facing) is not none)
     .map(point => color_at(tab, point))
     .filter(is_fur)
   seen = F64(fur.count(color => color.r > 125)) / F64(fur.size)
