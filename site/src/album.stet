@@ -31,6 +31,7 @@ pub fn Album.change(edit self, portrait: Portrait) {
 pub fn Album.set_sex(edit self, sex: Sex) {
   claim @draft.genes().sex == sex
   claim @draft.portrait.cat.markings == old @draft.portrait.cat.markings
+  claim @draft.portrait.facing == old @draft.portrait.facing
 
   genes = @draft.genes()
   if sex == genes.sex { return }

@@ -125,12 +125,13 @@ view Matches() {
 fn settings(count: Int) -> Text { count.with_noun("gene setting", "gene settings") }
 
 view Match(recipe: Recipe) {
-  // "Try on" gives the cat this match's coat and sex, and keeps its seed and its markings.
+  // "Try on" gives the cat this match's coat and sex, and keeps its seed, markings and direction.
   claim before studio.change(changed) {
     changed.cat.coat() == recipe.coat
       and recipe.suits(changed.cat.genes.sex)
       and changed.cat.seed == studio.portrait.cat.seed
       and changed.cat.markings == studio.portrait.cat.markings
+      and changed.facing == studio.portrait.facing
   }
 
   live cat = Cat { ..studio.portrait.cat, genes: recipe.nearest(studio.portrait.cat.genes) }

@@ -97,6 +97,7 @@ view SeedPicker(seed: Seed) {
   claim before studio.change(changed) {
     changed.cat.genes == studio.portrait.cat.genes
       and changed.cat.markings == studio.portrait.cat.markings
+      and changed.facing == studio.portrait.facing
   }
 
   var typed = "{seed}"

@@ -89,7 +89,9 @@ pub fn keep_guest() {
 pub fn change(changed: Portrait) { @album.change(changed) }
 
 pub fn set_genes(genes: Genes) {
-  claim before change(changed) { changed.cat.markings == @portrait.cat.markings }
+  claim before change(changed) {
+    changed.cat.markings == @portrait.cat.markings and changed.facing == @portrait.facing
+  }
 
   change(@portrait.with_genes(genes))
 }

@@ -256,4 +256,6 @@ pub fn as_shown(cat: Cat, facing: Facing = :left) -> Cat {
 // Turning changes no marking's verdict, unless the turned cat would belie its description.
 pub proof fn turning_keeps_the_markings_that_suit(cat: Cat) {
   claim if suits(skin_of(as_shown(cat)), :right) { verdicts(cat, facing: :right) == verdicts(cat) }
+
+  flawless_means_suits(wearing(cat, showing(verdicts(cat))), :right)
 }
