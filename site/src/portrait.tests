@@ -1,7 +1,7 @@
 import test_tabs { TestColor, css, open_tab }
 import ./geometry { Point }
 import ./anatomy { Part }
-import ./helpers { address_of, choose, color_at, fill, let_fur_grow, marked }
+import ./helpers { address_of, choose, color_at, dab, fill, let_fur_grow, marked }
 
 with test_tabs
 
@@ -71,4 +71,15 @@ test "the nose follows a marking on the face, unless that's set aside" {
   let_fur_grow(tab)
   nose = Pose.sitting.head.plus(Point(2, 48).rotated(Pose.sitting.head_tilt))
   expect (color_at(tab, nose).r > 200) == is_pink
+}
+
+test "the nose loses a marking's color while turning has that marking set aside" {
+  set_time_limit(120s)
+  snout = dab(:head, :dark, :large, 416, 358)
+  tab = open_tab(address_of(marked("oY SS", [fill(:right_leg, :dark), fill(:tail, :dark), snout])))
+  let_fur_grow(tab)
+  expect color_at(tab, Point(418, 360)) == TestColor { r: 27, g: 22, b: 24, a: 255 }
+  tab.click("Turn around")
+  let_fur_grow(tab)
+  expect color_at(tab, Point(582, 360)) == TestColor { r: 235, g: 163, b: 163, a: 255 }
 }
