@@ -5,6 +5,7 @@ A web page that grows a cat's coat from nine simplified genes, and paints it hai
 - **Genes.** Move a switch, and the fur regrows. The page says which genes hide others, and which traits the cat carries unseen. The seed lays out the patches. To see why the fur has its color, point at it, tap it, or tab to the portrait and use the arrow keys.
 - **Describe a cat.** Answer what you can about a real cat. You get each coat that fits, with the settings that give it, or else the reason why there's none. A pure white cat's white patches count as "None".
 - **Markings.** Paint your own cat's white, dark and orange markings, as far as its genes allow.
+- **Turn around.** Face your cat the other way, to hang two portraits as a pair.
 - **Siblings.** Meet a pair of possible parents, their other kittens, and the twins that are one switch away.
 - **Frame it.** Choose a name, eyes, a backdrop and a frame. "Save portrait" downloads a PNG.
 
@@ -14,7 +15,7 @@ Your cat is kept in the page's address and nowhere else, so bookmark it or copy 
 
 **The Sex switch.** An Oo female becomes OY as a male, and comes back as Oo, even if other switches have moved meanwhile. Moving Orange, "Try on", changing to another cat or reloading forgets this, and OY then becomes OO. Within one cat's steps, Undo and Redo bring back whatever was remembered at that step.
 
-**A damaged link.** A link gives nine genes, a seed, a pose, eyes, a backdrop and a frame. If an address has any of these fields, but lacks or garbles some, a notice under the portrait names the parts that were filled in. They're the first calico's, except that where only some genes are named, the rest are a plain black cat's. A gene that's named twice counts as garbled. The notice stays until it's dismissed, or the genes or the seed change, so painting doesn't end it. The address is rewritten in full, so a reload ends it too. Unknown fields are ignored. A name that's cut short can't be detected, and nor can a seed that has lost digits. A marked cat's link begins with `marked=yes` and ends with its markings and their checksum. If those are garbled, cut short or missing, the cat opens with none, and the notice names "the markings".
+**A damaged link.** A link gives nine genes, a seed, a pose, eyes, a backdrop and a frame, and a turned cat's gives a direction too. If an address has any of these fields, but garbles some or lacks any but the direction, a notice under the portrait names the parts that were filled in. They're the first calico's, except that where only some genes are named, the rest are a plain black cat's. A gene that's named twice counts as garbled. The notice stays until it's dismissed, or the genes or the seed change, so painting doesn't end it. The address is rewritten in full, so a reload ends it too. Unknown fields are ignored. A name that's cut short can't be detected, and nor can a seed that has lost digits. A marked cat's link begins with `marked=yes` and ends with its markings and their checksum. If those are garbled, cut short or missing, the cat opens with none, and the notice names "the markings".
 
 It's written in Stet, whose pages are experimental, and has only been tried in Chromium. You need Node 22.15 or later, and Chromium for the tests.
 
@@ -49,7 +50,7 @@ Real cats are more complicated. There are no colorpoints, silvers, ticked tabbie
 
 **The picture has to suit its description.** Each color that's named shows in at least one pose. An SS cat is more than half white in both poses, and an Ss cat is less than half white in at least one. If the markings that aren't hidden suit it all together, they all show. Otherwise they're added oldest first, and any that would stop it suiting is set aside. A marking that's hidden or set aside is kept, and the list says why. If it would both wipe out a color and upset the amount of white, the list names the color. Any other marking counts as showing, even if it's covered or matches the fur round it, and the saved portrait then says "marked by hand".
 
-**How that's measured.** A grid of 80 by 80 points is laid over the full-size portrait, in each pose and at the cat's hair length. Each point has the color of the hair that's painted on top there, before light and shadow, and a tabby's paler ground counts with its stripes. The nose, open eyes and the pink of the ears have no color, and the amount of white has to be on the right side of half whether or not they're counted as part of the cat. A color shows in a pose if it has at least four points, which is about half of a Small spot.
+**How that's measured.** A grid of 80 by 80 points is laid over the full-size portrait, in each pose, facing as the cat does and at its hair length. Each point has the color of the hair that's painted on top there, before light and shadow, and a tabby's paler ground counts with its stripes. The nose, open eyes and the pink of the ears have no color, and the amount of white has to be on the right side of half whether or not they're counted as part of the cat. A color shows in a pose if it has at least four points, which is about half of a Small spot.
 
 ## Turning around
 
@@ -59,7 +60,7 @@ Real cats are more complicated. There are no colorpoints, silvers, ticked tabbie
 
 **Markings.** Turning brings a little fur into sight and hides some, chiefly on a sleeper's chest and forelegs. A turned cat shows the same markings as an unturned one, unless its own two pictures then wouldn't suit its description. In that case those markings are added oldest first again, and any that doesn't suit is set aside until the cat turns back. The caption is always the unturned cat's.
 
-**Links.** A turned cat's link has `direction=right` before its genes, so a cut can't lose just that. A link with no direction opens unturned, with no notice. One whose direction is garbled opens unturned too, and the notice names "the direction".
+**Links.** A turned cat's link has `direction=right` before its genes, so a cut that loses it always gets a notice, unless nothing of the cat is left. A link with no direction opens unturned, with no notice. One whose direction is garbled opens unturned too, and the notice names "the direction".
 
 ## The rules that it keeps
 
@@ -72,17 +73,23 @@ A proof here is about calls that return. None says that the page can't panic, or
    - Proved: this rule, for every setting that a match allows and for the one that "Try on" picks, which moves no switch that could stay. No setting that fits is left out, and there's a reason just when nothing fits.
    - Only tested: that each answer's words stand for the right trait, since the proofs begin with the traits. So are the letters and counts that are printed for a match, and which reason is given.
 3. **Changing the pose never moves a patch to another body part.**
-   - Proved: both poses have every body part, with the very same hairs, each on its own part's shape. Each part has at least one hair. A hair is tinted for the patch that it grows in, so it's white in a white one, and has no stripe in a solid dark one.
-   - Only tested: the tints of orange and tabby fur, that the hairs cover a part, that each shape is in its part's place and the right way round, and the painting, by reading patches and stripes back from both poses.
+   - Proved: whichever way the cat faces, both poses have every body part, with the very same hairs, each on the shape that it was grown for. Each part has at least one hair. A hair is tinted for the patch that it grows in, so it's white in a white one, and has no stripe in a solid dark one.
+   - Only tested: the tints of orange and tabby fur, that the hairs cover a part, that each shape is in its part's place and the right way round, and the painting, by reading patches and stripes back from both poses. So is which skin each place on a turned cat shows, and thus that no patch changes sides.
 4. **Whatever is painted, the picture has just the colors and the amount of white that its description allows.**
-   - Proved: no marking grows a color that the coat lacks. If a cat suits its description without markings, by the measure above, it still does with the ones that show. If the unhidden markings suit it all together, they all show. Every marking is listed, and is called hidden just when ss or W hides it. Markings don't change the description.
-   - Only tested: that a cat without markings suits its description, for all 10,000 seeds of a tortoiseshell and of both kinds of calico, at both lengths. That the measure agrees with the canvas, to within 3 points in 100 for four heavily marked cats. Which markings are set aside and why, against a plain model and the page's words.
+   - Proved: no marking grows a color that the coat lacks. If a cat suits its description without markings, by the measure above, it still does with the ones that show, whichever way it faces. If the unhidden markings suit it all together, they all show, though on a turned cat they have to suit it both ways. Turning changes nothing in the list if the markings that showed still suit it. Every marking is listed, and is called hidden just when ss or W hides it. Markings don't change the description.
+   - Only tested: that a cat without markings suits its description, for all 10,000 seeds of a tortoiseshell and of both kinds of calico, at both lengths and facing both ways. That the measure agrees with the canvas, to within 3 points in 100 for four heavily marked cats, facing both ways. Which markings are set aside and why, against a plain model and the page's words.
 5. **A marking stays where it's put.**
    - Proved: a marking is on the part where it began, covers the earlier ones, and changes no patch beyond its own edge or on another part. Rule 3's proofs count the markings in.
    - Only tested: its size and shape, that it's seen under the pointer, and that it's the same in a link and in the saved portrait. So is what a damaged link does.
 6. **No switch or seed loses a marking.**
    - Proved: the change that's asked for by setting the genes or the sex, by the seed's controls, by a pose button or by "Try on" keeps the markings. Painting keeps the others, the genes and the seed. Twins have your cat's markings, and parents and littermates have none.
    - Only tested: that the controls make those changes, and "Remove", "Clear all", the limit of 60, Undo and Back.
+7. **Turning twice gives exactly the picture that you began with.**
+   - Proved: the change that "Turn around" asks for reverses the direction, and alters nothing else in the portrait.
+   - Only tested: that the button makes that change in one Undo step, and that the pixels come back, for a grid on the easel and a whole saved PNG.
+8. **A cat faces the same way on the page, in its link and in the saved portrait.**
+   - Proved: the change that's asked for by setting the genes or the sex, by the seed's controls, by a pose button or by "Try on" keeps the direction.
+   - Only tested: the rule itself, by reading back the easel, the thumbnails, a saved PNG and the links of generated portraits. So are "Keep this one", the z's, pointing, the arrow keys and a garbled direction.
 
 The other rules:
 
@@ -90,16 +97,16 @@ The other rules:
 |-|-|
 | A gene is marked as hidden just when no position of its switch would change the coat. The gene that's named as hiding it shows in the coat, and keeps it hidden however the others are set, apart from sex and orange. | The notes' words. |
 | A trait counts as carried just when the cat has one copy of it, and one copy wouldn't show in a plain tabby. | The traits' names, and that the page lists them. |
-| No seed gives a cat white, orange or dark patches that its coat doesn't have. | Each of the 278 coats grows just the colors that its description names, with one seed each. All 10,000 seeds give the right amount of white, and give a tortoiseshell both colors. In both poses and at both lengths, they all leave a calico's three colors in view, and over 55% white on an SS cat. That's worked out from the cat's shapes, and read from the canvas for four seeds, including those with the least white. Every seed leaves color on an SS cat's body, which the next seed moves. |
+| No seed gives a cat white, orange or dark patches that its coat doesn't have. | Each of the 278 coats grows just the colors that its description names, with one seed each. All 10,000 seeds give the right amount of white, and give a tortoiseshell both colors. In both poses, both directions and at both lengths, they all leave a calico's three colors in view, and over 55% white on an SS cat. That's worked out from the cat's shapes, and read from the canvas for four seeds, including those with the least white. Every seed leaves color on an SS cat's body, which the next seed moves. |
 | The parents could have had your cat and each of the littermates. | The odds of each kitten, and that there are four. |
 | A twin has another coat, but your cat's seed, its sex and every gene but one. Each coat that one gene's switch can give has just one twin. | That the page shows them all. |
 | In the list of Undo steps, undoing a keep gives the first cat and its name, and redoing it gives the relative with the name that it last had. No step changes the name unless it goes to another cat. | That the buttons take those steps, and all that Back, Forward and a reload do. |
 | A female who's made male and then female again has her own genes, even if one switch other than Orange is moved in between. | Longer runs of presses, and each way of forgetting a tortoiseshell. |
 | A change that a pose button asks for keeps the cat, and one from the seed's controls keeps the genes. One from "Try on" has the match's coat and sex, and keeps the seed. | That the changes are made, and all that the other controls, their undo and links do. |
-| Any fur that's painted for a portrait has its cat's hairs and length, with the markings that show, in its pose. A framed picture only paints the portrait that it was given. | Which portrait the easel, a thumbnail and "Save portrait" ask for, and when they repaint. |
+| Any fur that's painted for a portrait has its cat's hairs and length, with the markings that show, for its pose and its direction. A framed picture only paints the portrait that it was given. | Which portrait the easel, a thumbnail and "Save portrait" ask for, and when they repaint. |
 | When the browser refuses "Copy link", the only message that's raised is "This browser wouldn't copy the link." | That a copy that's made is reported, and has the right link. No test sees a refusal, since a test's browser never refuses. |
 
-The last three rows, and rule 6's proofs about controls, rely on Stet's experimental model of how a page runs.
+The last three rows, and the proofs about controls in rules 6 to 8, rely on Stet's experimental model of how a page runs.
 
 Page tests read pixels back from the canvases for the fur's colors, a longhair's outline, the eyes, the backdrop and the frame. They also decode a saved PNG, and compare a grid of its pixels with the easel's. For its caption, they check that each line is dark on the pale mat, and which lines change with the name, the coat and the seed. The letters' shapes, the message for a failed save, and whether it all looks like a cat have no test. The swatches beside the answers are checked by their rules in style.css, since a test can't read pixels outside a canvas.
 
@@ -115,11 +122,11 @@ It's all in site/src.
 | Working backward | recipe, sighting |
 | Fur on the skin, with no pose | anatomy, noise, patches, skin, stripes, pelt, loupe |
 | Markings | marking, placing, census, verdict, palette |
-| Posing and painting | geometry, pose, brush, fur, face, scene, framing |
+| Posing and painting | geometry, pose, facing, brush, fur, face, scene, framing |
 | The state | portrait, link, album, studio |
 | The views | app, stage, easel, thumbnail, choices and the five panels |
 
-The build works out which hair is on top at each point of the measuring grid, so that the page doesn't have to. That takes a few seconds, and Stet prints four notes that those constants are slow.
+The build works out which hair is on top at each point of the measuring grid, so that the page doesn't have to. A turned cat's hairs lie in the mirrored places, so it needs no grid of its own. That takes a few seconds, and Stet prints four notes that those constants are slow.
 
 A thumbnail is only painted once it's within half a window of being seen.
 
