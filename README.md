@@ -64,31 +64,33 @@ Real cats are more complicated. There are no colorpoints, silvers, ticked tabbie
 
 ## The rules that it keeps
 
-A proof here is about calls that return. None says that the page can't panic, or what a view or the canvas shows.
+The proofs are about what the page works out. None says that it can't stop with an error, or what appears on the screen. A proof about a control says what change the control may make, and relies on Stet's experimental model of how a page runs. That pressing it makes the change is only tested. REVIEWS.md lists the known bugs.
 
 1. **The same genes give the same description, whatever the seed.**
    - Proved: this rule, and that the genes give the coat that the table above says.
    - Only tested: that the words suit the coat, that each of the 278 coats has its own title, and that the page shows them.
 2. **Working backward offers only settings that give the described coat.**
-   - Proved: this rule, for every setting that a match allows and for the one that "Try on" picks, which moves no switch that could stay. No setting that fits is left out, and there's a reason just when nothing fits.
+   - Proved: this rule, for every setting that a match allows. "Try on" picks one of those, and moves no switch that could stay. No setting that fits is left out, and you're given a reason just when nothing fits.
    - Only tested: that each answer's words stand for the right trait, since the proofs begin with the traits. So are the letters and counts that are printed for a match, and which reason is given.
 3. **Changing the pose never moves a patch to another body part.**
    - Proved: whichever way the cat faces, both poses have every body part, with the very same hairs, each on the shape that it was grown for. Each part has at least one hair. A hair is tinted for the patch that it grows in, so it's white in a white one, and has no stripe in a solid dark one.
    - Only tested: the tints of orange and tabby fur, that the hairs cover a part, that each shape is in its part's place and the right way round, and the painting, by reading patches and stripes back from both poses. So is which skin each place on a turned cat shows, and thus that no patch changes sides.
 4. **Whatever is painted, the picture has just the colors and the amount of white that its description allows.**
-   - Proved: no marking grows a color that the coat lacks. If a cat suits its description without markings, by the measure above, it still does with the ones that show, whichever way it faces. If the unhidden markings suit it all together, they all show, though on a turned cat they have to suit it both ways. Turning changes nothing in the list if the markings that showed still suit it. Every marking is listed, and is called hidden just when ss or W hides it. Markings don't change the description.
-   - Only tested: that a cat without markings suits its description, for all 10,000 seeds of a tortoiseshell and of both kinds of calico, at both lengths and facing both ways. That the measure agrees with the canvas, to within 3 points in 100 for four heavily marked cats, facing both ways. Which markings are set aside and why, against a plain model and the page's words.
+   - "Suits", below, is as "Markings" defines it, so an Ss cat may be more than half white in one of its poses.
+   - Proved of the fur: no marking grows a color that the coat lacks, or changes the description. A cat that suits its description without markings still suits it with them, whichever way it faces.
+   - Proved of the list: every marking is in it, and is called hidden just when ss or W hides it. None is set aside if the cat suits its description with all of them on, though a turned cat has to suit it facing both ways. Turning leaves the list alone if the turned cat still suits its description.
+   - Only tested: that the picture has every marking that the list says is showing. That a cat without markings suits its description, for all 10,000 seeds of a tortoiseshell and of both kinds of calico, at both lengths and facing both ways. That the measure agrees with the canvas, to within 3 points in 100 for four heavily marked cats, facing both ways. Which markings are set aside and why, against a plain model and the page's words.
 5. **A marking stays where it's put.**
-   - Proved: a marking is on the part where it began, covers the earlier ones, and changes no patch beyond its own edge or on another part. Rule 3's proofs count the markings in.
-   - Only tested: its size and shape, that it's seen under the pointer, and that it's the same in a link and in the saved portrait. So is what a damaged link does.
+   - Proved: a marking belongs to the body part that the page finds under the pointer. Unless it's hidden or set aside, it covers the earlier ones. It changes no patch beyond its own edge or on another part. Rule 3 holds for markings too.
+   - Only tested: finding the part under the pointer, and that the marking is seen there. That can fail where one part's fur hangs over another, as below a longhair's chest. A marking's size and shape are only tested too, as are links, damaged or whole, and the saved portrait.
 6. **No switch or seed loses a marking.**
-   - Proved: the change that's asked for by setting the genes or the sex, by the seed's controls, by a pose button or by "Try on" keeps the markings. Painting keeps the others, the genes and the seed. Twins have your cat's markings, and parents and littermates have none.
-   - Only tested: that the controls make those changes, and "Remove", "Clear all", the limit of 60, Undo and Back.
+   - Proved: setting the genes, the sex, the seed or the pose keeps the markings, and so does "Try on". Painting keeps the others, the genes and the seed. Twins have your cat's markings, and parents and littermates have none.
+   - Only tested: "Remove", "Clear all", the limit of 60, Undo and Back.
 7. **Turning twice gives exactly the picture that you began with.**
-   - Proved: the change that "Turn around" asks for reverses the direction, and alters nothing else in the portrait.
-   - Only tested: that the button makes that change in one Undo step, and that the pixels come back, for a grid on the easel and a whole saved PNG.
+   - Proved: "Turn around" reverses the direction, and changes no other setting or marking.
+   - Only tested: that a press is one Undo step, and that the pixels come back, for a grid on the easel and a whole saved PNG.
 8. **A cat faces the same way on the page, in its link and in the saved portrait.**
-   - Proved: the change that's asked for by setting the genes or the sex, by the seed's controls, by a pose button or by "Try on" keeps the direction.
+   - Proved: setting the genes, the sex, the seed or the pose keeps the direction, and so does "Try on".
    - Only tested: the rule itself, by reading back the easel, the thumbnails, a saved PNG and the links of generated portraits. So are "Keep this one", the z's, pointing, the arrow keys and a garbled direction.
 
 The other rules:
@@ -100,13 +102,13 @@ The other rules:
 | No seed gives a cat white, orange or dark patches that its coat doesn't have. | Each of the 278 coats grows just the colors that its description names, with one seed each. All 10,000 seeds give the right amount of white, and give a tortoiseshell both colors. In both poses, both directions and at both lengths, they all leave a calico's three colors in view, and over 55% white on an SS cat. That's worked out from the cat's shapes, and read from the canvas for four seeds, including those with the least white. Every seed leaves color on an SS cat's body, which the next seed moves. |
 | The parents could have had your cat and each of the littermates. | The odds of each kitten, and that there are four. |
 | A twin has another coat, but your cat's seed, its sex and every gene but one. Each coat that one gene's switch can give has just one twin. | That the page shows them all. |
-| In the list of Undo steps, undoing a keep gives the first cat and its name, and redoing it gives the relative with the name that it last had. No step changes the name unless it goes to another cat. | That the buttons take those steps, and all that Back, Forward and a reload do. |
+| In the list of Undo steps, undoing a keep gives the first cat and its name, and redoing it gives the relative with the name that it last had. No step changes the name unless it goes to another cat. | That the buttons take those steps, and all that Back, Forward and a reload do. Undo and Redo can go wrong after Back or Forward, if two of the cats in the browser's history are identical. |
 | A female who's made male and then female again has her own genes, even if one switch other than Orange is moved in between. | Longer runs of presses, and each way of forgetting a tortoiseshell. |
-| A change that a pose button asks for keeps the cat, and one from the seed's controls keeps the genes. One from "Try on" has the match's coat and sex, and keeps the seed. | That the changes are made, and all that the other controls, their undo and links do. |
-| Any fur that's painted for a portrait has its cat's hairs and length, with the markings that show, for its pose and its direction. A framed picture only paints the portrait that it was given. | Which portrait the easel, a thumbnail and "Save portrait" ask for, and when they repaint. |
+| A pose button keeps the cat, and the seed's controls keep the genes. "Try on" gives the match's coat and sex, and keeps the seed. | All that the other controls, their undo and links do. |
+| A portrait is painted only with its own cat's hairs, at their length and for its pose and direction. A framed picture has no other portrait in it. | Which markings those hairs have, as rule 4 says. Which portrait the easel, a thumbnail and "Save portrait" ask for, and when they repaint. |
 | When the browser refuses "Copy link", the only message that's raised is "This browser wouldn't copy the link." | That a copy that's made is reported, and has the right link. No test sees a refusal, since a test's browser never refuses. |
 
-The last three rows, and the proofs about controls in rules 6 to 8, rely on Stet's experimental model of how a page runs.
+The last two rows also rely on Stet's experimental model of how a page runs.
 
 Page tests read pixels back from the canvases for the fur's colors, a longhair's outline, the eyes, the backdrop and the frame. They also decode a saved PNG, and compare a grid of its pixels with the easel's. For its caption, they check that each line is dark on the pale mat, and which lines change with the name, the coat and the seed. The letters' shapes, the message for a failed save, and whether it all looks like a cat have no test. The swatches beside the answers are checked by their rules in style.css, since a test can't read pixels outside a canvas.
 
