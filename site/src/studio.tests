@@ -1,6 +1,8 @@
 import random
 import test_tabs { BrowserTab, css, open_blank_tab, open_tab, wait }
-import ./helpers { address_of, choose, fill, is_turned, marked, shown_formula, shown_title }
+import ./helpers {
+  address_of, choose, fill, first_calico, is_turned, marked, shown_formula, shown_title,
+}
 
 with test_tabs
 
@@ -322,4 +324,76 @@ test "Back and Forward bring each cat back facing the way that it was left" {
   expect is_turned(tab) and tab.value("Name") == "Miso"
   tab.forward()
   expect not is_turned(tab) and tab.value("Name") == "Miso's father"
+}
+
+fn keep(tab: BrowserTab, relation: Str) {
+  tab.click("Siblings")
+  tab.click(css(".relative", showing: relation))
+  tab.click("Keep this one")
+}
+
+const dilute_calico = "Oo Bb dd aa Mcmc spsp Ss ww Ll"
+
+test "Forward tells a kept cat from an identical one, so Undo and Redo give her neighbors" {
+  set_time_limit(120s)
+  tab = open_tab("/")
+  for relation in ["with dd", "with Dd", "Mother"] { keep(tab, relation) }
+  mother = tab.address()
+  tab.click("Markings")
+  tab.click(css("#portrait"))
+  expect tab.count(css(".markings li")) == 1
+  tab.back()
+  tab.back()
+  tab.forward()
+  expect shown_formula(tab) == first_calico and tab.is_enabled("Undo") and tab.is_enabled("Redo")
+  if each("Undo", "Redo") == "Undo" {
+    tab.click("Undo")
+    expect shown_formula(tab) == dilute_calico
+    return
+  }
+
+  tab.click("Redo")
+  expect tab.address() == mother
+  tab.reload()
+  expect tab.address() == mother
+  for formula in [first_calico, dilute_calico, first_calico] {
+    tab.back()
+    expect shown_formula(tab) == formula
+  }
+}
+
+test "Back tells my first cat from a twin who's been made the same, so Undo stays in the studio" {
+  set_time_limit(120s)
+  tab = open_tab("/?name=Elsewhere")
+  tab.visit("/")
+  keep(tab, "with dd")
+  tab.click("Genes")
+  tab.click("Dd full color")
+  tab.back()
+  expect tab.is_disabled("Undo")
+  tab.forward()
+  expect shown_formula(tab) == first_calico
+  tab.click("Undo")
+  expect shown_formula(tab) == dilute_calico
+  tab.click("Undo")
+  expect on_show(tab) == ("Calico shorthair", "7", "") and tab.is_disabled("Undo")
+  tab.back()
+  expect on_show(tab).2 == "Elsewhere"
+}
+
+// This cat's mother has the same genes and seed, so only their names differ.
+test "Redo gives a kept cat her own step for Back, even if she has the first cat's address" {
+  set_time_limit(120s)
+  tab = open_tab("/?name=Elsewhere")
+  tab.visit("/?genes=oo-Bb-DD-AA-mcmc-spsp-SS-ww-Ll&seed=9135&name=Miso")
+  first = tab.address()
+  keep(tab, "Mother")
+  tab.click("Frame it")
+  tab.type("Name", "Miso")
+  for button in ["Undo", "Redo", "Undo"] {
+    expect tab.address() == first
+    tab.click(button)
+  }
+
+  expect tab.address() == first and tab.is_disabled("Undo")
 }
