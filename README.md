@@ -11,16 +11,16 @@ A web page that grows a cat's coat from nine simplified genes, and paints it hai
 
 Your cat is kept in the page's address and nowhere else, so bookmark it or copy its link. You can type a name of 30 characters. A relative's name, or one in a link, is cut at 50. A reload loses the answers, the litter and Undo.
 
-**Keeping a relative.** "Keep this one" makes a relative your cat, under the name on its nameplate. Undo brings back the first cat with its name, and Redo the relative with the name that it last had. Other Undo steps leave the name alone. A keep is also the only change that adds a step for the browser's Back button, which brings back the first cat even after a reload. Undoing a keep goes Back, and redoing it puts that step in again. If Back or Forward reaches a cat that Undo and Redo can't, they start again from that cat.
+**Keeping a relative.** "Keep this one" makes a relative your cat, under the name on its nameplate. Undo brings back the first cat with its name, and Redo the relative with the name that it last had. Other Undo steps leave the name alone. A keep is also the only change that adds a step for the browser's Back button, which brings back the first cat even after a reload. Undoing a keep goes Back, and redoing it puts that step in again. Back and Forward reach the very cat that was left there, at the step where it was left, however alike the cats are. If that's a cat that Undo and Redo can't reach, they start again from it. A browser only remembers some 50 steps, so a cat whose step it has forgotten takes over the oldest one when Undo brings it back.
 
 **The Sex switch.** An Oo female becomes OY as a male, and comes back as Oo, even if other switches have moved meanwhile. Moving Orange, "Try on", changing to another cat or reloading forgets this, and OY then becomes OO. Within one cat's steps, Undo and Redo bring back whatever was remembered at that step.
 
 **A damaged link.** A link gives nine genes, a seed, a pose, eyes, a backdrop and a frame, and a turned cat's gives a direction too. If an address has any of these fields, but garbles some or lacks any but the direction, a notice under the portrait names the parts that were filled in. They're the first calico's, except that where only some genes are named, the rest are a plain black cat's. A gene that's named twice counts as garbled. The notice stays until it's dismissed, or the genes or the seed change, so painting doesn't end it. The address is rewritten in full, so a reload ends it too. Unknown fields are ignored. A name that's cut short can't be detected, and nor can a seed that has lost digits. A marked cat's link begins with `marked=yes` and ends with its markings and their checksum. If those are garbled, cut short or missing, the cat opens with none, and the notice names "the markings".
 
-It's written in Stet, whose pages are experimental, and has only been tried in Chromium. You need Node 22.15 or later, and Chromium for the tests.
+It's written in Stet, whose pages are experimental, and has only been tried in Chromium. The browser has to have the Navigation API. You need Node 22.15 or later, and Chromium for the tests.
 
     stet run --watch    # serves the page
-    stet test
+    stet test --scripts
     stet prove
     stet release        # writes the site to site/dist
 
@@ -102,7 +102,7 @@ The other rules:
 | No seed gives a cat white, orange or dark patches that its coat doesn't have. | Each of the 278 coats grows just the colors that its description names, with one seed each. All 10,000 seeds give the right amount of white, and give a tortoiseshell both colors. In both poses, both directions and at both lengths, they all leave a calico's three colors in view, and over 55% white on an SS cat. That's worked out from the cat's shapes, and read from the canvas for four seeds, including those with the least white. Every seed leaves color on an SS cat's body, which the next seed moves. |
 | The parents could have had your cat and each of the littermates. | The odds of each kitten, and that there are four. |
 | A twin has another coat, but your cat's seed, its sex and every gene but one. Each coat that one gene's switch can give has just one twin. | That the page shows them all. |
-| In the list of Undo steps, undoing a keep gives the first cat and its name, and redoing it gives the relative with the name that it last had. No step changes the name unless it goes to another cat. | That the buttons take those steps, and all that Back, Forward and a reload do. Undo and Redo can go wrong after Back or Forward, if two of the cats in the browser's history are identical. |
+| In the list of Undo steps, undoing a keep gives the first cat and its name, and redoing it gives the relative with the name that it last had. No step changes the name unless it goes to another cat. | That the buttons take those steps, and all that Back, Forward and a reload do. So it's only tested that Undo and Redo never leave the studio or put one cat in another's place in the browser's history. That's against a model, among identical cats, and with presses that come while the history is still changing. |
 | A female who's made male and then female again has her own genes, even if one switch other than Orange is moved in between. | Longer runs of presses, and each way of forgetting a tortoiseshell. |
 | A pose button keeps the cat, and the seed's controls keep the genes. "Try on" gives the match's coat and sex, and keeps the seed. | All that the other controls, their undo and links do. |
 | A portrait is painted only with its own cat's hairs, at their length and for its pose and direction. A framed picture has no other portrait in it. | Which markings those hairs have, as rule 4 says. Which portrait the easel, a thumbnail and "Save portrait" ask for, and when they repaint. |
@@ -116,7 +116,7 @@ The range of a seed, the limit of 60 markings, a male's single orange copy and t
 
 ## The code
 
-It's all in site/src.
+It's all in site/src. The scripts in test/ drive the built page in Chromium, for what a page test can't do.
 
 | Job | Files |
 |-|-|
@@ -125,7 +125,7 @@ It's all in site/src.
 | Fur on the skin, with no pose | anatomy, noise, patches, skin, stripes, pelt, loupe |
 | Markings | marking, placing, census, verdict, palette |
 | Posing and painting | geometry, pose, facing, brush, fur, face, scene, framing |
-| The state | portrait, link, album, studio |
+| The state | portrait, link, album, places, studio |
 | The views | app, stage, easel, thumbnail, choices and the five panels |
 
 The build works out which hair is on top at each point of the measuring grid, so that the page doesn't have to. A turned cat's hairs lie in the mirrored places, so it needs no grid of its own. That takes a few seconds, and Stet prints four notes that those constants are slow.

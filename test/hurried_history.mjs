@@ -21,11 +21,11 @@ async function play(moves) {
     if (move === "keep") {
       for (const name of ["Siblings", "father", "Keep this one"]) {
         press(name)
-        await pause(100)
+        await pause(0)
       }
     } else if (move === "type") {
       press("Frame it")
-      await pause(100)
+      await pause(0)
       const field = document.querySelector("#name")
       for (let i = 0; i <= 150; i++) {
         field.value = i % 2 === 0 ? "Miso" : "Mis"

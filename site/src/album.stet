@@ -1,15 +1,29 @@
 // The cat that's being worked on, and the steps that Undo and Redo go through.
 import extra/undo
 import ./genes { Dose, Gene, Genes, Sex }
+import ./places { Place }
 import ./portrait { Portrait, fitted_name }
 
+// No two of an album's drafts have the same `number`, however alike they are.
 // `keeps` counts the relatives that have been kept, so it tells one cat's drafts from another's.
 // `was_tortoiseshell` marks an orange male that the Sex switch has made from an Oo female.
-pub data Draft { portrait: Portrait, name: Text, keeps: Int = 0, was_tortoiseshell: Bool = false }
+pub data Draft {
+  portrait: Portrait,
+  name: Text,
+  number: Int = 0,
+  keeps: Int = 0,
+  was_tortoiseshell: Bool = false,
+}
 
 fn Draft.genes(self) -> Genes { @portrait.cat.genes }
 
-pub type Album { pub readonly draft: Draft, pub readonly history: undo.History<Draft> }
+// `left_at` has the number of the draft that each place in the browser's history was left with.
+pub type Album {
+  pub readonly draft: Draft,
+  pub readonly history: undo.History<Draft>,
+  last_number: Int = 0,
+  left_at: Map<Place, Int> = Map(),
+}
   claim @history.max_steps > 0
 
 pub fn Album.new(portrait: Portrait, name: Str) -> Album {
@@ -51,7 +65,10 @@ pub fn Album.keep(edit self, portrait: Portrait, name: Str) {
   if not @shows(portrait, name) { @advance(Draft { portrait, name, keeps: @draft.keeps + 1 }) }
 }
 
-fn Album.advance(edit self, take next: Draft) { @history.record(replace(edit @draft, next)) }
+fn Album.advance(edit self, take next: Draft) {
+  @last_number += 1
+  @history.record(replace(edit @draft, Draft { ..next, number: @last_number }))
+}
 
 fn Album.shows(self, portrait: Portrait, name: Str) -> Bool {
   @draft.portrait == portrait and fitted_name(@draft.name) == name
@@ -70,23 +87,28 @@ pub fn Album.step(edit self, way: Way) -> ignorable Bool {
   has_moved
 }
 
-// Goes to a cat that the browser's Back or Forward has brought up. If that cat isn't among the
-// steps, as after a reload, they start again from it.
-pub fn Album.turn_to(edit self, portrait: Portrait, name: Str) {
-  claim @draft.portrait == portrait and (@draft.name == name or fitted_name(@draft.name) == name)
+pub fn Album.leave_at(edit self, place: Place, draft: Draft) { @left_at[place] = draft.number }
 
-  if @shows(portrait, name) { return }
+// Goes to the draft that was left at a place that Back or Forward has brought up. If that isn't
+// among the steps, as after a reload, they start again from the cat in the place's address.
+pub fn Album.turn_to(edit self, place: Place, portrait: Portrait, name: Str) {
+  claim (old @left_at).get(place) == @draft.number
+    or (@draft.portrait == portrait
+      and @draft.name == name
+      and not @history.can_undo()
+      and not @history.can_redo())
+
   for way in Way.all {
     var trial = copy self
-    while trial.step(way) {
-      if trial.draft.keeps != @draft.keeps and trial.shows(portrait, name) {
-        self = trial
-        return
-      }
+    while @left_at.get(place) != trial.draft.number and trial.step(way) {}
+    if @left_at.get(place) == trial.draft.number {
+      self = trial
+      return
     }
   }
 
   self = Album(portrait, name)
+  @left_at[place] = @draft.number
 }
 
 // Undo brings back the first cat with its name, and Redo the relative with the name that it last

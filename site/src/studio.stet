@@ -1,11 +1,11 @@
 // The portrait that's being worked on.
-import browser
 import router
-import ./album { Album }
+import ./album { Album, Draft }
 import ./cat { Cat, Seed, seed_count }
 import ./genes { Genes, Sex }
 import ./link { filled_in, link_to, linked_portrait }
 import ./marking { Markings }
+import ./places { add_place, go_back, present_place }
 import ./portrait { Portrait, fitted_name }
 
 fn addressed_portrait() -> Portrait { linked_portrait(field => router.query(field) else "") }
@@ -29,37 +29,51 @@ task end_notice {
   dismiss_notice()
 }
 
-// Which of the album's cats the address is about.
+// The place in the browser's history that the address is written at, and which of the album's cats
+// it's for.
+var addressed_place = present_place()
 var addressed_keeps = 0
 
 // The address is the only place where the work is kept.
 task update_address {
   restart on @album.draft
 
-  write_address(link_to(@portrait, @name), @album.draft.keeps)
+  write_address(@album.draft)
 }
 
 // Each cat has its own place in the browser's history, so that one is never written over another.
-action write_address(link: Href, keeps: Int) {
+// If Back or Forward gets in first, it has the last word.
+action write_address(draft: Draft) {
   queue if running
 
-  before = replace(edit @addressed_keeps, keeps)
-  if keeps < before {
-    // Going back takes a moment. No event comes if the browser has forgotten the earlier place.
-    window.history.back()
-    await race(() => await Window.wait_for(["popstate"]), () => await sleep(3s))
+  link = link_to(draft.portrait, draft.name)
+  while present_place() == @addressed_place {
+    if draft.keeps < @addressed_keeps {
+      @addressed_place = await go_back() else return
+      @addressed_keeps -= 1
+    } else if draft.keeps > @addressed_keeps {
+      @addressed_place = await add_place(link) else return
+      @addressed_keeps += 1
+    } else {
+      router.replace(link)
+      @album.leave_at(@addressed_place, draft)
+      return
+    }
   }
-
-  if keeps > before { router.step(link) } else { router.replace(link) }
 }
 
 task follow_address {
   run while not write_address.running
+
+  // The router hears of a move first, and would scroll the page if it were left to finish. But it
+  // tells of none between two places that have the same address.
   restart on router.url
 
-  if router.arrival == :back_forward {
+  loop {
+    while present_place() == @addressed_place { await Window.wait_for(["popstate"]) }
     dismiss_guest()
-    @album.turn_to(addressed_portrait(), addressed_name())
+    @addressed_place = present_place()
+    @album.turn_to(@addressed_place, addressed_portrait(), addressed_name())
     @addressed_keeps = @album.draft.keeps
   }
 }

@@ -460,6 +460,9 @@ test "Back and Forward reach the very cat that was left there, with her own step
   var trail = Trail { steps: [first], places: [first] }
   tab = open_tab("/?name=Elsewhere")
   tab.visit(white_cat(false))
+
+  // Nothing scrolls in this window. Otherwise Back restores a scroll, and moves the next button.
+  tab.resize(1280, 1000)
   for number in 1..=60 {
     presses = Press.all.filter(press => trail.allows(press) and (press != :reload or number > 45))
     press = presses[rng.below(presses.size)]
