@@ -443,3 +443,36 @@ test "a marking that would make a turned cat belie its description is set aside 
     tab.click("Turn around")
   }
 }
+
+test "a spot that's one too many is set aside itself, and takes no black off the back" {
+  set_time_limit(300s)
+  tab = open_to_paint(
+    "/?marked=yes&genes=oo-BB-DD-aa-McMc-spsp-SS-ww-LL&seed=7&pose=sitting&eyes=green&backdrop=teal&frame=gilt&name=&markings=7220680740680740-6220610560610560-7010680740680740-6010610560610560-7010700680700680-7010720790720790-7010640800640800_8dc8e22c"
+  )
+  for point in [Point(420, 560), Point(470, 860)] { put(tab, "Black", "Large", point) }
+  expect listing(tab).size == 9 and excuses(tab) == []
+  nine = picture(tab)
+  put(tab, "Black", "Large", Point(860, 520))
+  why = "Set aside, since so much color needs White patches (Ss)."
+  expect tab.has_text(css(".toast"), "That marking is kept, but it doesn't show. {why}")
+  for _ in 0..2 {
+    expect listing(tab)[9] == "Tail Black Large spot {why}" and excuses(tab).size == 1
+    expect picture(tab) == nine
+    tab.reload()
+    tab.click("Markings")
+  }
+
+  switch_to(tab, "Ss some")
+  expect listing(tab).size == 10 and excuses(tab) == []
+}
+
+test "a new marking brings back an older one, if they all suit the description together" {
+  set_time_limit(120s)
+  parts: List<Part> = [
+    :head, :left_ear, :right_ear, :chest, :left_leg, :right_leg, :hind_paw, :flank, :haunch, :tail,
+  ]
+  tab = open_to_paint(address_of(marked("oY Ss", parts.map(part => fill(part, :dark)))))
+  expect excuses(tab).size == 1 and listing(tab)[7].contains("Set aside")
+  put(tab, "White", "Large", chest)
+  expect listing(tab).size == 11 and excuses(tab) == [] and tab.count(css(".toast")) == 0
+}
