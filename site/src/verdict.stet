@@ -259,3 +259,13 @@ pub proof fn turning_keeps_the_markings_that_suit(cat: Cat) {
 
   flawless_means_suits(wearing(cat, showing(verdicts(cat))), :right)
 }
+
+// Painting never takes away a marking that shows, whichever way the cat faces.
+pub proof fn painting_takes_no_marking_away(before: Cat, after: Cat, facing: Facing) {
+  require after.genes == before.genes and after.seed == before.seed
+  require after.markings.size == before.markings.size + 1
+  require after.markings[..before.markings.size] == before.markings
+  claim every i, verdict in verdicts(before, facing: facing) {
+    if verdict.absence is none { verdicts(after, facing: facing)[i].absence is none }
+  }
+}

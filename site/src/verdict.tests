@@ -116,18 +116,22 @@ fn model_suits(cat: Cat, facing: Facing) -> Bool {
   not detail.contains("less than half") or white.any(((_, most)) => most < 0.5)
 }
 
-fn model_shown(cat: Cat, facing: Facing) -> Markings {
-  unhidden = cat.markings.filter(marking => {
-    cat.genes.all_white == :zero and (marking.patch != :white or cat.genes.white_patches != :zero)
-  })
-
-  if model_suits(Cat { ..cat, markings: unhidden }, facing) { return unhidden }
-  var shown = List<Marking>()
-  for marking in unhidden {
-    if model_suits(Cat { ..cat, markings: shown + [marking] }, facing) { shown.push(marking) }
+// The markings that show unturned and turned, found by painting them one at a time.
+fn model_shown(cat: Cat) -> (Markings, Markings) {
+  var unhidden = List<Marking>(), unturned = List<Marking>(), turned = List<Marking>()
+  for marking in cat.markings {
+    if cat.genes.all_white != :zero { continue }
+    if marking.patch == :white and cat.genes.white_patches == :zero { continue }
+    unhidden.push(marking)
+    unturned = first_to_suit(cat, :left, [unhidden, unturned + [marking]]) else continue
+    if first_to_suit(cat, :right, [unturned, turned + [marking]]) is some(found) { turned = found }
   }
 
-  shown
+  (unturned, turned)
+}
+
+fn first_to_suit(cat: Cat, facing: Facing, choices: [List<Marking>]) -> List<Marking>? {
+  choices.first_where(markings => model_suits(Cat { ..cat, markings }, facing))
 }
 
 test "whatever is painted, the markings that show are the ticket's, and the picture suits" {
@@ -138,13 +142,49 @@ test "whatever is painted, the markings that show are the ticket's, and the pict
     markings = scribbles(edit rng, 1 + rng.below(max_markings))
     cat = Cat { genes: genes_like(formula), seed: rng.below(seed_count), markings }
     expect verdicts(cat).map(verdict => verdict.marking) == markings
-    expect as_shown(cat).markings == model_shown(cat, :left) and model_suits(as_shown(cat), :left)
-    turned = as_shown(cat, facing: :right)
-    expect turned.markings == model_shown(as_shown(cat), :right) and model_suits(turned, :right)
+    (unturned, turned) = (as_shown(cat), as_shown(cat, facing: :right))
+    expect (unturned.markings, turned.markings) == model_shown(cat)
+    expect model_suits(unturned, :left) and model_suits(turned, :right)
     set_aside += verdicts(cat).count(verdict => verdict.absence is some(:set_aside(_)))
   }
 
   expect (set_aside > 0) == (formula is not "Aa" | "Oo Ss Ww")
+}
+
+// The brush changes color whenever a marking is set aside, so the cat keeps crossing its limit.
+test "on a cat at its limit, painting takes no marking away, though it brings some back" {
+  set_time_limit(300s)
+  (formula, too_much, antidote) = each(
+    ("oY SS", Patch.dark, Patch.white),
+    ("oY SS ll", Patch.dark, Patch.white),
+    ("oY Ss", Patch.white, Patch.dark),
+  )
+
+  var rng = random.new(3), brought_back = 0
+  for _ in 0..12 {
+    var cat = marked(formula, []), lists = Facing.all.map(_ => List<Verdict>())
+    for scribble in scribbles(edit rng, 40) {
+      is_over = lists.any(list => list.any(verdict => verdict.absence is not none))
+      cat.markings.push(Marking {
+        ..scribble,
+        patch: if is_over and rng.chance(0.6) { antidote } else { too_much },
+      })
+
+      painted = Facing.all.map(facing => verdicts(cat, facing: facing))
+      for side, list in lists {
+        for i, verdict in list {
+          expect verdict.absence is not none or painted[side][i].absence is none
+          if verdict.absence is not none and painted[side][i].absence is none { brought_back += 1 }
+        }
+      }
+
+      lists = painted
+    }
+
+    expect (showing(lists[0]), showing(lists[1])) == model_shown(cat)
+  }
+
+  expect brought_back > 0
 }
 
 // Setting markings aside only works if the cat under them suits its description. White lies in the
