@@ -48,7 +48,7 @@ Real cats are more complicated. There are no colorpoints, silvers, ticked tabbie
 
 **The genes come first.** A coat with one color of fur shows both dark and orange markings in that color. ss hides white markings, and W hides all. A color that the coat lacks can't be chosen, and if it was chosen already, the first one that the coat has stands in for it. An all-white cat can be painted white, which W then hides.
 
-**The picture has to suit its description.** Each color that's named shows in at least one pose. An SS cat is more than half white in both poses, and an Ss cat is less than half white in at least one. If the markings that aren't hidden suit it all together, they all show. Otherwise they're added oldest first, and any that would stop it suiting is set aside. A marking that's hidden or set aside is kept, and the list says why. If it would both wipe out a color and upset the amount of white, the list names the color. Any other marking counts as showing, even if it's covered or matches the fur round it, and the saved portrait then says "marked by hand".
+**The picture has to suit its description.** Each color that's named shows in at least one pose. An SS cat is more than half white in both poses, and an Ss cat is less than half white in at least one. The markings are judged one at a time, in the order that they were painted, and so are those in a link. If all those so far that aren't hidden suit it together, they all show, so a new marking can bring back an older one. Otherwise those that showed before still show, and the new one joins them if it suits, or else is set aside. So painting never takes a marking away, though removing one can. A marking that's hidden or set aside is kept, and the list says why. If it would both wipe out a color and upset the amount of white, the list names the color. Any other marking counts as showing, even if it's covered or matches the fur round it, and the saved portrait then says "marked by hand".
 
 **How that's measured.** A grid of 80 by 80 points is laid over the full-size portrait, in each pose, facing as the cat does and at its hair length. Each point has the color of the hair that's painted on top there, before light and shadow, and a tabby's paler ground counts with its stripes. The nose, open eyes and the pink of the ears have no color, and the amount of white has to be on the right side of half whether or not they're counted as part of the cat. A color shows in a pose if it has at least four points, which is about half of a Small spot.
 
@@ -58,7 +58,7 @@ Real cats are more complicated. There are no colorpoints, silvers, ticked tabbie
 
 **A turned cat isn't a mirror image,** since that would move a patch from its left ear to its right. Its outline and its shading are mirrored, but it still looks out at you, so its left ear, its left foreleg and the left of its face and chest stay on your right. The model has only one side, one haunch and one hind paw, so those and the tail look the same from either side.
 
-**Markings.** Turning brings a little fur into sight and hides some, chiefly on a sleeper's chest and forelegs. A turned cat shows the same markings as an unturned one, unless its own two pictures then wouldn't suit its description. In that case those markings are added oldest first again, and any that doesn't suit is set aside until the cat turns back. The caption is always the unturned cat's.
+**Markings.** Turning brings a little fur into sight and hides some, chiefly on a sleeper's chest and forelegs. A turned cat shows the same markings as an unturned one, unless its own two pictures then wouldn't suit its description. In that case they're judged again by the same rule. After each marking, all those that then show unturned show turned too, if they suit it together. Otherwise those that showed turned before still do, and the new one joins them if it shows unturned and suits. The rest are set aside until the cat turns back. The caption is always the unturned cat's.
 
 **Links.** A turned cat's link has `direction=right` before its genes, so a cut that loses it always gets a notice, unless nothing of the cat is left. A link with no direction opens unturned, with no notice. One whose direction is garbled opens unturned too, and the notice names "the direction".
 
@@ -81,7 +81,8 @@ The proofs are about what the page works out. None says that it can't stop with 
    - Proved of the list: every marking is in it, and is called hidden just when ss or W hides it. None is set aside if the cat suits its description with all of them on, though a turned cat has to suit it facing both ways. Turning leaves the list alone if the turned cat still suits its description.
    - Only tested: that the picture has every marking that the list says is showing. That a cat without markings suits its description, for all 10,000 seeds of a tortoiseshell and of both kinds of calico, at both lengths and facing both ways. That the measure agrees with the canvas, to within 3 points in 100 for four heavily marked cats, facing both ways. Which markings are set aside and why, against a plain model and the page's words.
 5. **A marking stays where it's put.**
-   - Proved: a marking belongs to the body part that the page finds under the pointer. Unless it's hidden or set aside, it covers the earlier ones. It changes no patch beyond its own edge or on another part. Rule 3 holds for markings too.
+   - Proved: a marking belongs to the body part that the page finds under the pointer. Painting it takes away no marking that the list called showing, whichever way the cat faces. When it's laid over others, it covers them unless it's hidden, and changes no patch beyond its own edge or on another part. Rule 3 holds for markings too.
+   - Painting can still change another part in one way, by bringing back an older marking that was set aside.
    - Only tested: finding the part under the pointer, and that the marking is seen there. That can fail where one part's fur hangs over another, as below a longhair's chest. A marking's size and shape are only tested too, as are links, damaged or whole, and the saved portrait.
 6. **No switch or seed loses a marking.**
    - Proved: setting the genes, the sex, the seed or the pose keeps the markings, and so does "Try on". Painting keeps the others, the genes and the seed. Twins have your cat's markings, and parents and littermates have none.

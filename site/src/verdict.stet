@@ -5,7 +5,7 @@ import ./cat { Cat }
 import ./census { Census, census_of }
 import ./coat { Coat }
 import ./facing { Facing }
-import ./marking { Marking, Stencil, coat_has, grown_as, max_markings }
+import ./marking { Marking, Markings, Stencil, coat_has, grown_as, max_markings }
 import ./patches { Patch }
 import ./pose { Pose }
 import ./skin { Skin, skin_of, the_last_marking_is_on_top, wearing }
@@ -58,6 +58,8 @@ fn is_over_half(seen: [Patch], census: Census) -> Bool {
 
 // README.md's three rules for a picture, by the census.
 spec fn suits(skin: Skin, facing: Facing) -> Bool {
+  opaque
+
   (every patch: Patch {
     not coat_has(skin.coat, patch)
       or points_of(skin, :sitting, facing, patch) >= 4
@@ -99,63 +101,194 @@ pub fn verdicts(cat: Cat, facing: Facing = :left) -> List<Verdict> {
   claim if suits(wearing(cat, []), facing) { suits(wearing(cat, showing(result)), facing) }
 
   if cat.markings.is_empty() { return [] }
+  bare = Cat { ..cat, markings: [] }
+  offers = offers_of(cat)
+  prove cat.markings[..=cat.markings.size - 1] == cat.markings
+  prove latest(offers) == unless_hidden(cat, cat.markings)
+  prove showing(latest(offers)) == unhidden
+  unturned = sifted(bare, :left, offers).0
+
+  // It's the same cat either way, so a turned one is offered the markings that show unturned.
+  stages = if facing == :left { unturned } else { sifted(bare, facing, unturned).0 }
+  prove keeps_showing(latest(unturned), latest(offers))
+    and latest(unturned).size == cat.markings.size
+  prove latest(stages).size == cat.markings.size
+  prove keeps_showing(latest(stages), latest(unturned))
+  prove every i, verdict in latest(unturned) { verdict.marking == cat.markings[i] }
+  prove every i, verdict in latest(stages) {
+    verdict.marking == cat.markings[i] and verdict.is_true_to(cat)
+  }
+
+  prove every markings: Markings { identical(wearing(bare, markings), wearing(cat, markings)) }
+  prove if suits(wearing(cat, unhidden), :left) { latest(unturned) == latest(offers) }
+  prove if suits(wearing(cat, unhidden), :left) and suits(wearing(cat, unhidden), facing) {
+    latest(stages) == latest(offers)
+  }
+
+  prove if suits(wearing(bare, []), facing) {
+    suits(wearing(bare, showing(latest(stages))), facing)
+  }
+
+  stages[stages.size - 1]
+}
+
+// The list as it stood after each marking was painted.
+type Stages = List<List<Verdict>>
+
+// The stages that there would be, if no marking were ever set aside.
+fn offers_of(cat: Cat) -> Stages {
+  claim result.size == cat.markings.size and only_grow(Cat { ..cat, markings: [] }, result)
+  claim every k, offer in result { offer == unless_hidden(cat, cat.markings[..=k]) }
+
+  List.filled_by(cat.markings.size, k => unless_hidden(cat, cat.markings[..=k]))
+}
+
+fn unless_hidden(cat: Cat, markings: [Marking]) -> List<Verdict> {
+  claim showing(result)
+    == markings.filter(marking => grown_as(marking.patch, cat.coat()) is not none)
+
   coat = cat.coat()
-  together = cat.markings.map(marking => Verdict {
+  markings.map(marking => Verdict {
     marking,
     absence: if grown_as(marking.patch, coat) is none { :hidden } else { none },
   })
-
-  prove showing(together) == unhidden
-  unturned = sifted(cat, together, :left)
-
-  // It's the same cat either way, so a turned one starts from the markings that show unturned.
-  if facing == :left { unturned } else { sifted(cat, unturned, facing) }
 }
 
-// Sets aside more of the markings, if those that show so far don't suit a cat that faces this way.
-fn sifted(cat: Cat, so_far: List<Verdict>, facing: Facing) -> List<Verdict> {
-  skin = wearing(cat, showing(so_far))
-  proof flawless_means_suits(skin, facing)
-  if sight_of(skin, facing).flaw(cat.coat()) is none {
-    so_far
+// Sets aside the markings that don't suit a cat that faces this way, one stage at a time.
+fn sifted(bare: Cat, facing: Facing, offers: [List<Verdict>]) -> (Stages, Sieve) {
+  proved require only_grow(bare, offers)
+  claim result.0.size == offers.size and only_grow(bare, result.0)
+  claim result.1.is_for(bare, facing)
+  claim result.1.offered.verdicts == latest(offers) and result.1.passed.verdicts == latest(result.0)
+  claim if suits(wearing(bare, []), facing) {
+    suits(wearing(bare, showing(latest(result.0))), facing)
+  }
+
+  claim keeps_showing(latest(result.0), latest(offers))
+  claim if suits(wearing(bare, showing(latest(offers))), facing) {
+    latest(result.0) == latest(offers)
+  }
+
+  // A later marking changes no earlier stage.
+  claim if not offers.is_empty() {
+    result.0[..offers.size - 1] == sifted(bare, facing, offers[..offers.size - 1]).0
+  }
+
+  if offers.is_empty() { return ([], Sieve(bare, facing)) }
+  (stages, earlier) = sifted(bare, facing, offers[..offers.size - 1])
+  sieve = earlier.sift(offers[offers.size - 1])
+  (stages + [sieve.passed.verdicts], sieve)
+}
+
+spec fn latest(stages: [List<Verdict>]) -> [Verdict] {
+  if stages.is_empty() { [] } else { stages[stages.size - 1] }
+}
+
+// Each stage has one more marking than the last, and takes none away.
+spec fn only_grow(bare: Cat, stages: [List<Verdict>]) -> Bool {
+  stages.size <= max_markings and every k, stage in stages {
+    stage.size == k + 1
+      and (every verdict in stage { verdict.is_true_to(bare) })
+      and (k == 0 or keeps_showing(stages[k - 1], stage))
+  }
+}
+
+// Each marking that shows in the first list is at the same place in the second, and shows there.
+spec fn keeps_showing(before: [Verdict], after: [Verdict]) -> Bool {
+  before.size <= after.size and every i in 0..before.size {
+    after[i].marking == before[i].marking
+      and (before[i].absence is not none or after[i].absence is none)
+  }
+}
+
+// The markings so far that might show, and those of them that do.
+type Sieve { offered: Look, passed: Look }
+  claim @passed.bare == @offered.bare and @passed.facing == @offered.facing
+  claim @passed.verdicts.size == @offered.verdicts.size
+    and keeps_showing(@passed.verdicts, @offered.verdicts)
+  claim if @offered.suits() { @passed == @offered }
+  claim if suits(wearing(@passed.bare, []), @passed.facing) { @passed.suits() }
+
+spec fn Sieve.is_for(self, bare: Cat, facing: Facing) -> Bool {
+  @offered.bare == bare and @offered.facing == facing
+}
+
+fn Sieve.new(bare: Cat, facing: Facing) -> Sieve {
+  look = Look(bare, facing, [])
+  Sieve { offered: look, passed: look }
+}
+
+// Judges the last marking of an offer. If all that's offered suits the cat, it all shows. Otherwise
+// what showed before still does, and the new marking joins it if it suits.
+fn Sieve.sift(self, offer: [Verdict]) -> Sieve {
+  proved require offer.size == @offered.verdicts.size + 1 and offer.size <= max_markings
+  proved require keeps_showing(@offered.verdicts, offer)
+  proved require every verdict in offer { verdict.is_true_to(@offered.bare) }
+  claim result.is_for(@offered.bare, @offered.facing) and result.offered.verdicts == offer
+  claim keeps_showing(@passed.verdicts, result.passed.verdicts)
+
+  (earlier, last) = (offer[..offer.size - 1], offer[offer.size - 1])
+  offered = if earlier == @offered.verdicts {
+    @offered.plus(last)
   } else {
-    oldest_first(cat, so_far, facing)
+    Look(@offered.bare, @offered.facing, offer)
   }
+
+  if offered.flaw() is none { return Sieve { offered, passed: offered } }
+  trial = @passed.plus(last)
+  passed = if last.absence is none and trial.flaw() is some(flaw) {
+    @passed.plus(Verdict { ..last, absence: :set_aside(flaw) })
+  } else {
+    trial
+  }
+
+  Sieve { offered, passed }
 }
 
-fn oldest_first(cat: Cat, so_far: [Verdict], facing: Facing) -> List<Verdict> {
-  require so_far.size <= max_markings
-  claim result.map(verdict => verdict.marking) == so_far.map(verdict => verdict.marking)
-  claim every i in 0..so_far.size {
-    result[i] == so_far[i]
-      or (so_far[i].absence is none and result[i].absence is some(:set_aside(_)))
+spec fn Verdict.is_true_to(self, cat: Cat) -> Bool {
+  (@absence == :hidden) == (grown_as(@marking.patch, cat.coat()) is none)
+}
+
+// Some verdicts, with what's seen of a cat that wears the markings that show.
+type Look { bare: Cat, facing: Facing, verdicts: List<Verdict>, sight: Sight }
+  claim @verdicts.size <= max_markings and every verdict in @verdicts { verdict.is_true_to(@bare) }
+  claim @sight == sight_of(wearing(@bare, showing(@verdicts)), @facing)
+
+fn Look.new(bare: Cat, facing: Facing, verdicts: [Verdict]) -> Look {
+  proved require verdicts.size <= max_markings
+    and every verdict in verdicts { verdict.is_true_to(bare) }
+
+  Look { bare, facing, verdicts, sight: sight_of(wearing(bare, showing(verdicts)), facing) }
+}
+
+spec fn Look.suits(self) -> Bool { suits(wearing(@bare, showing(@verdicts)), @facing) }
+
+fn Look.flaw(self) -> Flaw? {
+  claim (result is none) == @suits()
+
+  proof flawless_means_suits(wearing(@bare, showing(@verdicts)), @facing)
+  @sight.flaw(@bare.coat())
+}
+
+fn Look.plus(self, verdict: Verdict) -> Look {
+  proved require @verdicts.size < max_markings and verdict.is_true_to(@bare)
+  claim result.bare == @bare
+    and result.facing == @facing
+    and result.verdicts == @verdicts + [verdict]
+  claim if verdict.absence is not none { result.suits() == @suits() }
+
+  (coat, marking, verdicts) = (@bare.coat(), verdict.marking, @verdicts + [verdict])
+  prove showing(verdicts)
+    == if verdict.absence is none { showing(@verdicts) + [marking] } else { showing(@verdicts) }
+  if verdict.absence is not none { return Look { ..self, verdicts } }
+  patch = grown_as(marking.patch, coat) else panic("a marking that shows isn't hidden")
+  proof overlaying_adds_a_marking(@bare, showing(@verdicts), marking, patch, @facing)
+  Look {
+    bare: @bare,
+    facing: @facing,
+    verdicts,
+    sight: @sight.overlaid(coat, @facing, marking.stencil(), patch),
   }
-
-  claim if suits(wearing(cat, []), facing) { suits(wearing(cat, showing(result)), facing) }
-
-  coat = cat.coat()
-  var sight = sight_of(wearing(cat, []), facing), found = List<Verdict>()
-  proof flawless_means_suits(wearing(cat, []), facing)
-  for verdict in so_far {
-    invariant sight == sight_of(wearing(cat, showing(found)), facing)
-    invariant if suits(wearing(cat, []), facing) { sight.flaw(coat) is none }
-
-    marking = verdict.marking
-    var absence = verdict.absence
-    if absence is none {
-      patch = grown_as(marking.patch, coat) else panic("a marking that shows isn't hidden")
-      trial = sight.overlaid(coat, facing, marking.stencil(), patch)
-      proof overlaying_adds_a_marking(cat, showing(found), marking, patch, facing)
-      absence = trial.flaw(coat).map(flaw => Absence.set_aside(flaw))
-      if absence is none { sight = trial }
-    }
-
-    spec earlier = showing(found)
-    found.push(Verdict { marking, absence })
-    prove showing(found) == if absence is none { earlier + [marking] } else { earlier }
-  }
-
-  found
 }
 
 fn showing(all: [Verdict]) -> List<Marking> {
@@ -256,8 +389,6 @@ pub fn as_shown(cat: Cat, facing: Facing = :left) -> Cat {
 // Turning changes no marking's verdict, unless the turned cat would belie its description.
 pub proof fn turning_keeps_the_markings_that_suit(cat: Cat) {
   claim if suits(skin_of(as_shown(cat)), :right) { verdicts(cat, facing: :right) == verdicts(cat) }
-
-  flawless_means_suits(wearing(cat, showing(verdicts(cat))), :right)
 }
 
 // Painting never takes away a marking that shows, whichever way the cat faces.
@@ -268,4 +399,11 @@ pub proof fn painting_takes_no_marking_away(before: Cat, after: Cat, facing: Fac
   claim every i, verdict in verdicts(before, facing: facing) {
     if verdict.absence is none { verdicts(after, facing: facing)[i].absence is none }
   }
+
+  (bare, count) = (Cat { ..before, markings: [] }, before.markings.size)
+  prove offers_of(after)[..count] == offers_of(before)
+  (unturned_before, unturned_after) =
+    (sifted(bare, :left, offers_of(before)).0, sifted(bare, :left, offers_of(after)).0)
+  prove unturned_after[..count] == unturned_before
+  prove sifted(bare, :right, unturned_after).0[..count] == sifted(bare, :right, unturned_before).0
 }
