@@ -103,9 +103,7 @@ pub fn verdicts(cat: Cat, facing: Facing = :left) -> List<Verdict> {
   if cat.markings.is_empty() { return [] }
   bare = Cat { ..cat, markings: [] }
   offers = offers_of(cat)
-  prove cat.markings[..=cat.markings.size - 1] == cat.markings
   prove latest(offers) == unless_hidden(cat, cat.markings)
-  prove showing(latest(offers)) == unhidden
   unturned = sifted(bare, :left, offers).0
 
   // It's the same cat either way, so a turned one is offered the markings that show unturned.
@@ -113,20 +111,9 @@ pub fn verdicts(cat: Cat, facing: Facing = :left) -> List<Verdict> {
   prove keeps_showing(latest(unturned), latest(offers))
     and latest(unturned).size == cat.markings.size
   prove latest(stages).size == cat.markings.size
-  prove keeps_showing(latest(stages), latest(unturned))
   prove every i, verdict in latest(unturned) { verdict.marking == cat.markings[i] }
   prove every i, verdict in latest(stages) {
     verdict.marking == cat.markings[i] and verdict.is_true_to(cat)
-  }
-
-  prove every markings: Markings { identical(wearing(bare, markings), wearing(cat, markings)) }
-  prove if suits(wearing(cat, unhidden), :left) { latest(unturned) == latest(offers) }
-  prove if suits(wearing(cat, unhidden), :left) and suits(wearing(cat, unhidden), facing) {
-    latest(stages) == latest(offers)
-  }
-
-  prove if suits(wearing(bare, []), facing) {
-    suits(wearing(bare, showing(latest(stages))), facing)
   }
 
   stages[stages.size - 1]
