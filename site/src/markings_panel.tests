@@ -476,3 +476,40 @@ test "a new marking brings back an older one, if they all suit the description t
   put(tab, "White", "Large", chest)
   expect listing(tab).size == 11 and excuses(tab) == [] and tab.count(css(".toast")) == 0
 }
+
+fn warnings(tab: BrowserTab) -> List<Text> { tab.texts(css(".toast[data-kind=warning]")) }
+
+test "a turn that sets a marking aside says so at once, and the list says that turning back restores it" {
+  set_time_limit(120s)
+  tab = open_to_paint(address_of(marked("oY SS", [])))
+  for point in [Point(365, 850), back] { put(tab, "Black", "Whole part", point) }
+  expect listing(tab) == ["Right foreleg Black Whole part", "Back and side Black Whole part"]
+  tab.click("Genes")
+  tab.click("Turn around")
+  expect warnings(tab) == ["A marking is set aside until your cat turns back."]
+  for _ in 0..2 {
+    tab.click("Markings")
+    expect listing(tab) == [
+      "Right foreleg Black Whole part",
+      "Back and side Black Whole part Set aside, since so much color needs White patches (Ss). Turning back restores it.",
+    ]
+    tab.reload()
+  }
+
+  tab.click("Markings")
+  tab.click("Turn around")
+  expect listing(tab).size == 2 and excuses(tab) == []
+  tab.click("Remove marking 2, Back and side")
+  tab.click("Turn around")
+  expect warnings(tab) == []
+}
+
+test "while a relative visits, a turn warns of my own cat's markings, and not of the visitor's" {
+  set_time_limit(120s)
+  (formula, visitor, count) = each(("oY SS", "Father", 1), ("oY Ss", "with SS", 0))
+  tab = open_to_paint(address_of(marked(formula, [fill(:right_leg, :dark), fill(:flank, :dark)])))
+  tab.click("Siblings")
+  tab.click(css(".relative", showing: visitor))
+  tab.click("Turn around")
+  expect warnings(tab).size == count
+}
