@@ -513,3 +513,38 @@ test "while a relative visits, a turn warns of my own cat's markings, and not of
   tab.click("Turn around")
   expect warnings(tab).size == count
 }
+
+// Whether each row of the list is showing.
+fn rows_showing(tab: BrowserTab) -> List<Bool> {
+  listing(tab).map(row => not row.contains("Set aside") and not row.contains("Hidden"))
+}
+
+test "whatever is painted, a turn warns of as many markings as it takes away, and each row says so" {
+  set_time_limit(300s)
+  var rng = random.new(1), losses = Set<Int>()
+  for _ in 0..12 {
+    darkened = scribbles(edit rng, 12).map(marking => Marking { ..marking, patch: :dark })
+    first = fill(if rng.chance(0.7) { :right_leg } else { :left_leg }, :dark)
+    tab = open_to_paint(address_of(marked("oY SS", [first] + darkened)))
+    unturned = rows_showing(tab)
+    expect not excuses(tab).join("").contains("Turning")
+    tab.click("Turn around")
+    var lost = 0
+    for i, row in listing(tab) {
+      is_lost = unturned[i] and row.contains("Set aside")
+      expect row.ends_with("Turning back restores it.") == is_lost
+      if is_lost { lost += 1 }
+    }
+
+    words = if lost == 1 { "A marking is" } else { "{lost} markings are" }
+    raised = warnings(tab)
+    expect raised.size == min(lost, 1)
+    expect raised.all(warning => warning == "{words} set aside until your cat turns back.")
+    tab.click("Turn around")
+    expect rows_showing(tab) == unturned and warnings(tab) == raised
+    losses.add(min(lost, 2))
+    tab.close()
+  }
+
+  expect losses.size == 3
+}
