@@ -58,7 +58,7 @@ Real cats are more complicated. There are no colorpoints, silvers, ticked tabbie
 
 **A turned cat isn't a mirror image,** since that would move a patch from its left ear to its right. Its outline and its shading are mirrored, but it still looks out at you, so its left ear, its left foreleg and the left of its face and chest stay on your right. The model has only one side, one haunch and one hind paw, so those and the tail look the same from either side.
 
-**Markings.** Turning brings a little fur into sight and hides some, chiefly on a sleeper's chest and forelegs. A turned cat shows the same markings as an unturned one, unless its own two pictures then wouldn't suit its description. In that case they're judged again by the same rule. After each marking, all those that then show unturned show turned too, if they suit it together. Otherwise those that showed turned before still do, and the new one joins them if it shows unturned and suits. The rest are set aside until the cat turns back. The caption is always the unturned cat's.
+**Markings.** Turning brings a little fur into sight and hides some, chiefly on a sleeper's chest and forelegs. A turned cat shows the same markings as an unturned one, unless its own two pictures then wouldn't suit its description. In that case they're judged again by the same rule. After each marking, all those that then show unturned show turned too, if they suit it together. Otherwise those that showed turned before still do, and the new one joins them if it shows unturned and suits. The rest are set aside until the cat turns back. The list's reason then adds that turning back restores it. A press of "Turn around" that sets any of your own cat's markings aside raises a warning, whichever tab is open, though Undo, Redo and a link don't. The caption is always the unturned cat's.
 
 **Links.** A turned cat's link has `direction=right` before its genes, so a cut that loses it always gets a notice, unless nothing of the cat is left. A link with no direction opens unturned, with no notice. One whose direction is garbled opens unturned too, and the notice names "the direction".
 
@@ -79,7 +79,7 @@ The proofs are about what the page works out. None says that it can't stop with 
    - "Suits", below, is as "Markings" defines it, so an Ss cat may be more than half white in one of its poses.
    - Proved of the fur: no marking grows a color that the coat lacks, or changes the description. A cat that suits its description without markings still suits it with them, whichever way it faces.
    - Proved of the list: every marking is in it, and is called hidden just when ss or W hides it. None is set aside if the cat suits its description with all of them on, though a turned cat has to suit it facing both ways. Turning leaves the list alone if the turned cat still suits its description.
-   - Only tested: that the picture has every marking that the list says is showing. That a cat without markings suits its description, for all 10,000 seeds of a tortoiseshell and of both kinds of calico, at both lengths and facing both ways. That the measure agrees with the canvas, to within 3 points in 100 for four heavily marked cats, facing both ways. Which markings are set aside and why, against a plain model and the page's words.
+   - Only tested: that the picture has every marking that the list says is showing. That a cat without markings suits its description, for all 10,000 seeds of a tortoiseshell and of both kinds of calico, at both lengths and facing both ways. That the measure agrees with the canvas, to within 3 points in 100 for four heavily marked cats, facing both ways. Which markings are set aside and why, against a plain model and the page's words. The warning after a turn, and which rows say that turning back restores them.
 5. **A marking stays where it's put.**
    - Proved: a marking belongs to the body part that the page finds under the pointer. Painting it takes away no marking that the list called showing, whichever way the cat faces. When it's laid over others, it covers them unless it's hidden, and changes no patch beyond its own edge or on another part. Rule 3 holds for markings too.
    - Painting can still change another part in one way, by bringing back an older marking that was set aside.

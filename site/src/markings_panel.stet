@@ -55,6 +55,14 @@ pub fn paint(gesture: Gesture) {
   }
 }
 
+// It's for just after a turn, and is about the person's own cat even if a relative is visiting.
+pub fn warn_of_turn() {
+  lost = @rows.count(row => row.absence is some(:until_turned_back(_)))
+  if lost == 0 { return }
+  subject = if lost == 1 { "A marking is" } else { "{lost} markings are" }
+  toasts.show("{subject} set aside until your cat turns back.", kind: :warning)
+}
+
 fn remove(index: Int) {
   var markings: List<Marking> = copy studio.portrait.cat.markings
   markings.remove(index)

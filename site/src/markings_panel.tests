@@ -439,7 +439,12 @@ test "a marking that would make a turned cat belie its description is set aside 
     expect tab.has_text(css(".loupe"), "Back and side")
     expect tab.has_text(css(".loupe"), "painted by hand") != is_aside
     expect excuses(tab).join("")
-      == if is_aside { "Set aside, since so much color needs White patches (Ss)." } else { "" }
+      == if is_aside {
+        "Set aside, since so much color needs White patches (Ss). Turning back restores it."
+      } else {
+        ""
+      }
+
     tab.click("Turn around")
   }
 }
@@ -477,7 +482,10 @@ test "a new marking brings back an older one, if they all suit the description t
   expect listing(tab).size == 11 and excuses(tab) == [] and tab.count(css(".toast")) == 0
 }
 
-fn warnings(tab: BrowserTab) -> List<Text> { tab.texts(css(".toast[data-kind=warning]")) }
+// The words of each, without its button.
+fn warnings(tab: BrowserTab) -> List<Text> {
+  tab.texts(css(".toast[data-kind=warning]")).map(toast => toast.replace(" ×", ""))
+}
 
 test "a turn that sets a marking aside says so at once, and the list says that turning back restores it" {
   set_time_limit(120s)

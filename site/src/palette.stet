@@ -41,5 +41,6 @@ pub fn excuse(genes: Genes, absence: Absence) -> Text {
       "Set aside, since it would cover the last {shade_name(genes, patch)} in sight."
     :set_aside(:too_much_white) => "Set aside, since so much white needs White patches (SS)."
     :set_aside(:too_little_white) => "Set aside, since so much color needs White patches (Ss)."
+    :until_turned_back(flaw) => "{excuse(genes, :set_aside(flaw))} Turning back restores it."
   }
 }

@@ -83,10 +83,10 @@ view TurnButton(facing: Facing) {
   <div class="segmented">
     <button
       aria-pressed={facing == :right}
-      on.click={studio.change(Portrait {
-        ..studio.portrait,
-        facing: studio.portrait.facing.turned(),
-      })}
+      on.click={
+        studio.change(Portrait { ..studio.portrait, facing: studio.portrait.facing.turned() })
+        markings_panel.warn_of_turn()
+      }
     >
       "Turn around"
     </button>

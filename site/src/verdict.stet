@@ -80,8 +80,8 @@ spec fn points_of(skin: Skin, pose: Pose, facing: Facing, patch: Patch) -> Int {
     .count(seen => seen == patch)
 }
 
-// Why a marking isn't in the picture.
-pub type Absence = hidden | set_aside(Flaw)
+// Why a marking isn't in the picture. One that would show unturned is only set aside until then.
+pub type Absence = hidden | set_aside(Flaw) | until_turned_back(Flaw)
 
 pub data Verdict { marking: Marking, absence: Absence? }
 
@@ -105,18 +105,48 @@ pub fn verdicts(cat: Cat, facing: Facing = :left) -> List<Verdict> {
   offers = offers_of(cat)
   prove latest(offers) == unless_hidden(cat, cat.markings)
   unturned = sifted(bare, :left, offers).0
-
-  // It's the same cat either way, so a turned one is offered the markings that show unturned.
-  stages = if facing == :left { unturned } else { sifted(bare, facing, unturned).0 }
   prove keeps_showing(latest(unturned), latest(offers))
     and latest(unturned).size == cat.markings.size
-  prove latest(stages).size == cat.markings.size
-  prove every i, verdict in latest(unturned) { verdict.marking == cat.markings[i] }
-  prove every i, verdict in latest(stages) {
+  prove every i, verdict in latest(unturned) {
     verdict.marking == cat.markings[i] and verdict.is_true_to(cat)
   }
 
-  stages[stages.size - 1]
+  if facing == :left { return unturned[unturned.size - 1] }
+
+  // It's the same cat either way, so a turned one is offered the markings that show unturned.
+  turned = sifted(bare, facing, unturned).0
+  prove latest(turned).size == cat.markings.size
+  prove every i, verdict in latest(turned) {
+    verdict.marking == cat.markings[i] and verdict.is_true_to(cat)
+  }
+
+  blaming_the_turn(unturned[unturned.size - 1], turned[turned.size - 1])
+}
+
+// Tells the markings that only the turn has set aside from the rest.
+fn blaming_the_turn(unturned: [Verdict], turned: [Verdict]) -> List<Verdict> {
+  require unturned.size == turned.size
+  claim result.size == turned.size and showing(result) == showing(turned)
+  claim every i, verdict in result {
+    verdict.marking == turned[i].marking
+      and if unturned[i].absence is none and turned[i].absence is some(:set_aside(flaw)) {
+        verdict.absence == :until_turned_back(flaw)
+      } else {
+        verdict.absence == turned[i].absence
+      }
+  }
+
+  var blamed = List<Verdict>()
+  for i, verdict in turned {
+    invariant showing(blamed) == showing(turned[..i])
+
+    blamed.push(match (unturned[i].absence, verdict.absence) {
+      (none, some(:set_aside(flaw))) => Verdict { ..verdict, absence: :until_turned_back(flaw) }
+      else => verdict
+    })
+  }
+
+  blamed
 }
 
 // The list as it stood after each marking was painted.
@@ -387,10 +417,20 @@ pub proof fn painting_takes_no_marking_away(before: Cat, after: Cat, facing: Fac
     if verdict.absence is none { verdicts(after, facing: facing)[i].absence is none }
   }
 
+  // The cat has the same stages as before, and one more.
   (bare, count) = (Cat { ..before, markings: [] }, before.markings.size)
   prove offers_of(after)[..count] == offers_of(before)
-  (unturned_before, unturned_after) =
+  (shorter, longer) =
     (sifted(bare, :left, offers_of(before)).0, sifted(bare, :left, offers_of(after)).0)
-  prove unturned_after[..count] == unturned_before
-  prove sifted(bare, :right, unturned_after).0[..count] == sifted(bare, :right, unturned_before).0
+  prove longer[..count] == shorter
+  (earlier, later) = if facing == :left {
+    (shorter, longer)
+  } else {
+    (sifted(bare, facing, shorter).0, sifted(bare, facing, longer).0)
+  }
+
+  prove later[..count] == earlier
+  prove keeps_showing(latest(earlier), latest(later))
+  prove keeps_showing(verdicts(before, facing: facing), latest(earlier))
+  prove keeps_showing(latest(later), verdicts(after, facing: facing))
 }

@@ -77,7 +77,7 @@ fn turned_absences(formula: Str, markings: Markings) -> List<Absence?> {
 test "a marking is set aside while the cat is turned, if it would then be less than half white" {
   two = [fill(:right_leg, :dark), fill(:flank, :dark)]
   expect absences("oY SS", two) == [none, none]
-  expect turned_absences("oY SS", two) == [none, :set_aside(:too_little_white)]
+  expect turned_absences("oY SS", two) == [none, :until_turned_back(:too_little_white)]
   expect turned_absences("oY Ss", two) == [none, none]
 }
 
