@@ -56,9 +56,14 @@ async function pressEach(tab, names) {
   for (const name of names) await tab.run((control) => press(control), name)
 }
 
-await withTab(async (tab) => {
+// Every option has to be in the picture.
+async function enlarge(tab) {
   const size = { width: 1280, height: 1000, deviceScaleFactor: 1, mobile: false }
   await tab.send("Emulation.setDeviceMetricsOverride", size)
+}
+
+await withTab(async (tab) => {
+  await enlarge(tab)
   await tab.visit("/")
 
   const unsure = "Not sure"
@@ -73,6 +78,27 @@ await withTab(async (tab) => {
       assert.deepEqual(options.filter((it) => it.standsOut).map((it) => it.name), expected)
       const cream = options.find((option) => option.name === "Cream")
       if (cream) assert.deepEqual(cream.swatch[0], [0xed, 0xc6, 0x98])
+    }
+  }
+})
+
+// On every tab, an option stands out just when it's chosen, and a swatch has its usual colors.
+await withTab(async (tab) => {
+  await enlarge(tab)
+  await tab.visit("/?genes=oo-dd-Ss-Aa")
+  const tools = await tab.run(() => {
+    return [...document.querySelectorAll("[role=tab]")].map((tool) => tool.textContent)
+  })
+
+  for (const tool of tools) {
+    await pressEach(tab, [tool])
+    for (const scheme of ["light", "dark"]) {
+      const usual = await optionsSeen(tab, scheme, "none")
+      for (const [i, option] of (await optionsSeen(tab, scheme, "active")).entries()) {
+        const where = `${option.name} in ${tool}, ${scheme}`
+        assert.equal(option.standsOut, option.isChosen, `${where}: whether it stands out`)
+        assert.deepEqual(option.swatch, usual[i].swatch, `${where}: its swatch`)
+      }
     }
   }
 })
