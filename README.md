@@ -111,7 +111,7 @@ The other rules:
 
 The last two rows also rely on Stet's experimental model of how a page runs.
 
-Page tests read pixels back from the canvases for the fur's colors, a longhair's outline, the eyes, the backdrop and the frame. They also decode a saved PNG, and compare a grid of its pixels with the easel's. For its caption, they check that each line is dark on the pale mat, and which lines change with the name, the coat and the seed. The letters' shapes, the message for a failed save, and whether it all looks like a cat have no test. The swatches beside the answers are checked by their rules in style.css, since a test can't read pixels outside a canvas.
+Page tests read pixels back from the canvases for the fur's colors, a longhair's outline, the eyes, the backdrop and the frame. They also decode a saved PNG, and compare a grid of its pixels with the easel's. For its caption, they check that each line is dark on the pale mat, and which lines change with the name, the coat and the seed. The letters' shapes, the message for a failed save, and whether it all looks like a cat have no test. The swatches beside the answers are checked by their rules in style.css, since a page test can't read pixels outside a canvas. A script checks pictures of each tab in Chromium's emulated high contrast, light and dark: an option stands out just when it's chosen, and a swatch keeps its colors.
 
 The range of a seed, the limit of 60 markings, a male's single orange copy and that a match's coat is possible are in their types. They're checked at run time wherever they aren't proved.
 

@@ -52,10 +52,6 @@ h2 { font-family: var(--font-heading); font-size: 1.3rem; letter-spacing: 0 }
 .choice:has(:checked) { background: var(--primary); color: var(--primary-foreground) }
 .choice:has(:focus-visible) { outline: 2px solid var(--rust); outline-offset: 2px }
 
-@media (forced-colors: active) {
-  .choice:has(:checked) { border: 3px solid Highlight }
-}
-
 /* The genes */
 .gene { display: grid; grid-template-columns: 1fr minmax(210px, 54%); gap: 8px; align-items: center; padding: 4px 0 }
 .gene small { display: block; line-height: 1.25; color: var(--muted-foreground) }
@@ -125,6 +121,13 @@ h2 { font-family: var(--font-heading); font-size: 1.3rem; letter-spacing: 0 }
 /* The finishing touches */
 .caption { padding: 28px 16px; font-family: var(--font-heading); font-size: 1.15rem; text-align: center; overflow-wrap: anywhere }
 .caption h2 { font-size: 1.9rem }
+
+/* High contrast takes away backgrounds, which are all that a chosen option or a swatch has. */
+@media (forced-colors: active) {
+  .positions .choice:has(:checked) { border: 3px solid Highlight }
+  .chips .choice:has(:checked) { forced-color-adjust: none; border-color: Highlight; outline-color: CanvasText; background: Highlight; color: HighlightText }
+  .swatch { forced-color-adjust: none }
+}
 
 /* On a phone, the portrait stays in sight while the controls scroll under it. */
 @media (max-width: 880px) {
