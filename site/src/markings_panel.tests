@@ -7,6 +7,7 @@ import ./helpers {
   marked, open_black_cat, scribbles, shown_formula, shown_title,
 }
 import ./pose { Pose, scene_size }
+import ./facing
 
 with test_tabs
 
@@ -555,4 +556,29 @@ test "whatever is painted, a turn warns of as many markings as it takes away, an
   }
 
   expect losses.size == 3
+}
+
+// How much of the fur within 8 units of a point is dark, out of 25.
+fn darkness_round(tab: BrowserTab, point: Point) -> Int {
+  List
+    .filled_by(25, i => point.plus(Point(F64(i % 5 - 2), F64(i / 5 - 2)).times(4)))
+    .count(near => color_at(tab, near).r < 110)
+}
+
+test "a spot is seen where one part's fur hangs over another, and the note is about that fur" {
+  set_time_limit(300s)
+  (hair, pose, facing, point) = each(
+    ("ll", Pose.sitting, facing.Facing.left, Point(500, 680)),
+    ("ll", Pose.sitting, facing.Facing.left, Point(420, 720)),
+    ("ll", Pose.sitting, facing.Facing.left, Point(440, 720)),
+    ("ll", Pose.sitting, facing.Facing.right, Point(500, 680)),
+    ("ll", Pose.sitting, facing.Facing.right, Point(580, 720)),
+    ("LL", Pose.sleeping, facing.Facing.left, Point(322, 678)),
+  )
+
+  tab = open_to_paint(address_of(marked("oo SS {hair}", []), pose: pose, facing: facing))
+  put(tab, "Black", "Small", point)
+  let_fur_grow(tab)
+  expect darkness_round(tab, point) > 12
+  expect tab.has_text(css(".loupe"), ": black, a marking painted by hand")
 }
