@@ -1,4 +1,6 @@
-import ./helpers { dab, marked }
+import random { Rng }
+import test_tabs { BrowserTab, open_tab }
+import ./helpers { address_of, color_at, dab, fill, let_fur_grow, marked }
 import ./skin { skin_of }
 
 fn dragged(from: Point, to: Point) -> Marking? {
@@ -31,4 +33,77 @@ test "wherever a spot is put, the fur that's pointed at there wears it" {
       and not made.is_streak()
       and skin_of(marked("Ss", [made])).painted(spot) == :white
   }
+}
+
+// Points near where one part's shape ends over another's, which is where fur can hang over skin.
+fn seams(edit rng: Rng, pose: Pose, facing: Facing, gap: F64) -> List<Point> {
+  shapes = Part.all.filter(part => not part.is_ear()).map(part => pose.shape(part))
+  var points = List<Point>()
+  for _ in 0..400 {
+    edge = shapes[rng.below(shapes.size)].at(rng.float(), F64(rng.below(2)))
+    point = edge.plus(Point(rng.float() - 0.5, rng.float() - 0.5).times(60))
+    is_inland = shapes.count(shape => shape.locate(point) is not none) >= 2
+    if is_inland and points.all(other => other.distance(point) > gap) { points.push(point) }
+  }
+
+  points.map(point => facing.point(point))
+}
+
+// How many of nine points, within 9 units of this one, have pale fur.
+fn paleness_round(tab: BrowserTab, point: Point) -> Int {
+  List.filled_by(9, i => point.plus(Point(F64(i % 3 - 1), F64(i / 3 - 1)).times(6))).count(near => {
+    color = color_at(tab, near)
+    min(color.r, color.b) > 110
+  })
+}
+
+test "wherever parts meet, the canvas shows a Small spot under the pointer" with test_tabs {
+  set_time_limit(300s)
+  (pose, hair, facing) = (each(Pose.all), each("LL", "ll"), each(Facing.all))
+  black = marked("oY Ss {hair}", Part.all.map(part => fill(part, :dark)))
+  var rng = random.new(Int(facing))
+  for _ in 0..3 {
+    points = seams(edit rng, pose, facing, 80)
+    spots = points.filter_map(point => {
+      Gesture { from: point, to: point }.marking(
+        pose,
+        black.coat().length,
+        :white,
+        :small,
+        facing: facing,
+      )
+    })
+
+    cat = marked("oY Ss {hair}", black.markings + spots)
+    tab = open_tab(address_of(cat, pose: pose, facing: facing))
+    let_fur_grow(tab)
+    expect points.size > 10 and spots.size == points.size
+    expect points.filter(point => paleness_round(tab, point) < 2) == []
+    tab.close()
+  }
+}
+
+test "wherever parts meet, the fur that's pointed at has the color that the canvas shows"
+    with test_tabs {
+  set_time_limit(300s)
+  (pose, hair) = (each(Pose.all), each("LL", "ll"))
+  white: List<Part> = [:chest, :right_leg, :haunch]
+  cat = marked(
+    "oY Ss {hair}",
+    Part.all.map(part => fill(part, if white.has(part) { :white } else { :dark })),
+  )
+
+  tab = open_tab(address_of(cat, pose: pose))
+  let_fur_grow(tab)
+  var rng = random.new(1), plain = 0
+  for point in seams(edit rng, pose, :left, 25) {
+    // Where the colors mingle, either will do.
+    paleness = paleness_round(tab, point)
+    if 1 < paleness < 8 { continue }
+    spot = pose.spot_at(point, length: cat.coat().length) else panic("this point is on the cat")
+    expect (point, white.has(spot.part)) == (point, paleness >= 8)
+    plain += 1
+  }
+
+  expect plain > 30
 }
