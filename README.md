@@ -46,6 +46,8 @@ Real cats are more complicated. There are no colorpoints, silvers, ticked tabbie
 
 **Painting.** On the Markings tab, a click, a tap or Enter makes a spot, and a mouse's drag makes a streak that's straight in the pose where it's drawn. A marking has to begin on the cat, and stays on the skin of the body part where it began. Later ones cover earlier ones, and the nose takes the color of the fur round it. A cat can have 60, and each addition, removal or clearing is one Undo step. They belong to the cat, so its twins and its matches wear them, and its parents and littermates don't.
 
+**The fur under the pointer.** The note and a new marking go by the hairs that are painted within half a Small spot's radius of the pointer, wherever they grow from. Where parts mingle, the one that shows most there gets the marking. A marking can't leave its part, so a spot is cut short at the part's edge. In a narrow gap between two others, as between a sleeper's chin and foreleg, as little as a tenth of it may be seen. Long hair frays a spot, and can hang over some of it. The eyes, the nose and the pink of the ears are painted over any marking, and the note there is about the fur under them. Stray wisps outside the outline don't count as the cat.
+
 **The genes come first.** A coat with one color of fur shows both dark and orange markings in that color. ss hides white markings, and W hides all. A color that the coat lacks can't be chosen, and if it was chosen already, the first one that the coat has stands in for it. An all-white cat can be painted white, which W then hides.
 
 **The picture has to suit its description.** Each color that's named shows in at least one pose. An SS cat is more than half white in both poses, and an Ss cat is less than half white in at least one. The markings are judged one at a time, in the order that they were painted, and so are those in a link. If all those so far that aren't hidden suit it together, they all show, so a new marking can bring back an older one. Otherwise those that showed before still show, and the new one joins them if it suits, or else is set aside. So painting never takes a marking away, though removing one can. A marking that's hidden or set aside is kept, and the list says why. If it would both wipe out a color and upset the amount of white, the list names the color. Any other marking counts as showing, even if it's covered or matches the fur round it, and the saved portrait then says "marked by hand".
@@ -83,7 +85,7 @@ The proofs are about what the page works out. None says that it can't stop with 
 5. **A marking stays where it's put.**
    - Proved: a marking belongs to the body part that the page finds under the pointer. Painting it takes away no marking that the list called showing, whichever way the cat faces. When it's laid over others, it covers them unless it's hidden, and changes no patch beyond its own edge or on another part. Rule 3 holds for markings too.
    - Painting can still change another part in one way, by bringing back an older marking that was set aside.
-   - Only tested: finding the part under the pointer, and that the marking is seen there. That can fail where one part's fur hangs over another, as below a longhair's chest. A marking's size and shape are only tested too, as are links, damaged or whole, and the saved portrait.
+   - Only tested: finding the fur under the pointer, and that the marking is seen there, within the limits that "Markings" gives. That's read from the canvas at a few hundred points where parts meet. A marking's size and shape are only tested too, as are links, damaged or whole, and the saved portrait.
 6. **No switch or seed loses a marking.**
    - Proved: setting the genes, the sex, the seed or the pose keeps the markings, and so does "Try on". Painting keeps the others, the genes and the seed. Twins have your cat's markings, and parents and littermates have none.
    - Only tested: "Remove", "Clear all", the limit of 60, Undo and Back.
@@ -100,7 +102,7 @@ The other rules:
 |-|-|
 | A gene is marked as hidden just when no position of its switch would change the coat. The gene that's named as hiding it shows in the coat, and keeps it hidden however the others are set, apart from sex and orange. | The notes' words. |
 | A trait counts as carried just when the cat has one copy of it, and one copy wouldn't show in a plain tabby. | The traits' names, and that the page lists them. |
-| No seed gives a cat white, orange or dark patches that its coat doesn't have. | Each of the 278 coats grows just the colors that its description names, with one seed each. All 10,000 seeds give the right amount of white, and give a tortoiseshell both colors. In both poses, both directions and at both lengths, they all leave a calico's three colors in view, and over 55% white on an SS cat. That's worked out from the cat's shapes, and read from the canvas for four seeds, including those with the least white. Every seed leaves color on an SS cat's body, which the next seed moves. |
+| No seed gives a cat white, orange or dark patches that its coat doesn't have. | Each of the 278 coats grows just the colors that its description names, with one seed each. All 10,000 seeds give the right amount of white, and give a tortoiseshell both colors. In both poses, both directions and at both lengths, they all leave a calico's three colors in view, and over 55% white on an SS cat. That's worked out on the grid that measures markings, and read from the canvas for four seeds, including those with the least white. Every seed leaves color on an SS cat's body, which the next seed moves. |
 | The parents could have had your cat and each of the littermates. | The odds of each kitten, and that there are four. |
 | A twin has another coat, but your cat's seed, its sex and every gene but one. Each coat that one gene's switch can give has just one twin. | That the page shows them all. |
 | In the list of Undo steps, undoing a keep gives the first cat and its name, and redoing it gives the relative with the name that it last had. No step changes the name unless it goes to another cat. | That the buttons take those steps, and all that Back, Forward and a reload do. So it's only tested that Undo and Redo never leave the studio or put one cat in another's place in the browser's history. That's against a model, among identical cats, and with presses that come while the history is still changing. |
@@ -125,7 +127,7 @@ It's all in site/src. The scripts in test/ drive the built page in Chromium, for
 | Working backward | recipe, sighting |
 | Fur on the skin, with no pose | anatomy, noise, patches, skin, stripes, pelt, loupe |
 | Markings | marking, placing, census, verdict, palette |
-| Posing and painting | geometry, pose, facing, brush, fur, face, scene, framing |
+| Posing and painting | geometry, pose, facing, pointing, brush, fur, face, scene, framing |
 | The state | portrait, link, album, places, studio |
 | The views | app, stage, easel, thumbnail, choices and the five panels |
 

@@ -20,37 +20,31 @@ pub fn stroke(hair: Hair, shape: Tube, length: Length) -> Stroke {
   Stroke { root, tip: root.plus(span), tint: lit(hair, rib), opacity: spot.opacity() }
 }
 
-// Where the ruff or the plume that lies over a point of the picture grows from, if this part has
-// one there. Of the hairs that pass over the point, the one that has come furthest is on top.
-pub fn fluff_over(point: Point, part: Part, shape: Tube) -> Spot? {
-  var top: Spot? = none, furthest = 0.0
-  for row in 0..=30 {
-    rib = shape.rib(F64(row) / 30.0)
-    if rib.center.distance(point) > rib.radius + 100.0 { continue }
-    for column in 0..=16 {
-      spot = Spot { part, along: F64(row) / 30.0, across: F64(column) / 16.0 }
-      if fluff(spot) < 0.1 { continue }
-      (span, offset) = (lie(spot, rib, :longhair), point.minus(rib.at(spot.across)))
-      share = offset.dot(span) / span.dot(span)
-      if furthest < share < 0.6 and offset.distance(span.times(share)) < 10.0 {
-        top = spot
-        furthest = share
-      }
-    }
-  }
-
-  top
+// The longest hairs fan out, so they're drawn wider to keep a ruff or a plume solid.
+pub fn Stroke.half_width(self, spacing: F64) -> F64 {
+  0.42 * spacing * max(@root.distance(@tip) / 65.0, 1.0)
 }
 
-// Roughly how far from its spot a long hair's color is seen, since its root is under other hairs.
-pub fn overhang(spot: Spot, shape: Tube) -> Point {
-  lie(spot, shape.rib(spot.along), :longhair).times(0.45)
+pub fn Stroke.covers(self, point: Point, spacing: F64) -> Bool {
+  (span, offset) = (@tip.minus(@root), point.minus(@root))
+  share = offset.dot(span) / span.dot(span)
+  taper = min(share / 0.3, (1.0 - share) / 0.7)
+  offset.distance(span.times(share)) < @half_width(spacing) * taper
+}
+
+// No stroke ends further than this from the spot where its hair grows.
+pub fn overhang(spot: Spot, length: Length) -> F64 {
+  0.7 * 1.25 * (reach(spot, length) + 75.0 * flare_at(spot, length))
 }
 
 // From the root of an average hair to its tip.
 fn lie(spot: Spot, rib: Rib, length: Length) -> Point {
-  flare = if length == :longhair { fluff(spot) } else { 0.0 }
+  flare = flare_at(spot, length)
   grain(spot, rib, flare).times(reach(spot, length) + 75.0 * flare)
+}
+
+fn flare_at(spot: Spot, length: Length) -> F64 {
+  if length == :longhair { fluff(spot) } else { 0 }
 }
 
 // How far a longhair's fur stands out, from 0 to 1. It makes a ruff of the cheeks, the sides of the

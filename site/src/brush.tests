@@ -24,6 +24,16 @@ test "a hair's stroke passes through the spot where it grows" {
   }
 }
 
+test "no stroke reaches further from its spot than its overhang" {
+  length = each(Length.all)
+  for layer in layers(each(Pose.all)) {
+    for hair in layer.hairs {
+      place = layer.shape.at(hair.spot.along, hair.spot.across)
+      expect stroke(hair, layer.shape, length).tip.distance(place) <= overhang(hair.spot, length)
+    }
+  }
+}
+
 test "the picture has room for a longhair's ruff and plume" {
   for layer in layers(each(Pose.all)) {
     for hair in layer.hairs {

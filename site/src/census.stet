@@ -6,7 +6,7 @@ import ./coat { Length }
 import ./genes { Genes }
 import ./geometry { Point }
 import ./noise { cell }
-import ./pose { Pose, covering_opacity, scene_size }
+import ./pose { Pose, scene_size }
 import ./scene { Finish }
 
 // The points of a grid that are on the cat. `fur` has the root of the top hair at each, apart from
@@ -31,6 +31,9 @@ const sleeping_longhair = take_census(:sleeping, :longhair)
 const side = 80
 const gap = scene_size / F64(side)
 const spacing = Finish.fine.hair_spacing
+
+// Hairs lie several deep, so even ones that are this faint hide much of what's under them.
+const covering_opacity = 0.2
 
 // This follows the painter: each part's undercoat, and then its hairs in order. Long hairs hang
 // well past their roots, so the parts' shapes alone would count some fur that's covered.
@@ -59,14 +62,10 @@ fn grid_point(column: Int, row: Int) -> Point {
 }
 
 fn lay(edit top: List<Spot?>, mark: Stroke, spot: Spot) {
-  (root, tip, span) = (mark.root, mark.tip, mark.tip.minus(mark.root))
-  half_width = 0.42 * spacing * max(span.length() / 65.0, 1.0)
+  Stroke { root, tip, .. } = mark
   for row in cell(min(root.y, tip.y) / gap)..=cell(max(root.y, tip.y) / gap) {
     for column in cell(min(root.x, tip.x) / gap)..=cell(max(root.x, tip.x) / gap) {
-      offset = grid_point(column, row).minus(root)
-      share = offset.dot(span) / span.dot(span)
-      taper = min(share / 0.3, (1.0 - share) / 0.7)
-      if offset.distance(span.times(share)) < half_width * taper { top[row * side + column] = spot }
+      if mark.covers(grid_point(column, row), spacing) { top[row * side + column] = spot }
     }
   }
 }

@@ -24,11 +24,7 @@ pub fn paint_layer(pen: Pen, layer: Layer, length: Length, spacing: F64) {
     paint_undercoat(pen, layer.shape, layer.hairs[i].spot, strokes[i], 1.8 * spacing)
   }
 
-  // The longest hairs fan out, so they're drawn wider to keep a ruff or a plume solid.
-  for mark in strokes {
-    paint_stroke(pen, mark, 0.42 * spacing * max(mark.root.distance(mark.tip) / 65.0, 1.0))
-  }
-
+  for mark in strokes { paint_stroke(pen, mark, mark.half_width(spacing)) }
   pen.global_alpha = 1
 
   match layer.part {

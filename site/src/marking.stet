@@ -39,7 +39,7 @@ pub data Marking {
   to: Pin,
 }
 
-// A spot in long fur has its pins a little way apart too.
+// In older links, a spot in long fur has its pins a little way apart too.
 pub fn Marking.is_streak(self) -> Bool { @from.point().distance(@to.point()) > 20.0 }
 
 // The fur that a coat grows under a marking of this color, or none if a gene hides it.

@@ -1,5 +1,6 @@
 import ./anatomy { Part }
 import ./cat { Cat }
+import ./census { census_of }
 import ./coat { Length, coat_of }
 import ./facing { Facing }
 import ./geometry { Point }
@@ -44,14 +45,14 @@ test "every seed gives a tortoiseshell or a calico both of her colors" {
 }
 
 // The skin whose fur shows at each point of a grid over the picture.
-fn spots_in_view(pose: Pose, length: Length, facing: Facing = :left) -> List<Spot> {
+fn spots_in_view(pose: Pose, length: Length) -> List<Spot> {
   List
     .filled_by(2500, i => Point(10.0 + 20.0 * F64(i % 50), 10.0 + 20.0 * F64(i / 50)))
-    .filter_map(point => pose.spot_at(point, length: length, facing: facing))
+    .filter_map(point => pose.spot_at(point, length: length))
 }
 
 test "every seed shows a calico's three colors, and as much white as her description says" {
-  set_time_limit(300s)
+  set_time_limit(600s)
   (pose, formula, least, most) = each(
     (Pose.sitting, "Oo Ss", 0.05, 0.5),
     (Pose.sleeping, "Oo Ss", 0.05, 0.3),
@@ -65,7 +66,8 @@ test "every seed shows a calico's three colors, and as much white as her descrip
   )
 
   coat = coat_of(genes_like(formula))
-  spots = spots_in_view(pose, coat.length, facing: each(Facing.all))
+  facing = each(Facing.all)
+  spots = census_of(pose, coat.length).fur.map(spot => facing.spot(spot))
   wrong = seeds_without(seed => {
     seen = spots.map(spot => patch_at(coat, seed, spot))
     least < share_of(seen, :white) < most and Patch.all.all(patch => share_of(seen, patch) > 0.01)

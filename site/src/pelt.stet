@@ -25,6 +25,9 @@ fn byte(level: F64) -> Int { level.to_int_clamped(0, 255) }
 // `quirk`, from 0 to 1, makes a hair lie and shine a little differently from its neighbors.
 pub data Hair { spot: Spot, patch: Patch, tint: Tint, quirk: F64 }
 
+// A hair before it has a color.
+pub data Follicle { spot: Spot, quirk: F64 }
+
 // The hairs on one part's shape, about `spacing` apart. Each comes after the ones that its tip lies
 // over. They lie in the same places whichever way the cat faces, which only decides whose fur it
 // is.
@@ -40,25 +43,50 @@ pub fn grow(cat: Cat, part: Part, spacing: F64, facing: Facing = :left) -> List<
   }
 
   skin = skin_of(cat)
-  (rows, columns) = (max(cell(part.length / spacing), 1), max(cell(part.width / spacing), 1))
-  var hairs = List.filled_by(rows * columns, i => {
-    (row, column) = (i / columns, i % columns)
-    along = 1.0 - (F64(row) + scatter(1, column, row)) / F64(rows)
-    across = (F64(column) + scatter(2, column, row)) / F64(columns)
-    hair_at(skin, Spot { part, along, across }, facing, scatter(3, column, row))
-  })
-
-  if part == :head {
-    hairs.sort_by(hair => -cell(hair.spot.on_face().distance(nose)))
-  }
-
-  hairs
+  follicles(part, spacing, _ => true, _ => true).map(follicle => hair_at(skin, follicle, facing))
 }
 
-fn hair_at(skin: Skin, spot: Spot, facing: Facing, quirk: F64) -> Hair {
+// Where `grow` puts its hairs, and in what order. `wants_row` is asked how far along each row is,
+// and can rule it out before any of its spots are worked out.
+pub fn follicles(
+  part: Part,
+  spacing: F64,
+  wants_row: fn(F64) -> Bool,
+  wants_spot: fn(Spot) -> Bool,
+) -> List<Follicle> {
+  claim every follicle in result { follicle.spot.part == part }
+
+  (rows, columns) = (max(cell(part.length / spacing), 1), max(cell(part.width / spacing), 1))
+  var found = List<Follicle>()
+  for row in 0..rows {
+    if not wants_row(1.0 - F64(row) / F64(rows)) { continue }
+    for column in 0..columns {
+      along = 1.0 - (F64(row) + scatter(1, column, row)) / F64(rows)
+      across = (F64(column) + scatter(2, column, row)) / F64(columns)
+      spot = Spot { part, along, across }
+      if wants_spot(spot) {
+        found.push(Follicle { spot, quirk: scatter(3, column, row) })
+      }
+    }
+  }
+
+  if part == :head {
+    found.sort_by(follicle => -cell(follicle.spot.on_face().distance(nose)))
+  }
+
+  found
+}
+
+fn hair_at(skin: Skin, follicle: Follicle, facing: Facing) -> Hair {
+  Follicle { spot, quirk } = follicle
   root = facing.spot(spot)
   patch = skin.patch(root)
   Hair { spot, patch, tint: tint_at(skin.coat, skin.seed, root, patch), quirk }
+}
+
+// For when only its shape matters.
+pub fn Follicle.white_hair(self) -> Hair {
+  Hair { spot: @spot, patch: :white, tint: white_fur, quirk: @quirk }
 }
 
 const white_fur = Tint(250, 246, 238)

@@ -1,6 +1,5 @@
 // Turns a press or a drag on the picture into a marking.
 import ./anatomy { Part }
-import ./brush { overhang }
 import ./coat { Length }
 import ./facing { Facing }
 import ./geometry { Point }
@@ -24,25 +23,15 @@ pub fn Gesture.marking(
 
   part = (try pose.spot_at(@from, length: length, facing: facing)).part
   drawn_on = facing.part(part)
-  from = skin_under(facing.point(@from), drawn_on, pose, length, first_setback)
-  to = cut_at_edge(from, skin_under(facing.point(@to), drawn_on, pose, length, last_setback))
+  from = skin_under(facing.point(@from), drawn_on, pose, length)
+  to = cut_at_edge(from, skin_under(facing.point(@to), drawn_on, pose, length))
   Marking { part, patch, nib, drawn_in: pose, drawn_facing: facing, from: pin(from), to: pin(to) }
 }
 
-// Long fur grows from skin that's some way from where it's seen. So a marking begins that far back,
-// but ends close enough for even a Small spot to take in the skin under the pointer.
-const first_setback = 30.0
-const last_setback = 12.0
-
-fn skin_under(point: Point, part: Part, pose: Pose, length: Length, setback: F64) -> Point {
+// Fur may grow from skin that's some way from where it's seen.
+fn skin_under(point: Point, part: Part, pose: Pose, length: Length) -> Point {
   spot = pose.spot_at(point, length: length) else return point
-  if spot.part != part or length == :shorthair { return point }
-  shape = pose.shape(part)
-  (root, drift) = (shape.at(spot.along, spot.across), overhang(spot, shape))
-
-  // In a ruff or a plume, `spot_at` has already gone back to the roots.
-  if root.distance(point) > 1.0 { return root }
-  root.minus(drift.unit().times(min(drift.length(), setback)))
+  if spot.part == part { pose.shape(part).at(spot.along, spot.across) } else { point }
 }
 
 // A drag that leaves the picture ends at its edge, and keeps its heading.

@@ -1,11 +1,11 @@
 // The poses. A pose only bends each body part into a shape, and has no say in what grows on it.
 import ./anatomy { Part, Spot, skull_joints }
-import ./brush { fluff_over }
 import ./cat { Cat }
 import ./coat { Length }
 import ./facing { Facing }
 import ./geometry { Joint, Point, Tube }
 import ./pelt { Hair, grow }
+import ./pointing { root_of_fur }
 import ./skin { skin_of }
 
 // A portrait is this many units wide and high, whatever its size in pixels.
@@ -60,9 +60,6 @@ pub proof fn a_pose_moves_no_patch(
   }
 }
 
-// Hairs lie several deep, so even ones that are this faint hide much of what's under them.
-pub const covering_opacity = 0.2
-
 // The skin whose fur is seen at a point of the picture.
 pub fn Pose.spot_at(
   self,
@@ -70,19 +67,8 @@ pub fn Pose.spot_at(
   length: Length = :shorthair,
   facing: Facing = :left,
 ) -> Spot? {
-  facing.spot(try @place_at(facing.point(point), length))
-}
-
-fn Pose.place_at(self, point: Point, length: Length) -> Spot? {
-  for part in back_to_front(self).reversed() {
-    shape = @shape(part)
-    if length == :longhair and fluff_over(point, part, shape) is some(spot) { return spot }
-    (along, across) = shape.locate(point) else continue
-    spot = Spot { part, along, across }
-    if spot.opacity() >= covering_opacity { return spot }
-  }
-
-  none
+  front_to_back = back_to_front(self).reversed().map(part => (part, @shape(part)))
+  facing.spot(try root_of_fur(facing.point(point), front_to_back, length))
 }
 
 fn back_to_front(pose: Pose) -> List<Part> {
