@@ -15,7 +15,7 @@ Your cat is kept in the page's address and nowhere else, so bookmark it or copy 
 
 **The Sex switch.** An Oo female becomes OY as a male, and comes back as Oo, even if other switches have moved meanwhile. Moving Orange, "Try on", changing to another cat or reloading forgets this, and OY then becomes OO. Within one cat's steps, Undo and Redo bring back whatever was remembered at that step.
 
-**A damaged link.** A link gives nine genes, a seed, a pose, eyes, a backdrop and a frame, and a turned cat's gives a direction too. If an address has any of these fields, but garbles some or lacks any but the direction, a notice under the portrait names the parts that were filled in. They're the first calico's, except that where only some genes are named, the rest are a plain black cat's. A gene that's named twice counts as garbled. The notice stays until it's dismissed, or the genes or the seed change, so painting doesn't end it. The address is rewritten in full, so a reload ends it too. Unknown fields are ignored. A name that's cut short can't be detected, and nor can a seed that has lost digits. A marked cat's link begins with `marked=yes` and ends with its markings and their checksum. If those are garbled, cut short or missing, the cat opens with none, and the notice names "the markings".
+**A damaged link.** A link gives nine genes, a seed, a pose, eyes, a backdrop and a frame, and a turned cat's gives a direction too. If an address has any of these fields, but garbles some or lacks any but the direction, a notice under the portrait names the parts that were filled in. They're the first calico's, except that where only some genes are named, the rest are a plain black cat's. A gene that's named twice gets the notice too, and has the later of its settings. The notice stays until it's dismissed, or the genes or the seed change, so painting doesn't end it. The address is rewritten in full, so a reload ends it too. Unknown fields are ignored. A name that's cut short can't be detected, and nor can a seed that has lost digits. A marked cat's link begins with `marked=yes` and ends with its markings and their checksum. If those are garbled, cut short or missing, the cat opens with none, and the notice names "the markings".
 
 It's written in Stet, whose pages are experimental, and has only been tried in Chromium. The browser has to have the Navigation API. You need Node 22.15 or later, and Chromium for the tests.
 

@@ -1,5 +1,7 @@
 # Reviews
 
+Bugs 7 and 8 are still open. Bugs 1, 2, 3, 5 and 6 are fixed, and README.md is mended for bug 4. A turn that takes a marking away now raises a warning, and the owner has settled the other questions: the page stays as it is on each.
+
 ## 2027-01-08, at 7e63532
 
 I drove the built page in Chromium. These went as README.md says:
