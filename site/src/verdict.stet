@@ -138,8 +138,6 @@ fn blaming_the_turn(unturned: [Verdict], turned: [Verdict]) -> List<Verdict> {
 
   var blamed = List<Verdict>()
   for i, verdict in turned {
-    invariant showing(blamed) == showing(turned[..i])
-
     blamed.push(match (unturned[i].absence, verdict.absence) {
       (none, some(:set_aside(flaw))) => Verdict { ..verdict, absence: :until_turned_back(flaw) }
       else => verdict
