@@ -1,11 +1,14 @@
 // Opens the built site in Chromium, for what a page test can't do.
+import assert from "node:assert/strict"
 import { spawn } from "node:child_process"
 import { once } from "node:events"
-import { mkdtempSync, readFile, rmSync } from "node:fs"
+import { mkdtempSync, readFile, readFileSync, readdirSync } from "node:fs"
+import { rm } from "node:fs/promises"
 import { createServer } from "node:http"
 import { tmpdir } from "node:os"
 import { extname, join } from "node:path"
 import { setTimeout as sleep } from "node:timers/promises"
+import { isDeepStrictEqual } from "node:util"
 
 const types = { ".html": "text/html", ".js": "text/javascript", ".css": "text/css" }
 
@@ -16,7 +19,15 @@ const helpers = `
     .find((control) => (control.ariaLabel ?? control.textContent).trim().startsWith(name))
     .click()`
 
-export async function withTab(steps) {
+// Each kind of browser, with what's run in it before a page loads.
+const browsers = {
+  recent: "",
+  older: `for (const name of Object.getOwnPropertyNames(window)) {
+    if (/^navigat(ion|eEvent)/i.test(name)) delete window[name]
+  }`,
+}
+
+export async function withTab(steps, kind = "recent") {
   const server = createServer((request, reply) => {
     const path = request.url.split("?")[0].replace(/\/$/, "/index.html")
     readFile(join(process.env.SITE, path), (error, body) => {
@@ -34,16 +45,21 @@ export async function withTab(steps) {
   )
 
   try {
-    await steps(await openTab(browser, `http://127.0.0.1:${server.address().port}`))
+    const tab = await openTab(browser, `http://127.0.0.1:${server.address().port}`, profile)
+    await tab.send("Page.enable")
+    await tab.send("Page.addScriptToEvaluateOnNewDocument", { source: browsers[kind] })
+    await steps(tab)
   } finally {
     browser.kill()
     await once(browser, "close")
     server.close()
-    rmSync(profile, { recursive: true, maxRetries: 10 })
+
+    // Unlike rmSync, this looks again for files that Chromium's helpers wrote as they ended.
+    await rm(profile, { recursive: true, maxRetries: 10 })
   }
 }
 
-async function openTab(browser, origin) {
+async function openTab(browser, origin, folder) {
   const waiting = new Map()
   let unread = "", sessionId
   browser.stdio[4].setEncoding("utf8").on("data", (text) => {
@@ -79,12 +95,52 @@ async function openTab(browser, origin) {
     throw new Error(`This never became true: ${condition}`)
   }
 
-  async function visit(address) {
-    await send("Page.navigate", { url: origin + address })
-    await until(() => document.querySelector("#portrait") !== null)
+  // Waits for `read`, which runs in the page, to give these fields.
+  async function expect(read, expected, message) {
+    let seen
+    for (let tries = 0; tries < 400; tries++) {
+      const all = await run(read).catch(() => ({}))
+      seen = Object.fromEntries(Object.keys(expected).map((field) => [field, all[field]]))
+      if (isDeepStrictEqual(seen, expected)) return
+      await sleep(50)
+    }
+
+    assert.deepEqual(seen, expected, message)
   }
 
+  const opened = () => until(() => !window.isGone && document.querySelector("#portrait") !== null)
+
+  async function visit(address) {
+    await send("Page.navigate", { url: origin + address })
+    await opened()
+  }
+
+  async function reload() {
+    await run(() => (window.isGone = true))
+    await send("Page.reload")
+    await opened()
+  }
+
+  // Presses Back for -1, and Forward for 1.
+  async function go(by) {
+    const { currentIndex, entries } = await send("Page.getNavigationHistory")
+    await send("Page.navigateToHistoryEntry", { entryId: entries[currentIndex + by].id })
+    await until(`() => location.href === ${JSON.stringify(entries[currentIndex + by].url)}`)
+  }
+
+  // Waits for a PNG to be downloaded, and gives its bytes.
+  async function download() {
+    for (let tries = 0; tries < 600; tries++) {
+      const name = readdirSync(folder).find((name) => name.endsWith(".png"))
+      if (name) return readFileSync(join(folder, name))
+      await sleep(50)
+    }
+
+    throw new Error("Nothing was downloaded.")
+  }
+
+  await send("Browser.setDownloadBehavior", { behavior: "allow", downloadPath: folder })
   const { targetId } = await send("Target.createTarget", { url: "about:blank" })
   sessionId = (await send("Target.attachToTarget", { targetId, flatten: true })).sessionId
-  return { send, run, until, visit }
+  return { origin, send, run, until, expect, visit, reload, go, download }
 }

@@ -1,0 +1,42 @@
+// Works the studio in a tab, and reads it back.
+
+// Comes to the studio from another page.
+export async function arrive(tab, address) {
+  await tab.send("Page.navigate", { url: `${tab.origin}/icon.svg` })
+  await tab.visit(address)
+}
+
+export async function pressEach(tab, ...names) {
+  for (const name of names) await tab.run(async (name) => (press(name), await pause(0)), name)
+}
+
+export const keep = (tab, relation) => pressEach(tab, "Siblings", relation, "Keep this one")
+
+export async function rename(tab, name) {
+  await pressEach(tab, "Frame it")
+  await tab.run(() => document.querySelector("#name").select())
+  await tab.send("Input.insertText", { text: name })
+}
+
+// Runs in the page.
+export function readStudio() {
+  const text = (selector) => document.querySelector(selector)?.textContent ?? ""
+  const query = new URLSearchParams(location.search)
+  const [genes, name] = [text(".placard code"), text(".nameplate")]
+  return {
+    title: text(".placard h2"),
+    genes,
+    name,
+    notice: text(".notice p"),
+    pressed: [...document.querySelectorAll(".posing [aria-pressed=true]")].map((it) => it.innerText),
+    canUndo: !document.querySelector("[aria-label=Undo]").disabled,
+    canRedo: !document.querySelector("[aria-label=Redo]").disabled,
+    address: location.pathname + location.search,
+    isAddressed: query.get("genes") === genes.replaceAll(" ", "-") && query.get("name") === name,
+  }
+}
+
+// Waits for the studio to show this, with its own address.
+export function shows(tab, expected, message) {
+  return tab.expect(readStudio, { ...expected, isAddressed: true }, message)
+}
