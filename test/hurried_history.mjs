@@ -14,6 +14,7 @@ const races = {
 
   // The address can only change so often, and each key changes it.
   "a keep that's late": [1, ["type", "keep", "Undo", "tick", "Redo"]],
+  "two keeps that are late": [2, ["type", "keep", "keep"]],
 }
 
 async function play(moves) {
@@ -42,7 +43,7 @@ async function play(moves) {
   }
 }
 
-for (const [race, [keeps, moves]] of Object.entries(races)) {
+async function check(race, keeps, moves, kind) {
   await withTab(async (tab) => {
     await tab.visit("/?name=Elsewhere")
     await tab.visit("/?genes=WW&name=Miso")
@@ -53,13 +54,21 @@ for (const [race, [keeps, moves]] of Object.entries(races)) {
       return name === document.querySelector(".nameplate").textContent
     })
 
-    const { names, index } = await tab.run(() => ({
-      names: navigation.entries().map((entry) => new URL(entry.url).searchParams.get("name")),
-      index: navigation.currentEntry.index,
-    }))
+    // The first entry is the blank page that the tab began with.
+    const { entries, currentIndex } = await tab.send("Page.getNavigationHistory")
+    const names = entries.slice(1).map((entry) => new URL(entry.url).searchParams.get("name"))
+    const places = ["Elsewhere", "Miso", "Miso's father", "Miso's father's father"].slice(0, keeps + 2)
+    const where = `${race}, in the ${kind} browser`
+    assert.ok(currentIndex > 1, `${where}: it left the studio`)
+    if (kind === "recent") {
+      assert.deepEqual(names, places.slice(0, names.length), where)
+    } else {
+      // Undo and Redo add their places after the keeps' own.
+      assert.deepEqual(names.slice(0, places.length), places, where)
+    }
+  }, kind)
+}
 
-    const cats = ["Miso", "Miso's father", "Miso's father's father"].slice(0, keeps + 1)
-    assert.ok(index > 0, `${race}: it left the studio`)
-    assert.deepEqual(names, ["Elsewhere", ...cats].slice(0, names.length), race)
-  })
+for (const [race, [keeps, moves]] of Object.entries(races)) {
+  await Promise.all(["recent", "older"].map((kind) => check(race, keeps, moves, kind)))
 }

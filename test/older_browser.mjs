@@ -10,7 +10,7 @@ const dilute = { title: "Dilute calico shorthair", genes: "Oo Bb dd aa Mcmc spsp
 function inStudio(address, steps, kind = "older") {
   return withTab(async (tab) => {
     await arrive(tab, address)
-    assert.equal(await tab.run(() => "navigation" in window), kind === "recent")
+    assert.equal(await tab.run(() => window.navigation !== undefined), kind === "recent")
     await steps(tab)
   }, kind)
 }
@@ -42,6 +42,8 @@ await inStudio("/", async (tab) => {
   await tab.expect(() => ({ copied }), { copied: tab.origin + address })
   assert.equal((await tab.download()).toString("latin1", 1, 4), "PNG")
 })
+
+await inStudio("/", (tab) => shows(tab, calico), "emptied")
 
 // A marked cat's link opens with all her markings.
 await inStudio(

@@ -25,6 +25,9 @@ const browsers = {
   older: `for (const name of Object.getOwnPropertyNames(window)) {
     if (/^navigat(ion|eEvent)/i.test(name)) delete window[name]
   }`,
+
+  // Like an older one, but the API's name is still there.
+  emptied: "window.navigation = undefined",
 }
 
 export async function withTab(steps, kind = "recent") {
@@ -74,7 +77,11 @@ async function openTab(browser, origin, folder) {
   async function send(method, params) {
     const id = waiting.size + 1
     browser.stdio[3].write(`${JSON.stringify({ id, method, params, sessionId })}\0`)
-    const { result, error } = await new Promise((resolve) => waiting.set(id, resolve))
+    const { result, error } = await new Promise((resolve) => {
+      waiting.set(id, resolve)
+      setTimeout(resolve, 60_000, { error: `no answer to ${method} ${JSON.stringify(params)}` }).unref()
+    })
+
     if (error || result.exceptionDetails) throw new Error(JSON.stringify(error ?? result))
     return result
   }

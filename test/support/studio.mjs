@@ -1,8 +1,10 @@
 // Works the studio in a tab, and reads it back.
+import { hash } from "node:crypto"
 
 // Comes to the studio from another page.
 export async function arrive(tab, address) {
   await tab.send("Page.navigate", { url: `${tab.origin}/icon.svg` })
+  await tab.until(() => location.pathname === "/icon.svg" && document.readyState === "complete")
   await tab.visit(address)
 }
 
@@ -39,4 +41,10 @@ export function readStudio() {
 // Waits for the studio to show this, with its own address.
 export function shows(tab, expected, message) {
   return tab.expect(readStudio, { ...expected, isAddressed: true }, message)
+}
+
+// Gives a function that draws a number below its limit, and draws the same ones on every run.
+export function seeded(seed) {
+  let draws = 0
+  return (limit) => hash("sha256", `${seed} ${draws++}`, "buffer").readUInt32BE() % limit
 }
