@@ -9,15 +9,17 @@ A web page that grows a cat's coat from nine simplified genes, and paints it hai
 - **Siblings.** Meet a pair of possible parents, their other kittens, and the twins that are one switch away.
 - **Frame it.** Choose a name, eyes, a backdrop and a frame. "Save portrait" downloads a PNG.
 
-Your cat is kept in the page's address and nowhere else, so bookmark it or copy its link. You can type a name of 30 characters. A relative's name, or one in a link, is cut at 50. A reload loses the answers, the litter and Undo.
+Your cat is kept in the page's address and nowhere else, so bookmark it or copy its link. You can type a name of 30 characters. A relative's name, or one in a link, is cut at 50. A reload loses the answers, the litter and Undo. After dozens of quick changes the address can lag by about half a second, and a reload just then loses the last of them, as Back does in an older browser.
 
 **Keeping a relative.** "Keep this one" makes a relative your cat, under the name on its nameplate. Undo brings back the first cat with its name, and Redo the relative with the name that it last had. Other Undo steps leave the name alone. A keep is also the only change that adds a step for the browser's Back button, which brings back the first cat even after a reload. Undoing a keep goes Back, and redoing it puts that step in again. Back and Forward reach the very cat that was left there, at the step where it was left, however alike the cats are. If that's a cat that Undo and Redo can't reach, they start again from it. A browser only remembers some 50 steps, so a cat whose step it has forgotten takes over the oldest one when Undo brings it back.
+
+**In an older browser.** Without the Navigation API, as in an older Safari or Firefox, the studio can add to the browser's history, but can't safely find its way about in it. So there, each change of cat is like following a link. Undoing a keep adds a step for Back, as keeping and redoing do, and Back or Forward opens the cat that was left there with Undo and Redo started afresh, as a reload does. The added steps count toward the browser's 50 or so. Everything else is the same.
 
 **The Sex switch.** An Oo female becomes OY as a male, and comes back as Oo, even if other switches have moved meanwhile. Moving Orange, "Try on", changing to another cat or reloading forgets this, and OY then becomes OO. Within one cat's steps, Undo and Redo bring back whatever was remembered at that step.
 
 **A damaged link.** A link gives nine genes, a seed, a pose, eyes, a backdrop and a frame, and a turned cat's gives a direction too. If an address has any of these fields, but garbles some or lacks any but the direction, a notice under the portrait names the parts that were filled in. They're the first calico's, except that where only some genes are named, the rest are a plain black cat's. A gene that's named twice gets the notice too, and has the later of its settings. The notice stays until it's dismissed, or the genes or the seed change, so painting doesn't end it. The address is rewritten in full, so a reload ends it too. Unknown fields are ignored. A name that's cut short can't be detected, and nor can a seed that has lost digits. A marked cat's link begins with `marked=yes` and ends with its markings and their checksum. If those are garbled, cut short or missing, the cat opens with none, and the notice names "the markings".
 
-It's written in Stet, whose pages are experimental, and has only been tried in Chromium. The browser has to have the Navigation API. You need Node 22.15 or later, and Chromium for the tests.
+It's written in Stet, whose pages are experimental, and are meant for Safari 16.4, Chrome 109, Firefox 121 or later. The studio has only been tried in Chromium 156, both as it is and with the Navigation API taken away to stand for an older browser. No real Safari, Firefox or phone has been tried. You need Node 22.15 or later, and Chromium for the tests.
 
     stet run --watch    # serves the page
     stet test --scripts
@@ -105,7 +107,7 @@ The other rules:
 | No seed gives a cat white, orange or dark patches that its coat doesn't have. | Each of the 278 coats grows just the colors that its description names, with one seed each. All 10,000 seeds give the right amount of white, and give a tortoiseshell both colors. In both poses, both directions and at both lengths, they all leave a calico's three colors in view, and over 55% white on an SS cat. That's worked out on the grid that measures markings, and read from the canvas for four seeds, including those with the least white. Every seed leaves color on an SS cat's body, which the next seed moves. |
 | The parents could have had your cat and each of the littermates. | The odds of each kitten, and that there are four. |
 | A twin has another coat, but your cat's seed, its sex and every gene but one. Each coat that one gene's switch can give has just one twin. | That the page shows them all. |
-| In the list of Undo steps, undoing a keep gives the first cat and its name, and redoing it gives the relative with the name that it last had. No step changes the name unless it goes to another cat. | That the buttons take those steps, and all that Back, Forward and a reload do. So it's only tested that Undo and Redo never leave the studio or put one cat in another's place in the browser's history. That's against a model, among identical cats, and with presses that come while the history is still changing. |
+| In the list of Undo steps, undoing a keep gives the first cat and its name, and redoing it gives the relative with the name that it last had. No step changes the name unless it goes to another cat. | That the buttons take those steps, and all that Back, Forward and a reload do. So it's only tested that Undo and Redo never leave the studio or put one cat in another's place in the browser's history. That's against a model, among identical cats, and with presses that come while the history is still changing, both with the Navigation API and without. |
 | A female who's made male and then female again has her own genes, even if one switch other than Orange is moved in between. | Longer runs of presses, and each way of forgetting a tortoiseshell. |
 | A pose button keeps the cat, and the seed's controls keep the genes. "Try on" gives the match's coat and sex, and keeps the seed. | All that the other controls, their undo and links do. |
 | A portrait is painted only with its own cat's hairs, at their length and for its pose and direction. A framed picture has no other portrait in it. | Which markings those hairs have, as rule 4 says. Which portrait the easel, a thumbnail and "Save portrait" ask for, and when they repaint. |
@@ -113,7 +115,7 @@ The other rules:
 
 The last two rows also rely on Stet's experimental model of how a page runs.
 
-Page tests read pixels back from the canvases for the fur's colors, a longhair's outline, the eyes, the backdrop and the frame. They also decode a saved PNG, and compare a grid of its pixels with the easel's. For its caption, they check that each line is dark on the pale mat, and which lines change with the name, the coat and the seed. The letters' shapes, the message for a failed save, and whether it all looks like a cat have no test. The swatches beside the answers are checked by their rules in style.css, since a page test can't read pixels outside a canvas. A script checks pictures of each tab in Chromium's emulated high contrast, light and dark: an option stands out just when it's chosen, and a swatch keeps its colors.
+Page tests read pixels back from the canvases for the fur's colors, a longhair's outline, the eyes, the backdrop and the frame. They also decode a saved PNG, and compare a grid of its pixels with the easel's. For its caption, they check that each line is dark on the pale mat, and which lines change with the name, the coat and the seed. The letters' shapes, the message for a failed save, and whether it all looks like a cat have no test. The swatches beside the answers are checked by their rules in style.css, since a page test can't read pixels outside a canvas. A script checks pictures of each tab in Chromium's emulated high contrast, light and dark: an option stands out just when it's chosen, and a swatch keeps its colors. Another presses controls on every tab at random, with the Navigation API and without. It checks that both show the same, and that a link, whole or cut short, gives both the same words and pixels.
 
 The range of a seed, the limit of 60 markings, a male's single orange copy and that a match's coat is possible are in their types. They're checked at run time wherever they aren't proved.
 

@@ -49,7 +49,7 @@ action write_address(draft: Draft) {
   link = link_to(draft.portrait, draft.name)
   while present_place() == @addressed_place {
     if draft.keeps < @addressed_keeps {
-      @addressed_place = await go_back() else return
+      @addressed_place = await go_back(link) else return
       @addressed_keeps -= 1
     } else if draft.keeps > @addressed_keeps {
       @addressed_place = await add_place(link) else return
@@ -67,7 +67,7 @@ task follow_address {
 
   // The router hears of a move first, and would scroll the page if it were left to finish. But it
   // tells of none between two places that have the same address.
-  restart on router.url
+  restart on router.url, places.arrivals
 
   loop {
     while present_place() == @addressed_place { await Window.wait_for(["popstate"]) }
