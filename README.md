@@ -68,7 +68,7 @@ Real cats are more complicated. There are no colorpoints, silvers, ticked tabbie
 
 ## The rules that it keeps
 
-The proofs are about what the page works out. None says that it can't stop with an error, or what appears on the screen. A proof about a control says what change the control may make, and relies on Stet's experimental model of how a page runs. That pressing it makes the change is only tested. REVIEWS.md lists the known bugs.
+The proofs are about what the page works out. None says that it can't stop with an error, or what appears on the screen. A proof about a control says what change the control may make, and relies on Stet's experimental model of how a page runs. That pressing it makes the change is only tested.
 
 1. **The same genes give the same description, whatever the seed.**
    - Proved: this rule, and that the genes give the coat that the table above says.
@@ -118,6 +118,11 @@ The last two rows also rely on Stet's experimental model of how a page runs.
 Page tests read pixels back from the canvases for the fur's colors, a longhair's outline, the eyes, the backdrop and the frame. They also decode a saved PNG, and compare a grid of its pixels with the easel's. For its caption, they check that each line is dark on the pale mat, and which lines change with the name, the coat and the seed. The letters' shapes, the message for a failed save, and whether it all looks like a cat have no test. The swatches beside the answers are checked by their rules in style.css, since a page test can't read pixels outside a canvas. A script checks pictures of each tab in Chromium's emulated high contrast, light and dark: an option stands out just when it's chosen, and a swatch keeps its colors. Another presses controls on every tab at random, with the Navigation API and without. It checks that both show the same, and that a link, whole or cut short, gives both the same words and pixels.
 
 The range of a seed, the limit of 60 markings, a male's single orange copy and that a match's coat is possible are in their types. They're checked at run time wherever they aren't proved.
+
+## Known limits
+
+- The first click after typing a seed can be lost, if you haven't pressed Enter. The seed changes, but the spot isn't painted or the twin doesn't visit.
+- After a two-finger tap on the Markings tab, a tap on the nameplate can paint the cat.
 
 ## The code
 
