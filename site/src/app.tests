@@ -3,14 +3,11 @@ import ./anatomy { Part, Spot }
 import ./cat { Cat }
 import ./coat { Length }
 import ./geometry { Point }
-import ./helpers { color_at, genes_like, let_fur_grow }
+import ./helpers { chest, color_at, genes_like, let_fur_grow, tail_tip }
 import ./patches { Patch, patch_at }
 import ./pose { Pose }
 
 with test_tabs
-
-const chest = Point(420, 550)
-const tail_tip = Point(840, 520)
 
 // This tells apart the colors of a cat that isn't dilute or chocolate.
 fn patch_seen(tab: BrowserTab, point: Point, canvas: Str = "#portrait") -> Patch? {

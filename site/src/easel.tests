@@ -1,13 +1,12 @@
 import test_tabs { BrowserTab, TestColor, css, open_tab }
 import ./anatomy { Part }
-import ./helpers { color_at, color_word, is_turned, let_fur_grow, open_black_cat }
+import ./helpers { color_at, color_word, is_turned, let_fur_grow, open_black_cat, point_to }
 import ./pose { Pose }
 
 with test_tabs
 
 fn pointed_at(tab: BrowserTab, x: F64, y: F64) -> List<Text> {
-  scale = tab.bounding_box(css("#portrait")).width / scene_size
-  tab.point_at(css("#portrait"), x * scale, y * scale)
+  point_to(tab, Point(x, y))
   tab.texts(css(".loupe"))
 }
 

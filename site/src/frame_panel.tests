@@ -1,8 +1,8 @@
 import test_tabs { BrowserTab, TestFile, css, open_tab, wait }
 import ./geometry { Point }
 import ./helpers {
-  address_of, first_calico, choose, color_at, color_word, dab, fill, is_turned, let_fur_grow,
-  marked, open_black_cat, tail_side,
+  address_of, choose, color_at, color_word, copied_address, dab, fill, first_calico, is_turned,
+  let_fur_grow, marked, open_black_cat, tail_side,
 }
 import ./marking { Markings }
 import ./patches { Patch }
@@ -209,8 +209,7 @@ test "a turned cat is turned in her saved portrait and her link, and has the sam
   expect changed_lines(read_png(unturned.body), picture) == [false, false, false]
   expect_same_as_easel(picture, tab)
 
-  tab.click("Copy link")
-  link = "/?{(tab.copied() else "").cut('?').1 else ""}"
+  link = copied_address(tab)
   tab.reload()
   for opened in [tab, open_tab(link, browser: "friend")] {
     let_fur_grow(opened)

@@ -1,6 +1,6 @@
 import random
 import test_tabs { BrowserTab, css, open_tab }
-import ./helpers { choose, shown_formula, shown_title }
+import ./helpers { choose, keep, shown_formula, shown_title }
 
 with test_tabs
 
@@ -114,9 +114,9 @@ test "once he's no longer that calico, an orange male becomes an orange female" 
     "Orange" => for position in ["oY no orange", "OY orange"] { tab.click(position) }
     "Try on" => try_on(tab, "Orange classic tabby and white shorthair")
     "Try on his own coat" => try_on(tab, "Orange mackerel tabby and white shorthair")
-    "keep" => keep_dilute_twin(tab)
+    "keep" => keep(tab, "with dd")
     "Back" => {
-      keep_dilute_twin(tab)
+      keep(tab, "with dd")
       tab.back()
     }
     else => tab.reload()
@@ -139,10 +139,4 @@ fn try_on(tab: BrowserTab, title: Str) {
   choose(tab, "Color", "Orange")
   choose(tab, "White patches", "Less than half")
   tab.click("Try on {title}")
-}
-
-fn keep_dilute_twin(tab: BrowserTab) {
-  tab.click("Siblings")
-  tab.click(css(".relative", showing: "with dd"))
-  tab.click("Keep this one")
 }

@@ -52,6 +52,10 @@ pub fn address_of(cat: Cat, pose: Pose = :sitting, facing: Facing = :left) -> Te
 
 pub const first_calico = "Oo Bb Dd aa Mcmc spsp Ss ww Ll"
 
+// These are on a sitting cat who isn't turned.
+pub const chest = Point(420, 550)
+pub const tail_tip = Point(850, 500)
+
 pub fn open_black_cat() -> BrowserTab {
   tab = open_tab(address_of(marked("", [])))
   tab.set_frame_rate(5)
@@ -68,14 +72,54 @@ pub fn choose(tab: BrowserTab, question: Str, answer: Str) {
   tab.click(css("[aria-label='{question}'] label", text: answer))
 }
 
+// `relation` is some of the words on a relative's card, such as "Father" or "with dd".
+pub fn keep(tab: BrowserTab, relation: Str) {
+  tab.click("Siblings")
+  tab.click(css(".relative", showing: relation))
+  tab.click("Keep this one")
+}
+
+// Presses "Copy link", and gives the link as an address that any tab can visit.
+pub fn copied_address(tab: BrowserTab) -> Text {
+  tab.click("Copy link")
+  (_, query) = (tab.copied() else "").cut('?')
+  "/?{query else ""}"
+}
+
 pub fn let_fur_grow(tab: BrowserTab) {
   tab.set_frame_rate(5)
   wait(1500ms)
 }
 
+// Takes a point of the picture to the screen's pixels, counted from the canvas's corner.
+pub fn on_screen(tab: BrowserTab, point: Point, canvas: Str = "#portrait") -> Point {
+  point.times(tab.bounding_box(css(canvas)).width / scene_size)
+}
+
+pub fn point_to(tab: BrowserTab, point: Point) {
+  Point { x, y } = on_screen(tab, point)
+  tab.point_at(css("#portrait"), x, y)
+}
+
 pub fn color_at(tab: BrowserTab, point: Point, canvas: Str = "#portrait") -> TestColor {
-  scale = tab.bounding_box(css(canvas)).width / scene_size
-  tab.color_at(css(canvas), point.x * scale, point.y * scale)
+  Point { x, y } = on_screen(tab, point, canvas: canvas)
+  tab.color_at(css(canvas), x, y)
+}
+
+// The colors at a square of `side` by `side` points, `step` apart, that's centered on this one.
+pub fn colors_round(tab: BrowserTab, center: Point, side: Int, step: F64) -> List<TestColor> {
+  List.filled_by(side * side, i => {
+    offset = Point(F64(i % side - side / 2), F64(i / side - side / 2))
+    color_at(tab, center.plus(offset.times(step)))
+  })
+}
+
+// The easel's pixels once the fur has grown, on a grid over it all and a finer one over the body.
+pub fn picture(tab: BrowserTab) -> List<TestColor> {
+  let_fur_grow(tab)
+  whole = List.filled_by(144, i => Point(115.0 + 70.0 * F64(i % 12), 150.0 + 70.0 * F64(i / 12)))
+  body = List.filled_by(100, i => Point(280.0 + 62.0 * F64(i % 10), 400.0 + 52.0 * F64(i / 10)))
+  (whole + body).map(point => color_at(tab, point))
 }
 
 // The side of a canvas that has a sitting cat's tail. The other has only the teal wall.

@@ -3,17 +3,16 @@ import test_tabs { BrowserTab, TestColor, css, open_blank_tab, open_tab }
 import ./anatomy { Part }
 import ./geometry { Point }
 import ./helpers {
-  address_of, choose, color_at, color_word, dab, fill, first_calico, is_turned, let_fur_grow,
-  marked, open_black_cat, scribbles, shown_formula, shown_title,
+  address_of, chest, choose, color_at, color_word, colors_round, copied_address, dab, fill,
+  first_calico, is_turned, keep, let_fur_grow, marked, on_screen, open_black_cat, picture, point_to,
+  scribbles, shown_formula, shown_title, tail_tip,
 }
-import ./pose { Pose, scene_size }
+import ./pose { Pose }
 import ./facing
 
 with test_tabs
 
-// These are on a sitting cat.
-const tail_tip = Point(850, 500)
-const chest = Point(420, 550)
+// This is on a sitting cat who isn't turned.
 const back = Point(600, 560)
 
 fn open_to_paint(address: Str) -> BrowserTab {
@@ -21,15 +20,6 @@ fn open_to_paint(address: Str) -> BrowserTab {
   tab.set_frame_rate(5)
   tab.click("Markings")
   tab
-}
-
-fn on_screen(tab: BrowserTab, point: Point) -> Point {
-  point.times(tab.bounding_box(css("#portrait")).width / scene_size)
-}
-
-fn point_to(tab: BrowserTab, point: Point) {
-  Point { x, y } = on_screen(tab, point)
-  tab.point_at(css("#portrait"), x, y)
 }
 
 fn drag(tab: BrowserTab, from: Point, to: Point) {
@@ -108,8 +98,7 @@ test "a Small spot is seen where it's put, in long fur as in short" {
   for point in points { put(tab, "White", "Small", point) }
   let_fur_grow(tab)
   for point in points {
-    around = List.filled_by(25, i => point.plus(Point(F64(i % 5 - 2), F64(i / 5 - 2)).times(4)))
-    expect around.count(near => color_at(tab, near).r > 150) > 12
+    expect colors_round(tab, point, 5, 4).count(color => color.r > 150) > 12
   }
 }
 
@@ -258,14 +247,6 @@ test "each addition, removal and clearing is one Undo step, and the keys alone c
   expect tab.is_disabled("Undo")
 }
 
-fn picture(tab: BrowserTab) -> List<TestColor> {
-  let_fur_grow(tab)
-  List.filled_by(
-    100,
-    i => color_at(tab, Point(280.0 + 62.0 * F64(i % 10), 400.0 + 52.0 * F64(i / 10))),
-  )
-}
-
 test "a 61st marking is refused, and a link opens the same sixty in the same picture" {
   set_time_limit(300s)
   var rng = random.new(2)
@@ -279,12 +260,11 @@ test "a 61st marking is refused, and a link opens the same sixty in the same pic
   tab.click("Undo")
   expect listing(tab).size == 59
   tab.click("Redo")
-  tab.click("Copy link")
-  link = tab.copied() else ""
-  expect link.size < 2000
+  link = copied_address(tab)
+  expect (tab.copied() else "").size < 2000
 
   sent = picture(tab)
-  friend = open_to_paint("/?{link.cut('?').1 else ""}")
+  friend = open_to_paint(link)
   expect listing(friend) == sixty and picture(friend) == sent and friend.count(css(".notice")) == 0
 }
 
@@ -311,9 +291,7 @@ test "a kept father has no markings, Back restores mine, and a kept twin has the
   put(tab, "White", "Large", tail_tip)
   put(tab, "Black", "Small", Point(417, 410))
   mine = listing(tab)
-  tab.click("Siblings")
-  tab.click(css(".parents .relative:last-child"))
-  tab.click("Keep this one")
+  keep(tab, "Father")
   tab.click("Markings")
   expect listing(tab) == []
   tab.click("Undo")
@@ -324,9 +302,7 @@ test "a kept father has no markings, Back restores mine, and a kept twin has the
   tab.click("Markings")
   expect listing(tab) == mine and mine.size == 2 and shown_formula(tab) == first_calico
 
-  tab.click("Siblings")
-  tab.click(css(".relative", showing: "with ss"))
-  tab.click("Keep this one")
+  keep(tab, "with ss")
   let_fur_grow(tab)
   expect fur_at(tab, tail_tip) != "white"
   switch_to(tab, "Ss some")
@@ -558,13 +534,6 @@ test "whatever is painted, a turn warns of as many markings as it takes away, an
   expect losses.size == 3
 }
 
-// How much of the fur within 8 units of a point is dark, out of 25.
-fn darkness_round(tab: BrowserTab, point: Point) -> Int {
-  List
-    .filled_by(25, i => point.plus(Point(F64(i % 5 - 2), F64(i / 5 - 2)).times(4)))
-    .count(near => color_at(tab, near).r < 110)
-}
-
 test "a spot is seen where one part's fur hangs over another, and the note is about that fur" {
   set_time_limit(300s)
   (hair, pose, facing, point) = each(
@@ -579,6 +548,6 @@ test "a spot is seen where one part's fur hangs over another, and the note is ab
   tab = open_to_paint(address_of(marked("oo SS {hair}", []), pose: pose, facing: facing))
   put(tab, "Black", "Small", point)
   let_fur_grow(tab)
-  expect darkness_round(tab, point) > 12
+  expect colors_round(tab, point, 5, 4).count(color => color.r < 110) > 12
   expect tab.has_text(css(".loupe"), ": black, a marking painted by hand")
 }

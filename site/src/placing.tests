@@ -1,6 +1,6 @@
 import random { Rng }
-import test_tabs { BrowserTab, open_tab }
-import ./helpers { address_of, color_at, dab, fill, let_fur_grow, marked }
+import test_tabs { TestColor, open_tab }
+import ./helpers { address_of, chest, colors_round, dab, fill, let_fur_grow, marked }
 import ./skin { skin_of }
 
 fn dragged(from: Point, to: Point) -> Marking? {
@@ -8,7 +8,7 @@ fn dragged(from: Point, to: Point) -> Marking? {
 }
 
 test "a marking begins on the cat, and belongs to the part that's under the pointer there" {
-  (backdrop, chin, chest) = (Point(100, 100), Point(418, 400), Point(420, 550))
+  (backdrop, chin) = (Point(100, 100), Point(418, 400))
   expect dragged(backdrop, backdrop) is none and dragged(backdrop, chest) is none
   expect dragged(chest, chest) == dab(:chest, :white, :small, 420, 550)
   expect dragged(chin, chest)
@@ -17,7 +17,7 @@ test "a marking begins on the cat, and belongs to the part that's under the poin
 
 test "a drag that leaves the picture keeps its heading" {
   ends = [Point(-1260, 1390), Point(420, -5000), Point(1578, 750)]
-  expect ends.map(to => dragged(Point(420, 550), to)?.to)
+  expect ends.map(to => dragged(chest, to)?.to)
     == [Pin { x: 0, y: 760 }, Pin { x: 420, y: 0 }, Pin { x: 999, y: 650 }]
 }
 
@@ -49,13 +49,7 @@ fn seams(edit rng: Rng, pose: Pose, facing: Facing, gap: F64) -> List<Point> {
   points.map(point => facing.point(point))
 }
 
-// How many of nine points, within 9 units of this one, have pale fur.
-fn paleness_round(tab: BrowserTab, point: Point) -> Int {
-  List.filled_by(9, i => point.plus(Point(F64(i % 3 - 1), F64(i / 3 - 1)).times(6))).count(near => {
-    color = color_at(tab, near)
-    min(color.r, color.b) > 110
-  })
-}
+fn is_pale(color: TestColor) -> Bool { min(color.r, color.b) > 110 }
 
 test "wherever parts meet, the canvas shows a Small spot under the pointer" with test_tabs {
   set_time_limit(300s)
@@ -78,7 +72,7 @@ test "wherever parts meet, the canvas shows a Small spot under the pointer" with
     tab = open_tab(address_of(cat, pose: pose, facing: facing))
     let_fur_grow(tab)
     expect points.size > 10 and spots.size == points.size
-    expect points.filter(point => paleness_round(tab, point) < 2) == []
+    expect points.filter(point => colors_round(tab, point, 3, 6).count(is_pale) < 2) == []
     tab.close()
   }
 }
@@ -98,7 +92,7 @@ test "wherever parts meet, the fur that's pointed at has the color that the canv
   var rng = random.new(1), plain = 0
   for point in seams(edit rng, pose, :left, 25) {
     // Where the colors mingle, either will do.
-    paleness = paleness_round(tab, point)
+    paleness = colors_round(tab, point, 3, 6).count(is_pale)
     if 1 < paleness < 8 { continue }
     spot = pose.spot_at(point, length: cat.coat().length) else panic("this point is on the cat")
     expect (point, white.has(spot.part)) == (point, paleness >= 8)

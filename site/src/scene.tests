@@ -2,7 +2,9 @@ import test_tabs { BrowserTab, TestColor, open_tab }
 import ./anatomy { Spot }
 import ./coat { Pattern }
 import ./geometry { Point }
-import ./helpers { color_at, color_word, let_fur_grow, open_black_cat, shown_title, tail_side }
+import ./helpers {
+  color_at, color_word, let_fur_grow, open_black_cat, shown_title, tail_side, tail_tip,
+}
 import ./pose { Pose }
 import ./stripes { stripe_at }
 
@@ -24,7 +26,7 @@ test "the fur on the canvas has the color that its title gives" {
     let_fur_grow(tab)
 
     // Even a tabby has its full color at the tip of its tail.
-    expect color_word(color_at(tab, Point(840, 510))) == word
+    expect color_word(color_at(tab, tail_tip)) == word
     expect shown_title(tab).lower_ascii().contains(word)
   }
 }

@@ -1,8 +1,5 @@
-import test_tabs { BrowserTab, TestColor, css, open_tab, role }
-import ./geometry { Point }
-import ./helpers {
-  choose, color_at, is_turned, let_fur_grow, open_black_cat, shown_title, tail_side,
-}
+import test_tabs { css, open_tab, role }
+import ./helpers { choose, is_turned, open_black_cat, picture, shown_title, tail_side }
 
 with test_tabs
 
@@ -49,14 +46,6 @@ test "undo and redo go through genes and seeds, and skip what changed nothing" {
   tab.click("Redo")
   tab.click("Redo")
   expect tab.value("Seed") == "9999" and tab.is_checked("dd dilute") and tab.is_disabled("Redo")
-}
-
-fn picture(tab: BrowserTab) -> List<TestColor> {
-  let_fur_grow(tab)
-  List.filled_by(
-    144,
-    i => color_at(tab, Point(F64(i % 12), F64(i / 12)).times(70).plus(Point(115, 150))),
-  )
 }
 
 test "turning twice gives the first picture, and each press is one Undo step" {

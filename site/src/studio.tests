@@ -1,7 +1,8 @@
 import random
 import test_tabs { BrowserTab, css, open_blank_tab, open_tab, wait }
 import ./helpers {
-  address_of, choose, fill, first_calico, is_turned, marked, shown_formula, shown_title,
+  address_of, choose, copied_address, fill, first_calico, is_turned, keep, marked, shown_formula,
+  shown_title,
 }
 
 with test_tabs
@@ -16,10 +17,9 @@ test "a cat outlasts a reload, and its link opens in a friend's browser" {
   choose(tab, "Eyes", "Copper")
   choose(tab, "Backdrop", "Rose")
   choose(tab, "Frame", "Silver")
-  tab.click("Copy link")
-  (_, query) = (tab.copied() else "").cut('?')
+  link = copied_address(tab)
   tab.reload()
-  for opened in [tab, open_tab("/?{query else ""}", browser: "friend")] {
+  for opened in [tab, open_tab(link, browser: "friend")] {
     expect shown_formula(opened) == "OY Bb Dd aa Mcmc spsp Ss ww Ll"
       and opened.value("Seed") == "42"
     expect opened.attribute("Sleeping", "aria-pressed") == "true"
@@ -92,9 +92,7 @@ test "wherever a link is cut before its name, the notice names each part that di
 test "an address that the page made, or that's about no cat, gets no notice" {
   set_time_limit(120s)
   tab = open_tab("/?genes=oY-bb&name=Miso%20%26%20Co")
-  tab.click("Copy link")
-  (_, query) = (tab.copied() else "").cut('?')
-  link = "/?{query else ""}"
+  link = copied_address(tab)
   for address in ["/", "/?from=mail", "/?name=Miso", link, "{link}&from=mail"] {
     tab.visit(address)
     expect notices(tab) == []
@@ -145,7 +143,7 @@ test "a relative's link keeps the whole of its name" {
   tab = open_tab("/?name=Mr.%20Bigglesworth")
   tab.click("Siblings")
   tab.click(css(".relative", showing: "with Spsp"))
-  follow_copied_link(tab)
+  tab.visit(copied_address(tab))
   expect tab.texts(css(".nameplate")) == ["Mr. Bigglesworth's twin with Spsp"]
 }
 
@@ -159,15 +157,9 @@ test "a copied link opens the cat and the name that were on show, however long t
     tab.click("Siblings")
     tab.click(css(".twins > :last-child"))
     sent = (tab.texts(css(".nameplate")), shown_formula(tab))
-    follow_copied_link(tab)
+    tab.visit(copied_address(tab))
     expect (tab.texts(css(".nameplate")), shown_formula(tab)) == sent
   }
-}
-
-fn follow_copied_link(tab: BrowserTab) {
-  tab.click("Copy link")
-  (_, query) = (tab.copied() else "").cut('?')
-  tab.visit("/?{query else ""}")
 }
 
 // The coat, the seed and the nameplate.
@@ -175,17 +167,11 @@ fn on_show(tab: BrowserTab) -> (Text, Text, Text) {
   (shown_title(tab), tab.value("Seed"), tab.texts(css(".nameplate")).join(""))
 }
 
-fn keep_father(tab: BrowserTab) {
-  tab.click("Siblings")
-  tab.click(css(".parents .relative:last-child"))
-  tab.click("Keep this one")
-  tab.click("Frame it")
-}
-
 test "a kept relative has its own name, and Undo and Redo give each cat the name it last had" {
   set_time_limit(120s)
   tab = open_tab("/?genes=Oo-Ss&seed=7&name=Miso")
-  keep_father(tab)
+  keep(tab, "Father")
+  tab.click("Frame it")
   (title, seed, plate) = on_show(tab)
   expect plate == "Miso's father" and tab.value("Name") == plate and shown_formula(tab).has('Y')
   tab.click("Undo")
@@ -207,7 +193,7 @@ test "Back brings back the first cat even after a reload, and Forward the relati
   set_time_limit(120s)
   (her_name, fathers_name) = each(("Miso", "Miso's father"), ("", ""))
   tab = open_tab("/?genes=Oo-Ss&seed=7&name={her_name}")
-  keep_father(tab)
+  keep(tab, "Father")
   father = on_show(tab)
   tab.reload()
   expect on_show(tab) == father and father.2 == fathers_name
@@ -222,7 +208,8 @@ test "Undo and Redo go on working after Back and Forward, and only a keep adds a
   tab = open_tab("/?name=Tofu")
   tab.visit("/?genes=WW&name=Miso")
   tab.click("Sleeping")
-  keep_father(tab)
+  keep(tab, "Father")
+  tab.click("Frame it")
   tab.click("Sitting")
   father = tab.address()
   tab.back()
@@ -243,8 +230,9 @@ test "Undo and Redo go on working after Back and Forward, and only a keep adds a
 test "Back ends a look at a relative, and goes through each cat that was kept" {
   set_time_limit(120s)
   tab = open_tab("/?genes=WW&name=Miso")
-  keep_father(tab)
-  keep_father(tab)
+  keep(tab, "Father")
+  keep(tab, "Father")
+  tab.click("Frame it")
   expect tab.value("Name") == "Miso's father's father"
   tab.click("Siblings")
   for plate in ["Miso's father", "Miso"] {
@@ -270,10 +258,10 @@ test "whatever is done after keeping a relative, Back finds my cat as I left her
 
   // Forward can be pressed at least this many times.
   var ahead = 0
-  keep_father(tab)
+  keep(tab, "Father")
   for i, move in moves {
     match move {
-      :keep => keep_father(tab)
+      :keep => keep(tab, "Father")
       :turn => tab.click(css("[aria-label=Pose] [aria-pressed=false]"))
       :rename => {
         tab.click("Frame it")
@@ -318,18 +306,13 @@ test "Back and Forward bring each cat back facing the way that it was left" {
   set_time_limit(120s)
   tab = open_tab("/?genes=WW&name=Miso")
   tab.click("Turn around")
-  keep_father(tab)
+  keep(tab, "Father")
+  tab.click("Frame it")
   tab.click("Turn around")
   tab.back()
   expect is_turned(tab) and tab.value("Name") == "Miso"
   tab.forward()
   expect not is_turned(tab) and tab.value("Name") == "Miso's father"
-}
-
-fn keep(tab: BrowserTab, relation: Str) {
-  tab.click("Siblings")
-  tab.click(css(".relative", showing: relation))
-  tab.click("Keep this one")
 }
 
 const dilute_calico = "Oo Bb dd aa Mcmc spsp Ss ww Ll"

@@ -2,7 +2,7 @@ import test_tabs { BrowserTab, TestColor, css, open_tab }
 import ./anatomy { Part }
 import ./geometry { Point }
 import ./helpers {
-  address_of, first_calico, choose, color_at, color_word, dab, fill, is_turned, let_fur_grow,
+  address_of, choose, color_at, color_word, dab, fill, first_calico, is_turned, let_fur_grow,
   marked, open_black_cat, tail_side,
 }
 import ./pose { Pose }
@@ -61,13 +61,13 @@ test "matches and twins wear the cat's markings, under their own genes" {
   let_fur_grow(tab)
   twins = tab.texts(css(".twins b"))
   expect twins[3] == "Twin with dd" and twins[7] == "Twin with ss"
-  expect [4, 8].map(place => tail_tip(tab, ".twins :nth-child({place}) > canvas"))
+  expect [4, 8].map(place => tail_color(tab, ".twins :nth-child({place}) > canvas"))
     == ["white", "orange"]
   tab.click("Describe a cat")
   choose(tab, "Color", "Black or brown")
   choose(tab, "White patches", "Less than half")
   let_fur_grow(tab)
-  expect tail_tip(tab, ".recipes li:first-child canvas") == "white"
+  expect tail_color(tab, ".recipes li:first-child canvas") == "white"
 }
 
 test "a match's thumbnail follows the markings, which Undo and Redo can change while it's on show" {
@@ -80,7 +80,8 @@ test "a match's thumbnail follows the markings, which Undo and Redo can change w
   expect_repainted(tab, "Describe a cat", ".recipes li:first-child canvas", ["Undo", "Redo"])
 }
 
-fn tail_tip(tab: BrowserTab, canvas: Str) -> Text {
+// This is a little below the tip, where the first calico's twin with ss has orange fur of her own.
+fn tail_color(tab: BrowserTab, canvas: Str) -> Text {
   color_word(color_at(tab, Point(840, 510), canvas: canvas))
 }
 
