@@ -68,6 +68,13 @@ pub fn shown_title(tab: BrowserTab) -> Text { tab.texts(css(".placard h2")).join
 
 pub fn shown_formula(tab: BrowserTab) -> Text { tab.texts(css(".placard code")).join("") }
 
+// The coat, the seed and the nameplate.
+pub fn on_show(tab: BrowserTab) -> (Text, Text, Text) {
+  (shown_title(tab), tab.value("Seed"), tab.texts(css(".nameplate")).join(""))
+}
+
+pub fn notices(tab: BrowserTab) -> List<Text> { tab.texts(css(".notice p")) }
+
 pub fn choose(tab: BrowserTab, question: Str, answer: Str) {
   tab.click(css("[aria-label='{question}'] label", text: answer))
 }
