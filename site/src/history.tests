@@ -158,3 +158,20 @@ test "Redo gives a kept cat her own step for Back, even if she has the first cat
 
   expect tab.address() == first and tab.is_disabled("Undo")
 }
+
+test "a double click on Undo goes back through a keep and a step, and leaves the relative ahead" {
+  set_time_limit(120s)
+  tab = open_tab("/")
+  tab.click("Frame it")
+  tab.type("Name", "Miso")
+  sitting = tab.address()
+  tab.click("Sleeping")
+  keep(tab, "Father")
+  father = tab.address()
+  tab.double_click("Undo")
+  expect on_show(tab) == ("Calico shorthair", "7", "Miso") and tab.address() == sitting
+  expect tab.attribute("Sitting", "aria-pressed") == "true"
+  tab.forward()
+  expect on_show(tab).2 == "Miso's father" and tab.address() == father
+  expect tab.attribute("Sleeping", "aria-pressed") == "true"
+}

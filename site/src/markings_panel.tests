@@ -3,8 +3,8 @@ import random
 import test_tabs { TestColor, css }
 import ./geometry { Point }
 import ./helpers {
-  address_of, chest, color_word, copied_address, first_calico, keep, let_fur_grow, marked, picture,
-  scribbles, shown_formula, shown_title, tail_tip,
+  address_of, chest, choose, color_word, copied_address, first_calico, keep, let_fur_grow, marked,
+  picture, scribbles, shown_formula, shown_title, tail_tip,
 }
 import ./painting_helpers {
   back, bib, drag, excuses, fur_at, last_line, listing, open_to_paint, put, switch_to,
@@ -51,6 +51,18 @@ test "the genes decide a marking's shade, and whether it shows, and none of them
   }
 
   expect bib(tab) == painted and fur_at(tab, tail_tip) == "white" and excuses(tab) == []
+}
+
+test "another color stands in for the chosen one, for as long as the coat lacks it" {
+  set_time_limit(120s)
+  tab = open_to_paint("/")
+  choose(tab, "Color", "Orange")
+  switch_to(tab, "oo no orange")
+  drag(tab, tail_tip, tail_tip)
+  expect listing(tab) == ["Tail White Large spot"]
+  switch_to(tab, "Oo patchwork")
+  drag(tab, chest, chest)
+  expect listing(tab) == ["Tail White Large spot", "Chest Orange Large spot"]
 }
 
 test "a 61st marking is refused, and a link opens the same sixty in the same picture" {

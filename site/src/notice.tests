@@ -1,6 +1,9 @@
 // What the page makes of a damaged link, and the notice that it gives.
 import test_tabs { BrowserTab, css, open_blank_tab, open_tab, wait }
-import ./helpers { address_of, copied_address, fill, marked, notices, on_show, shown_title }
+import ./helpers {
+  address_of, copied_address, fill, first_calico, is_turned, marked, notices, on_show,
+  shown_formula, shown_title,
+}
 
 with test_tabs
 
@@ -107,4 +110,34 @@ test "the notice stays until it's dismissed or the cat is changed, and Undo does
   expect notices(tab) == []
   tab.click("Undo")
   expect notices(tab) == []
+}
+
+test "a gene that's named twice has its later setting, and a notice until the page is reloaded" {
+  tab = open_tab(
+    "/?genes=oo-BB-DD-aa-McMc-spsp-ss-ww-LL-dd&seed=7&pose=sitting&eyes=green&backdrop=teal&frame=gilt&name="
+  )
+  blue = ("Solid blue shorthair", "oo BB dd aa McMc spsp ss ww LL")
+  expect (shown_title(tab), shown_formula(tab)) == blue
+  expect notices(tab) == ["This link was incomplete or damaged, so the page filled in the genes."]
+  tab.reload()
+  expect (shown_title(tab), shown_formula(tab)) == blue and notices(tab) == []
+}
+
+test "a link with several kinds of damage gets one notice, and is rewritten in full" {
+  tab = open_tab(
+    "/?genes=oY-Ss&seed=12&pose=sleeping&eyes=purple&backdrop=rose&frame=gilt&direction=up&marked=yes&name=Tom"
+  )
+  expect notices(tab) == [
+    "This link was incomplete or damaged, so the page filled in the genes, the eyes and the direction, and left out the markings.",
+  ]
+  expect tab.address()
+    == "/?genes=oY-BB-DD-aa-McMc-spsp-Ss-ww-LL&seed=12&pose=sleeping&eyes=green&backdrop=rose&frame=gilt&name=Tom"
+}
+
+test "a link with only a direction turns the first calico, and the notice names all the rest" {
+  tab = open_tab("/?direction=right")
+  expect shown_formula(tab) == first_calico and tab.value("Seed") == "7" and is_turned(tab)
+  expect notices(tab) == [
+    "This link was incomplete or damaged, so the page filled in the genes, the seed, the pose, the eyes, the backdrop and the frame.",
+  ]
 }

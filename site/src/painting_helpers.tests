@@ -1,5 +1,5 @@
 // Works the Markings tab, and reads it back.
-import test_tabs { BrowserTab, TestColor, css, open_tab }
+import test_tabs { BrowserTab, TestColor, becomes_true, css, open_tab }
 import ./geometry { Point }
 import ./helpers { choose, color_at, color_word, let_fur_grow, point_to }
 
@@ -39,6 +39,12 @@ pub fn excuses(tab: BrowserTab) -> List<Text> { tab.texts(css(".markings .hider"
 // The words of each, without its button.
 pub fn warnings(tab: BrowserTab) -> List<Text> {
   tab.texts(css(".toast[data-kind=warning]")).map(toast => toast.replace(" ×", ""))
+}
+
+pub fn let_warning_go(tab: BrowserTab) {
+  expect warnings(tab).size == 1
+  tab.click(css(".toast button"))
+  expect becomes_true(5s, () => warnings(tab).is_empty())
 }
 
 pub fn last_line(tab: BrowserTab) -> Text {

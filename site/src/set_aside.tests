@@ -2,11 +2,15 @@
 import test_tabs { css }
 import ./anatomy { Part }
 import ./geometry { Point }
-import ./helpers { address_of, chest, fill, let_fur_grow, marked, picture, point_to }
-import ./painting_helpers { back, excuses, fur_at, listing, open_to_paint, put, switch_to }
+import ./helpers { address_of, chest, fill, let_fur_grow, marked, picture, point_to, tail_tip }
+import ./painting_helpers {
+  back, excuses, fur_at, let_warning_go, listing, open_to_paint, put, switch_to, warnings,
+}
 import ./pose { Pose }
 
 with test_tabs
+
+const haunch = Point(690, 760)
 
 test "I'm told at once when a new marking doesn't show, and the list says why" {
   set_time_limit(300s)
@@ -79,4 +83,41 @@ test "a new marking brings back an older one, if they all suit the description t
   expect excuses(tab).size == 1 and listing(tab)[7].contains("Set aside")
   put(tab, "White", "Large", chest)
   expect listing(tab).size == 11 and excuses(tab) == [] and tab.count(css(".toast")) == 0
+}
+
+test "removing a marking can bring back a later one, and Undo sets it aside again with no warning" {
+  set_time_limit(120s)
+  tab = open_to_paint(address_of(marked("SS", [])))
+  for point in [haunch, back] { put(tab, "Black", "Whole part", point) }
+  both: List<Text> = [
+    "Haunch Black Whole part",
+    "Back and side Black Whole part Set aside, since so much color needs White patches (Ss).",
+  ]
+  expect listing(tab) == both
+  let_warning_go(tab)
+  tab.click("Remove marking 1, Haunch")
+  expect listing(tab) == ["Back and side Black Whole part"]
+  tab.click("Undo")
+  expect listing(tab) == both and warnings(tab) == []
+}
+
+test "removing a marking can set a later one aside, and Undo shows them all again" {
+  set_time_limit(120s)
+  tab = open_to_paint(address_of(marked("Ss", [])))
+  put(tab, "White", "Large", tail_tip)
+  (right_paw, left_paw) = (Point(365, 850), Point(475, 850))
+  (hind_paw, face) = (Point(600, 880), Point(410, 300))
+  for point in [right_paw, left_paw, hind_paw, face, back, haunch, chest] {
+    put(tab, "Black", "Whole part", point)
+  }
+
+  parts = ["Right foreleg", "Left foreleg", "Hind paw", "Face", "Back and side", "Haunch", "Chest"]
+  fills = parts.map(part => "{part} Black Whole part")
+  eight = listing(tab)
+  expect eight[0] == "Tail White Large spot" and eight[1..] == fills
+  tab.click("Remove marking 1, Tail")
+  expect listing(tab)
+    == fills[..6] + ["{fills[6]} Set aside, since it would cover the last white in sight."]
+  tab.click("Undo")
+  expect listing(tab) == eight
 }

@@ -7,7 +7,7 @@ import ./helpers {
 }
 import ./marking { Marking }
 import ./painting_helpers {
-  back, excuses, fur_at, listing, open_to_paint, put, switch_to, warnings,
+  back, excuses, fur_at, let_warning_go, listing, open_to_paint, put, switch_to, warnings,
 }
 
 with test_tabs
@@ -149,4 +149,21 @@ test "whatever is painted, a turn warns of as many markings as it takes away, an
   }
 
   expect losses.size == 3
+}
+
+test "Redo and a reload set a turned cat's marking aside again, and raise no warning" {
+  set_time_limit(120s)
+  tab = open_to_paint(address_of(marked("oY SS", [])))
+  for point in [Point(365, 850), back] { put(tab, "Black", "Whole part", point) }
+  tab.click("Turn around")
+  turned = listing(tab)
+  expect excuses(tab).size == 1 and turned[1].ends_with("Turning back restores it.")
+  let_warning_go(tab)
+  tab.click("Undo")
+  expect listing(tab) == ["Right foreleg Black Whole part", "Back and side Black Whole part"]
+  tab.click("Redo")
+  expect listing(tab) == turned and warnings(tab) == []
+  tab.reload()
+  tab.click("Markings")
+  expect listing(tab) == turned and warnings(tab) == []
 }
