@@ -1,7 +1,6 @@
 // The cat that's being worked on, and the steps that Undo and Redo go through.
 import extra/undo
 import ./genes { Dose, Gene, Genes, Sex }
-import ./places { Place }
 import ./portrait { Portrait, fitted_name }
 
 // No two of an album's drafts have the same `number`, however alike they are.
@@ -17,12 +16,10 @@ pub data Draft {
 
 fn Draft.genes(self) -> Genes { @portrait.cat.genes }
 
-// `left_at` has the number of the draft that each place in the browser's history was left with.
 pub type Album {
   pub readonly draft: Draft,
   pub readonly history: undo.History<Draft>,
   last_number: Int = 0,
-  left_at: Map<Place, Int> = Map(),
 }
   claim @history.max_steps > 0
 
@@ -87,28 +84,20 @@ pub fn Album.step(edit self, way: Way) -> ignorable Bool {
   has_moved
 }
 
-pub fn Album.leave_at(edit self, place: Place, draft: Draft) { @left_at[place] = draft.number }
-
-// Goes to the draft that was left at a place that Back or Forward has brought up. If that isn't
-// among the steps, as after a reload, they start again from the cat in the place's address.
-pub fn Album.turn_to(edit self, place: Place, portrait: Portrait, name: Str) {
-  claim (old @left_at).get(place) == @draft.number
-    or (@draft.portrait == portrait
-      and @draft.name == name
-      and not @history.can_undo()
-      and not @history.can_redo())
+// Undoes or redoes as far as the draft that has this number, and returns false if there's none.
+pub fn Album.return_to(edit self, number: Int) -> Bool {
+  claim if result { @draft.number == number } else { identical(self, old self) }
 
   for way in Way.all {
     var trial = copy self
-    while @left_at.get(place) != trial.draft.number and trial.step(way) {}
-    if @left_at.get(place) == trial.draft.number {
+    while trial.draft.number != number and trial.step(way) {}
+    if trial.draft.number == number {
       self = trial
-      return
+      return true
     }
   }
 
-  self = Album(portrait, name)
-  @left_at[place] = @draft.number
+  false
 }
 
 // Undo brings back the first cat with its name, and Redo the relative with the name that it last

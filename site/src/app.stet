@@ -5,6 +5,7 @@ import widgets/tooltips
 import ./describe_panel { DescribePanel }
 import ./frame_panel { FramePanel, ShareButtons }
 import ./gene_panel { GenePanel }
+import ./history { BrowserHistory }
 import ./markings_panel { MarkingsPanel }
 import ./sibling_panel { SiblingPanel }
 import ./stage { Stage }
@@ -21,6 +22,7 @@ table Tab  | label: Str {
 view Page() {
   var tab = Tab.genes
 
+  <BrowserHistory/>
   <div class="studio">
     <header>
       <hgroup>

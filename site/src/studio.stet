@@ -1,16 +1,12 @@
 // The portrait that's being worked on.
 import router
-import ./album { Album, Draft }
+import ./album { Album }
 import ./cat { Cat, Seed, seed_count }
 import ./genes { Genes, Sex }
-import ./link { filled_in, link_to, linked_portrait }
+import ./history { addressed_name, addressed_portrait }
+import ./link { filled_in }
 import ./marking { Markings }
-import ./places { add_place, go_back, present_place }
 import ./portrait { Portrait, fitted_name }
-
-fn addressed_portrait() -> Portrait { linked_portrait(field => router.query(field) else "") }
-
-fn addressed_name() -> Text { fitted_name(router.query("name") else "") }
 
 pub var album = Album(addressed_portrait(), addressed_name())
 pub live portrait = @album.draft.portrait
@@ -27,55 +23,6 @@ task end_notice {
   opened = @portrait.cat
   await until @portrait.cat.genes != opened.genes or @portrait.cat.seed != opened.seed
   dismiss_notice()
-}
-
-// The place in the browser's history that the address is written at, and which of the album's cats
-// it's for.
-var addressed_place = present_place()
-var addressed_keeps = 0
-
-// The address is the only place where the work is kept.
-task update_address {
-  restart on @album.draft
-
-  write_address(@album.draft)
-}
-
-// Each cat has its own place in the browser's history, so that one is never written over another.
-// If Back or Forward gets in first, it has the last word.
-action write_address(draft: Draft) {
-  queue if running
-
-  link = link_to(draft.portrait, draft.name)
-  while present_place() == @addressed_place {
-    if draft.keeps < @addressed_keeps {
-      @addressed_place = await go_back(link) else return
-      @addressed_keeps -= 1
-    } else if draft.keeps > @addressed_keeps {
-      @addressed_place = await add_place(link) else return
-      @addressed_keeps += 1
-    } else {
-      router.replace(link)
-      @album.leave_at(@addressed_place, draft)
-      return
-    }
-  }
-}
-
-task follow_address {
-  run while not write_address.running
-
-  // The router hears of a move first, and would scroll the page if it were left to finish. But it
-  // tells of none between two places that have the same address.
-  restart on router.url, places.arrivals
-
-  loop {
-    while present_place() == @addressed_place { await Window.wait_for(["popstate"]) }
-    dismiss_guest()
-    @addressed_place = present_place()
-    @album.turn_to(@addressed_place, addressed_portrait(), addressed_name())
-    @addressed_keeps = @album.draft.keeps
-  }
 }
 
 // A relative can sit for the portrait without replacing the person's own cat.
@@ -138,4 +85,16 @@ pub fn step_back() {
 pub fn step_forward() {
   dismiss_guest()
   @album.step(:forward)
+}
+
+// Returns false if Undo and Redo can't reach the draft that has this number.
+pub fn return_to(number: Int) -> Bool {
+  dismiss_guest()
+  @album.return_to(number)
+}
+
+// Opens a cat with nothing to undo or redo.
+pub fn start_again(portrait: Portrait, name: Str) {
+  dismiss_guest()
+  @album = Album(portrait, name)
 }
