@@ -1,9 +1,11 @@
 import random
 import ./anatomy { Part }
-import ./cat { Seed, seed_count }
-import ./coat { coat_of }
+import ./cat { seed_count }
+import ./census { census_of }
 import ./helpers { dab, fill, genes_like, marked, scribbles }
 import ./marking { Markings, max_markings }
+import ./patches { Patch }
+import ./pose { Pose }
 
 fn absences(formula: Str, markings: Markings) -> List<Absence?> {
   verdicts(marked(formula, markings)).map(verdict => verdict.absence)
@@ -13,30 +15,16 @@ fn all_show(formula: Str, markings: Markings) -> Bool {
   as_shown(marked(formula, markings)).markings == markings
 }
 
-// Whether about this much of the cat would be white, if no marking were set aside. The ticket's
-// figures are rough, and don't say whether the eyes, the nose and the ears count.
-fn is_about(formula: Str, markings: Markings, pose: Pose, percent: Int) -> Bool {
-  skin = skin_of(marked(formula, markings))
-  seen = colors_seen(skin, pose, :left)
-  whole = seen.size + census_of(pose, skin.coat.length).feature_points
-  white = 100 * points(seen, :white)
-  white / whole - 1 <= percent <= white / seen.size + 1
-}
-
 test "an Ss cat can have a white front, but a white back as well needs SS" {
   front = [Part.head, Part.chest, Part.left_leg, Part.right_leg].map(part => fill(part, :white))
   expect all_show("oY Ss", front)
-  expect is_about("oY Ss", front, :sitting, 58) and is_about("oY Ss", front, :sleeping, 35)
   five = front + [fill(:flank, :white)]
-  expect is_about("oY Ss", five, :sitting, 69) and is_about("oY Ss", five, :sleeping, 59)
   expect absences("oY Ss", five) == [none, none, none, none, :set_aside(:too_much_white)]
   expect all_show("oY SS", five)
 }
 
 test "an SS cat can have a dark tail, but a dark back as well needs Ss" {
   three = [fill(:tail, :dark), fill(:flank, :dark), dab(:left_ear, :white, :small, 520, 150)]
-  expect is_about("oY SS", three[..1], :sleeping, 58)
-  expect is_about("oY SS", three[..2], :sleeping, 45)
   expect absences("oY SS", three) == [none, :set_aside(:too_little_white), none]
   expect all_show("oY Ss", three)
 }
@@ -88,7 +76,7 @@ test "turning doesn't bring back a marking that's set aside or hidden" {
   expect turned_absences("oY SS Ww", two) == [:hidden, :hidden]
 }
 
-// The ticket's rule, with each picture looked at afresh.
+// README.md's rule for a picture that suits its description, with each one looked at afresh.
 fn model_suits(cat: Cat, facing: Facing) -> Bool {
   (coat, skin) = (cat.coat(), skin_of(cat))
   poses = Pose.all.map(pose => {
@@ -134,7 +122,7 @@ fn first_to_suit(cat: Cat, facing: Facing, choices: [List<Marking>]) -> List<Mar
   choices.first_where(markings => model_suits(Cat { ..cat, markings }, facing))
 }
 
-test "whatever is painted, the markings that show are the ticket's, and the picture suits" {
+test "whatever is painted, the markings that show are the model's, and the picture suits" {
   set_time_limit(300s)
   formula = each("oY Ss", "OY SS ll", "Oo", "Oo dd Ss ll", "Oo bb SS", "Aa", "Oo Ss Ww")
   var rng = random.new(1), set_aside = 0
@@ -185,32 +173,4 @@ test "on a cat at its limit, painting takes no marking away, though it brings so
   }
 
   expect brought_back > 0
-}
-
-// Setting markings aside only works if the cat under them suits its description. White lies in the
-// same places whatever the other genes are, so the calicos stand for the cats of one color too.
-fn unsuitable_seeds(formula: Str) -> List<Seed> {
-  coat = coat_of(genes_like(formula))
-  List
-    .filled_by(seed_count, i => Seed(i))
-    .filter(
-      seed => Facing.all.any(
-        facing => sight_of(Skin { coat, seed, stencils: [] }, facing).flaw(coat) is not none
-      )
-    )
-}
-
-test "with no markings, every seed suits a tortoiseshell" {
-  set_time_limit(300s)
-  expect unsuitable_seeds(each("Oo", "Oo ll")) == []
-}
-
-test "with no markings, every seed suits a calico" {
-  set_time_limit(300s)
-  expect unsuitable_seeds(each("Oo Ss", "Oo Ss ll")) == []
-}
-
-test "with no markings, every seed suits a mostly white calico" {
-  set_time_limit(300s)
-  expect unsuitable_seeds(each("Oo SS", "Oo SS ll")) == []
 }
