@@ -2,21 +2,30 @@
 import ./anatomy { Spot }
 import ./cat { Cat }
 import ./census { Census, census_of }
-import ./coat { Coat }
 import ./facing { Facing }
-import ./marking { Marking, Stencil, coat_has, grown_as, max_markings }
+import ./marking { Marking, Markings, Stencil, coat_has, grown_as, max_markings }
 import ./patches { Patch }
 import ./pose { Pose }
-import ./skin { Skin, the_last_marking_is_on_top, wearing }
+import ./skin { Skin, skin_of, the_last_marking_is_on_top, wearing }
 
 // How a picture can fail to suit its description.
 pub type Flaw = lacks(Patch) | too_much_white | too_little_white
 
-// The color at each of the census's points, in each pose.
-pub data Sight { sitting: List<Patch>, sleeping: List<Patch> }
+// The color at each of the census's points, in each pose, on a cat who wears all of her markings.
+pub type Sight {
+  pub readonly cat: Cat,
+  pub readonly facing: Facing,
+  sitting: List<Patch>,
+  sleeping: List<Patch>,
+}
+  claim @sitting == colors_seen(skin_of(@cat), :sitting, @facing)
+    and @sleeping == colors_seen(skin_of(@cat), :sleeping, @facing)
 
-pub fn sight_of(skin: Skin, facing: Facing) -> Sight {
+pub fn Sight.new(cat: Cat, facing: Facing) -> Sight {
+  skin = skin_of(cat)
   Sight {
+    cat,
+    facing,
     sitting: colors_seen(skin, :sitting, facing),
     sleeping: colors_seen(skin, :sleeping, facing),
   }
@@ -30,7 +39,11 @@ fn colors_seen(skin: Skin, pose: Pose, facing: Facing) -> List<Patch> {
 // This is about half of a Small spot. A few stray hairs don't make a color show.
 const fewest_points = 4
 
-pub fn Sight.flaw(self, coat: Coat) -> Flaw? {
+pub fn Sight.flaw(self) -> Flaw? {
+  claim (result is none) == suits(skin_of(@cat), @facing)
+
+  proof counts_agree(self)
+  coat = @cat.coat()
   lost = Patch.all.first_where(patch => coat_has(coat, patch) and not @shows(patch))
   if lost is some(patch) { return :lacks(patch) }
   match coat.white {
@@ -55,11 +68,25 @@ fn is_over_half(seen: [Patch], census: Census) -> Bool {
   2 * points(seen, :white) > seen.size + census.feature_points
 }
 
-// Looking at the whole cat afresh for each of 60 markings would be too slow.
-pub fn Sight.overlaid(self, coat: Coat, facing: Facing, stencil: Stencil, patch: Patch) -> Sight {
+// The same cat with other markings. Looking at the whole of her afresh for each of 60 markings
+// would be too slow, so one that's added to the last is just laid over what was seen.
+pub fn Sight.with_markings(self, markings: Markings) -> Sight {
+  claim result.cat == Cat { ..@cat, markings } and result.facing == @facing
+
+  if markings == @cat.markings { return self }
+  (cat, count) = (Cat { ..@cat, markings }, @cat.markings.size)
+  if markings.size != count + 1 or markings[..count] != @cat.markings { return Sight(cat, @facing) }
+  (coat, added) = (cat.coat(), markings[count])
+  patch = grown_as(added.patch, coat) else return Sight(cat, @facing)
+  stencil = added.stencil()
+  prove markings == @cat.markings + [added]
+  proof recoloring_adds_a_marking(@cat, added, patch, :sitting, @facing)
+  proof recoloring_adds_a_marking(@cat, added, patch, :sleeping, @facing)
   Sight {
-    sitting: recolored(@sitting, census_of(:sitting, coat.length).fur, facing, stencil, patch),
-    sleeping: recolored(@sleeping, census_of(:sleeping, coat.length).fur, facing, stencil, patch),
+    cat,
+    facing: @facing,
+    sitting: recolored(@sitting, census_of(:sitting, coat.length).fur, @facing, stencil, patch),
+    sleeping: recolored(@sleeping, census_of(:sleeping, coat.length).fur, @facing, stencil, patch),
   }
 }
 
@@ -110,34 +137,27 @@ spec fn points_of(skin: Skin, pose: Pose, facing: Facing, patch: Patch) -> Int {
     .count(seen => seen == patch)
 }
 
-pub proof fn overlaying_adds_a_marking(
-  cat: Cat,
-  earlier: [Marking],
-  marking: Marking,
-  patch: Patch,
-  facing: Facing,
-) {
-  require grown_as(marking.patch, cat.coat()) == patch and earlier.size < max_markings
-  claim sight_of(wearing(cat, earlier), facing)
-      .overlaid(cat.coat(), facing, marking.stencil(), patch)
-    == sight_of(wearing(cat, earlier + [marking]), facing)
+proof fn counts_agree(sight: Sight) {
+  claim every patch: Patch {
+    points(sight.sitting, patch) == points_of(skin_of(sight.cat), :sitting, sight.facing, patch)
+  }
 
-  overlaying_one_pose(cat, earlier, marking, patch, :sitting, facing)
-  overlaying_one_pose(cat, earlier, marking, patch, :sleeping, facing)
+  claim every patch: Patch {
+    points(sight.sleeping, patch) == points_of(skin_of(sight.cat), :sleeping, sight.facing, patch)
+  }
 }
 
-proof fn overlaying_one_pose(
+proof fn recoloring_adds_a_marking(
   cat: Cat,
-  earlier: [Marking],
   marking: Marking,
   patch: Patch,
   pose: Pose,
   facing: Facing,
 ) {
-  require grown_as(marking.patch, cat.coat()) == patch and earlier.size < max_markings
+  require grown_as(marking.patch, cat.coat()) == patch and cat.markings.size < max_markings
 
   spec spots = census_of(pose, cat.coat().length).fur
-  spec (before, after) = (wearing(cat, earlier), wearing(cat, earlier + [marking]))
+  spec (before, after) = (skin_of(cat), wearing(cat, cat.markings + [marking]))
   claim recolored(colors_seen(before, pose, facing), spots, facing, marking.stencil(), patch)
     == colors_seen(after, pose, facing)
 
@@ -145,19 +165,6 @@ proof fn overlaying_one_pose(
     root = facing.spot(spot)
     after.patch(root) == if marking.stencil().covers(root) { patch } else { before.patch(root) }
   } by {
-    the_last_marking_is_on_top(cat, earlier, marking, facing.spot(spot))
-  }
-}
-
-pub proof fn flawless_means_suits(skin: Skin, facing: Facing) {
-  claim (sight_of(skin, facing).flaw(skin.coat) is none) == suits(skin, facing)
-
-  sight = sight_of(skin, facing)
-  prove every patch: Patch {
-    points(sight.sitting, patch) == points_of(skin, :sitting, facing, patch)
-  }
-
-  prove every patch: Patch {
-    points(sight.sleeping, patch) == points_of(skin, :sleeping, facing, patch)
+    the_last_marking_is_on_top(cat, cat.markings, marking, facing.spot(spot))
   }
 }

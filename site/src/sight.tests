@@ -1,9 +1,6 @@
 import ./anatomy { Part }
 import ./cat { Seed, seed_count }
-import ./coat { coat_of }
 import ./helpers { fill, genes_like, marked }
-import ./marking { Markings }
-import ./skin { skin_of }
 
 // Whether about this much of a cat is white with all these markings on. The figure may be a point
 // out, and may count the eyes, the nose and the ears as part of the cat or not.
@@ -30,14 +27,10 @@ test "a sleeping SS cat is over half white with a dark tail, but not with a dark
 // Setting markings aside only works if the cat under them suits its description. White lies in the
 // same places whatever the other genes are, so the calicos stand for the cats of one color too.
 fn unsuitable_seeds(formula: Str) -> List<Seed> {
-  coat = coat_of(genes_like(formula))
+  genes = genes_like(formula)
   List
     .filled_by(seed_count, i => Seed(i))
-    .filter(
-      seed => Facing.all.any(
-        facing => sight_of(Skin { coat, seed, stencils: [] }, facing).flaw(coat) is not none
-      )
-    )
+    .filter(seed => Facing.all.any(facing => Sight(Cat { genes, seed }, facing).flaw() is not none))
 }
 
 test "with no markings, every seed suits a tortoiseshell" {

@@ -1,15 +1,29 @@
 // Which of a cat's markings show. The genes have the last word, so a picture has to suit its
-// description.
+// description. `Judge.after` has the rule, and sight.stet measures the pictures for it.
 import ./cat { Cat }
 import ./facing { Facing }
 import ./marking { Marking, grown_as, max_markings }
-import ./sight { Flaw, Sight, flawless_means_suits, overlaying_adds_a_marking, sight_of, suits }
+import ./sight { Flaw, Sight, suits }
 import ./skin { skin_of, wearing }
 
 // Why a marking isn't in the picture. One that would show unturned is only set aside until then.
 pub type Absence = hidden | set_aside(Flaw) | until_turned_back(Flaw)
 
 pub data Verdict { marking: Marking, absence: Absence? }
+
+// The cat as it's painted, with only the markings that show.
+pub fn as_shown(cat: Cat, facing: Facing = :left) -> Cat {
+  claim result.genes == cat.genes and result.seed == cat.seed
+
+  // Whatever is painted, a picture that suited its description still does.
+  claim if suits(skin_of(Cat { ..cat, markings: [] }), facing) { suits(skin_of(result), facing) }
+
+  Cat { ..cat, markings: showing(verdicts(cat, facing: facing)) }
+}
+
+fn showing(all: [Verdict]) -> List<Marking> {
+  all.filter(verdict => verdict.absence is none).map(verdict => verdict.marking)
+}
 
 pub fn verdicts(cat: Cat, facing: Facing = :left) -> List<Verdict> {
   // Every marking is listed, in order.
@@ -28,10 +42,10 @@ pub fn verdicts(cat: Cat, facing: Facing = :left) -> List<Verdict> {
 
   if cat.markings.is_empty() { return [] }
   bare = Cat { ..cat, markings: [] }
-  offers = offers_of(cat)
-  prove latest(offers) == unless_hidden(cat, cat.markings)
-  unturned = sifted(bare, :left, offers).0
-  prove keeps_showing(latest(unturned), latest(offers))
+  allowed = unhidden_lists(cat)
+  prove latest(allowed) == unless_hidden(cat, cat.markings)
+  unturned = judged_lists(bare, :left, allowed)
+  prove keeps_showing(latest(unturned), latest(allowed))
     and latest(unturned).size == cat.markings.size
   prove every i, verdict in latest(unturned) {
     verdict.marking == cat.markings[i] and verdict.is_true_to(cat)
@@ -39,14 +53,111 @@ pub fn verdicts(cat: Cat, facing: Facing = :left) -> List<Verdict> {
 
   if facing == :left { return unturned[unturned.size - 1] }
 
-  // It's the same cat either way, so a turned one is offered the markings that show unturned.
-  turned = sifted(bare, facing, unturned).0
+  // It's the same cat either way, so a turned one may only show the markings that show unturned.
+  turned = judged_lists(bare, facing, unturned)
   prove latest(turned).size == cat.markings.size
   prove every i, verdict in latest(turned) {
     verdict.marking == cat.markings[i] and verdict.is_true_to(cat)
   }
 
   blaming_the_turn(unturned[unturned.size - 1], turned[turned.size - 1])
+}
+
+// The whole list of verdicts, as it stood after each marking was painted.
+type ListAfterEach = List<List<Verdict>>
+
+// The lists that there would be, if no marking were ever set aside.
+fn unhidden_lists(cat: Cat) -> ListAfterEach {
+  claim result.size == cat.markings.size and only_grow(Cat { ..cat, markings: [] }, result)
+  claim every k, list in result { list == unless_hidden(cat, cat.markings[..=k]) }
+
+  List.filled_by(cat.markings.size, k => unless_hidden(cat, cat.markings[..=k]))
+}
+
+fn unless_hidden(cat: Cat, markings: [Marking]) -> List<Verdict> {
+  claim showing(result)
+    == markings.filter(marking => grown_as(marking.patch, cat.coat()) is not none)
+
+  coat = cat.coat()
+  markings.map(marking => Verdict {
+    marking,
+    absence: if grown_as(marking.patch, coat) is none { :hidden } else { none },
+  })
+}
+
+// Sets aside the markings that don't suit a cat who faces this way. `allowed` says which may show.
+fn judged_lists(bare: Cat, facing: Facing, allowed: [List<Verdict>]) -> ListAfterEach {
+  proved require bare.markings.is_empty() and only_grow(bare, allowed)
+
+  judged_in_order(bare, facing, allowed).lists
+}
+
+// The lists so far, with the judge who's ready for the next marking.
+data Progress { lists: ListAfterEach, judge: Judge }
+
+// The markings are judged one at a time, in the order that they were painted.
+fn judged_in_order(bare: Cat, facing: Facing, allowed: [List<Verdict>]) -> Progress {
+  proved require bare.markings.is_empty() and only_grow(bare, allowed)
+  claim result.lists.size == allowed.size and only_grow(bare, result.lists)
+  claim result.judge.is_for(bare, facing) and result.judge.verdicts == latest(result.lists)
+  claim if suits(wearing(bare, []), facing) {
+    suits(wearing(bare, showing(latest(result.lists))), facing)
+  }
+
+  claim keeps_showing(latest(result.lists), latest(allowed))
+  claim if suits(wearing(bare, showing(latest(allowed))), facing) {
+    latest(result.lists) == latest(allowed)
+  }
+
+  // A later marking changes no earlier list.
+  claim if not allowed.is_empty() {
+    result.lists[..allowed.size - 1]
+      == judged_in_order(bare, facing, allowed[..allowed.size - 1]).lists
+  }
+
+  if allowed.is_empty() { return Progress { lists: [], judge: Judge(bare, facing) } }
+  earlier = judged_in_order(bare, facing, allowed[..allowed.size - 1])
+  judge = earlier.judge.after(allowed[allowed.size - 1])
+  Progress { lists: earlier.lists + [judge.verdicts], judge }
+}
+
+// The verdicts so far, for a cat who faces one way. It keeps what it last saw of her, with all the
+// markings that may show and with those that do, so that the next marking is quick to measure.
+type Judge { verdicts: List<Verdict>, with_all: Sight, with_shown: Sight }
+  claim @with_all.facing == @facing() and Cat { ..@with_all.cat, markings: [] } == @bare()
+  claim every verdict in @verdicts { verdict.is_true_to(@bare()) }
+  claim if @suits([]) { @suits(@verdicts) }
+
+fn Judge.new(bare: Cat, facing: Facing) -> Judge {
+  sight = Sight(bare, facing)
+  Judge { verdicts: [], with_all: sight, with_shown: sight }
+}
+
+// Judges one more marking. `allowed` is the list as it would be if this judge set nothing aside,
+// and ends with the new marking.
+fn Judge.after(self, allowed: [Verdict]) -> Judge {
+  proved require allowed.size == @verdicts.size + 1 and allowed.size <= max_markings
+  proved require keeps_showing(@verdicts, allowed)
+  proved require every verdict in allowed { verdict.is_true_to(@bare()) }
+  claim result.is_for(@bare(), @facing()) and result.has_judged(allowed)
+  claim keeps_showing(@verdicts, result.verdicts)
+
+  // If they all suit the description together, they all show.
+  with_all = @with_all.with_markings(showing(allowed))
+  if with_all.flaw() is none {
+    return Judge { verdicts: allowed, with_all, with_shown: with_all }
+  }
+
+  // Otherwise those that showed before still show, and the new one joins them if it suits.
+  newest = allowed[allowed.size - 1]
+  joined = @verdicts + [newest]
+  with_newest = @with_shown.with_markings(showing(joined))
+  if newest.absence is none and with_newest.flaw() is some(flaw) {
+    set_aside = Verdict { ..newest, absence: :set_aside(flaw) }
+    return Judge { verdicts: @verdicts + [set_aside], with_all, with_shown: @with_shown }
+  }
+
+  Judge { verdicts: joined, with_all, with_shown: with_newest }
 }
 
 // Tells the markings that only the turn has set aside from the rest.
@@ -73,178 +184,7 @@ fn blaming_the_turn(unturned: [Verdict], turned: [Verdict]) -> List<Verdict> {
   blamed
 }
 
-// The list as it stood after each marking was painted.
-type Stages = List<List<Verdict>>
-
-// The stages that there would be, if no marking were ever set aside.
-fn offers_of(cat: Cat) -> Stages {
-  claim result.size == cat.markings.size and only_grow(Cat { ..cat, markings: [] }, result)
-  claim every k, offer in result { offer == unless_hidden(cat, cat.markings[..=k]) }
-
-  List.filled_by(cat.markings.size, k => unless_hidden(cat, cat.markings[..=k]))
-}
-
-fn unless_hidden(cat: Cat, markings: [Marking]) -> List<Verdict> {
-  claim showing(result)
-    == markings.filter(marking => grown_as(marking.patch, cat.coat()) is not none)
-
-  coat = cat.coat()
-  markings.map(marking => Verdict {
-    marking,
-    absence: if grown_as(marking.patch, coat) is none { :hidden } else { none },
-  })
-}
-
-// Sets aside the markings that don't suit a cat that faces this way, one stage at a time.
-fn sifted(bare: Cat, facing: Facing, offers: [List<Verdict>]) -> (Stages, Sieve) {
-  proved require only_grow(bare, offers)
-  claim result.0.size == offers.size and only_grow(bare, result.0)
-  claim result.1.is_for(bare, facing)
-  claim result.1.offered.verdicts == latest(offers) and result.1.passed.verdicts == latest(result.0)
-  claim if suits(wearing(bare, []), facing) {
-    suits(wearing(bare, showing(latest(result.0))), facing)
-  }
-
-  claim keeps_showing(latest(result.0), latest(offers))
-  claim if suits(wearing(bare, showing(latest(offers))), facing) {
-    latest(result.0) == latest(offers)
-  }
-
-  // A later marking changes no earlier stage.
-  claim if not offers.is_empty() {
-    result.0[..offers.size - 1] == sifted(bare, facing, offers[..offers.size - 1]).0
-  }
-
-  if offers.is_empty() { return ([], Sieve(bare, facing)) }
-  (stages, earlier) = sifted(bare, facing, offers[..offers.size - 1])
-  sieve = earlier.sift(offers[offers.size - 1])
-  (stages + [sieve.passed.verdicts], sieve)
-}
-
-spec fn latest(stages: [List<Verdict>]) -> [Verdict] {
-  if stages.is_empty() { [] } else { stages[stages.size - 1] }
-}
-
-// Each stage has one more marking than the last, and takes none away.
-spec fn only_grow(bare: Cat, stages: [List<Verdict>]) -> Bool {
-  stages.size <= max_markings and every k, stage in stages {
-    stage.size == k + 1
-      and (every verdict in stage { verdict.is_true_to(bare) })
-      and (k == 0 or keeps_showing(stages[k - 1], stage))
-  }
-}
-
-// Each marking that shows in the first list is at the same place in the second, and shows there.
-spec fn keeps_showing(before: [Verdict], after: [Verdict]) -> Bool {
-  before.size <= after.size and every i in 0..before.size {
-    after[i].marking == before[i].marking
-      and (before[i].absence is not none or after[i].absence is none)
-  }
-}
-
-// The markings so far that might show, and those of them that do.
-type Sieve { offered: Look, passed: Look }
-  claim @passed.bare == @offered.bare and @passed.facing == @offered.facing
-  claim @passed.verdicts.size == @offered.verdicts.size
-    and keeps_showing(@passed.verdicts, @offered.verdicts)
-  claim if @offered.suits() { @passed == @offered }
-  claim if suits(wearing(@passed.bare, []), @passed.facing) { @passed.suits() }
-
-spec fn Sieve.is_for(self, bare: Cat, facing: Facing) -> Bool {
-  @offered.bare == bare and @offered.facing == facing
-}
-
-fn Sieve.new(bare: Cat, facing: Facing) -> Sieve {
-  look = Look(bare, facing, [])
-  Sieve { offered: look, passed: look }
-}
-
-// Judges the last marking of an offer. If all that's offered suits the cat, it all shows. Otherwise
-// what showed before still does, and the new marking joins it if it suits.
-fn Sieve.sift(self, offer: [Verdict]) -> Sieve {
-  proved require offer.size == @offered.verdicts.size + 1 and offer.size <= max_markings
-  proved require keeps_showing(@offered.verdicts, offer)
-  proved require every verdict in offer { verdict.is_true_to(@offered.bare) }
-  claim result.is_for(@offered.bare, @offered.facing) and result.offered.verdicts == offer
-  claim keeps_showing(@passed.verdicts, result.passed.verdicts)
-
-  (earlier, last) = (offer[..offer.size - 1], offer[offer.size - 1])
-  offered = if earlier == @offered.verdicts {
-    @offered.plus(last)
-  } else {
-    Look(@offered.bare, @offered.facing, offer)
-  }
-
-  if offered.flaw() is none { return Sieve { offered, passed: offered } }
-  trial = @passed.plus(last)
-  passed = if last.absence is none and trial.flaw() is some(flaw) {
-    @passed.plus(Verdict { ..last, absence: :set_aside(flaw) })
-  } else {
-    trial
-  }
-
-  Sieve { offered, passed }
-}
-
-spec fn Verdict.is_true_to(self, cat: Cat) -> Bool {
-  (@absence == :hidden) == (grown_as(@marking.patch, cat.coat()) is none)
-}
-
-// Some verdicts, with what's seen of a cat that wears the markings that show.
-type Look { bare: Cat, facing: Facing, verdicts: List<Verdict>, sight: Sight }
-  claim @verdicts.size <= max_markings and every verdict in @verdicts { verdict.is_true_to(@bare) }
-  claim @sight == sight_of(wearing(@bare, showing(@verdicts)), @facing)
-
-fn Look.new(bare: Cat, facing: Facing, verdicts: [Verdict]) -> Look {
-  proved require verdicts.size <= max_markings
-    and every verdict in verdicts { verdict.is_true_to(bare) }
-
-  Look { bare, facing, verdicts, sight: sight_of(wearing(bare, showing(verdicts)), facing) }
-}
-
-spec fn Look.suits(self) -> Bool { suits(wearing(@bare, showing(@verdicts)), @facing) }
-
-fn Look.flaw(self) -> Flaw? {
-  claim (result is none) == @suits()
-
-  proof flawless_means_suits(wearing(@bare, showing(@verdicts)), @facing)
-  @sight.flaw(@bare.coat())
-}
-
-fn Look.plus(self, verdict: Verdict) -> Look {
-  proved require @verdicts.size < max_markings and verdict.is_true_to(@bare)
-  claim result.bare == @bare
-    and result.facing == @facing
-    and result.verdicts == @verdicts + [verdict]
-  claim if verdict.absence is not none { result.suits() == @suits() }
-
-  (coat, marking, verdicts) = (@bare.coat(), verdict.marking, @verdicts + [verdict])
-  prove showing(verdicts)
-    == if verdict.absence is none { showing(@verdicts) + [marking] } else { showing(@verdicts) }
-  if verdict.absence is not none { return Look { ..self, verdicts } }
-  patch = grown_as(marking.patch, coat) else panic("a marking that shows isn't hidden")
-  proof overlaying_adds_a_marking(@bare, showing(@verdicts), marking, patch, @facing)
-  Look {
-    bare: @bare,
-    facing: @facing,
-    verdicts,
-    sight: @sight.overlaid(coat, @facing, marking.stencil(), patch),
-  }
-}
-
-fn showing(all: [Verdict]) -> List<Marking> {
-  all.filter(verdict => verdict.absence is none).map(verdict => verdict.marking)
-}
-
-// The cat as it's painted, with only the markings that show.
-pub fn as_shown(cat: Cat, facing: Facing = :left) -> Cat {
-  claim result.genes == cat.genes and result.seed == cat.seed
-
-  // Whatever is painted, a picture that suited its description still does.
-  claim if suits(skin_of(Cat { ..cat, markings: [] }), facing) { suits(skin_of(result), facing) }
-
-  Cat { ..cat, markings: showing(verdicts(cat, facing: facing)) }
-}
+// The rest of this file is only for the proofs.
 
 // Turning changes no marking's verdict, unless the turned cat would belie its description.
 pub proof fn turning_keeps_the_markings_that_suit(cat: Cat) {
@@ -260,20 +200,65 @@ pub proof fn painting_takes_no_marking_away(before: Cat, after: Cat, facing: Fac
     if verdict.absence is none { verdicts(after, facing: facing)[i].absence is none }
   }
 
-  // The cat has the same stages as before, and one more.
+  // The cat has the same lists as before, and one more.
   (bare, count) = (Cat { ..before, markings: [] }, before.markings.size)
-  prove offers_of(after)[..count] == offers_of(before)
-  (shorter, longer) =
-    (sifted(bare, :left, offers_of(before)).0, sifted(bare, :left, offers_of(after)).0)
+  prove unhidden_lists(after)[..count] == unhidden_lists(before)
+  shorter = judged_lists(bare, :left, unhidden_lists(before))
+  longer = judged_lists(bare, :left, unhidden_lists(after))
   prove longer[..count] == shorter
   (earlier, later) = if facing == :left {
     (shorter, longer)
   } else {
-    (sifted(bare, facing, shorter).0, sifted(bare, facing, longer).0)
+    (judged_lists(bare, facing, shorter), judged_lists(bare, facing, longer))
   }
 
   prove later[..count] == earlier
   prove keeps_showing(latest(earlier), latest(later))
   prove keeps_showing(verdicts(before, facing: facing), latest(earlier))
   prove keeps_showing(latest(later), verdicts(after, facing: facing))
+}
+
+spec fn latest(lists: [List<Verdict>]) -> [Verdict] {
+  if lists.is_empty() { [] } else { lists[lists.size - 1] }
+}
+
+// Each list has one more marking than the last, and takes none away.
+spec fn only_grow(bare: Cat, lists: [List<Verdict>]) -> Bool {
+  lists.size <= max_markings and every k, list in lists {
+    list.size == k + 1
+      and (every verdict in list { verdict.is_true_to(bare) })
+      and (k == 0 or keeps_showing(lists[k - 1], list))
+  }
+}
+
+spec fn Judge.bare(self) -> Cat { Cat { ..@with_shown.cat, markings: [] } }
+
+spec fn Judge.facing(self) -> Facing { @with_shown.facing }
+
+spec fn Judge.is_for(self, bare: Cat, facing: Facing) -> Bool {
+  @bare() == bare and @facing() == facing
+}
+
+// Whether its cat suits her description, wearing the markings that show in this list.
+spec fn Judge.suits(self, list: [Verdict]) -> Bool {
+  suits(wearing(@bare(), showing(list)), @facing())
+}
+
+// It shows none of these markings that isn't allowed to, and all the rest if they suit together.
+spec fn Judge.has_judged(self, allowed: [Verdict]) -> Bool {
+  @verdicts.size == allowed.size
+    and keeps_showing(@verdicts, allowed)
+    and (not @suits(allowed) or @verdicts == allowed)
+}
+
+spec fn Verdict.is_true_to(self, cat: Cat) -> Bool {
+  (@absence == :hidden) == (grown_as(@marking.patch, cat.coat()) is none)
+}
+
+// Each marking that shows in the first list is at the same place in the second, and shows there.
+spec fn keeps_showing(before: [Verdict], after: [Verdict]) -> Bool {
+  before.size <= after.size and every i in 0..before.size {
+    after[i].marking == before[i].marking
+      and (before[i].absence is not none or after[i].absence is none)
+  }
 }
