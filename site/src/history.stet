@@ -8,8 +8,8 @@ import browser
 import router
 import web
 import ./album { Draft }
-import ./link { link_to, linked_portrait }
-import ./portrait { Portrait, fitted_name }
+import ./link { Reading, link_to, read_link }
+import ./portrait { Portrait }
 import ./studio
 
 pub view BrowserHistory() {
@@ -27,9 +27,7 @@ fn navigation_api() -> Navigation? {
   (window.navigation) catch _ { return none }
 }
 
-pub fn addressed_portrait() -> Portrait { linked_portrait(field => router.query(field) else "") }
-
-pub fn addressed_name() -> Text { fitted_name(router.query("name") else "") }
+pub fn read_address() -> Reading { read_link(field => router.query(field)) }
 
 // Asks for a new place after this one. The router puts that off if the address has been changing
 // fast, and would merge it with the next change, so the caller has to wait until it's there.
@@ -87,7 +85,8 @@ view RecentHistory(navigation: Navigation) {
     loop {
       while present_place(navigation) == @place { await Window.wait_for(["popstate"]) }
       @place = present_place(navigation)
-      bring_up(@place, addressed_portrait(), addressed_name())
+      Reading { portrait, name, .. } = read_address()
+      bring_up(@place, portrait, name)
       @keeps = studio.album.draft.keeps
     }
   }
@@ -181,7 +180,8 @@ view OlderHistory() {
   task follow_browser {
     run while @has_moved and not write_address.running
 
-    studio.start_again(addressed_portrait(), addressed_name())
+    Reading { portrait, name, .. } = read_address()
+    studio.start_again(portrait, name)
     @keeps = studio.album.draft.keeps
     @has_moved = false
   }

@@ -7,82 +7,104 @@ import ./facing { Facing }
 import ./genes { Genes }
 import ./marking { Marking, Markings, Nib, Pin }
 import ./patches { Patch }
-import ./portrait { Backdrop, Eyes, Frame, Portrait }
+import ./portrait { Backdrop, Eyes, Frame, Portrait, fitted_name }
 import ./pose { Pose }
 
+// An address calls each field by its name here, so a new name would spoil old links.
+pub type Field =
+  | marked
+  | direction
+  | genes
+  | seed
+  | pose
+  | eyes
+  | backdrop
+  | frame
+  | name
+  | markings
+
 pub fn link_to(portrait: Portrait, name: Str) -> Href {
-  link = link_with_direction(portrait, name)
-  if portrait.facing == :left { web.with_query_param(link, "direction", none) } else { link }
-}
-
-// The direction comes early. A link may do without one, so a cut that lost it would go unnoticed.
-fn link_with_direction(portrait: Portrait, name: Str) -> Href {
   Portrait { cat, pose, facing, eyes, backdrop, frame } = portrait
-  genes = cat.genes.formula().replace(" ", "-")
-  if cat.markings.is_empty() {
-    return "?direction={facing.name}&genes={genes}&seed={cat.seed}&pose={pose.name}&eyes={eyes.name}&backdrop={backdrop.name}&frame={frame.name}&name={name}"
-  }
+  is_marked = not cat.markings.is_empty()
+  var link: Href = "?"
 
-  // The markings come last, so that a cut in them costs nothing else. `marked` tells a link that
-  // has lost them all from one that never had any.
-  "?marked=yes&direction={facing.name}&genes={genes}&seed={cat.seed}&pose={pose.name}&eyes={eyes.name}&backdrop={backdrop.name}&frame={frame.name}&name={name}&markings={written_markings(cat.markings)}"
+  // This tells a link that has lost all its markings from one that never had any.
+  if is_marked { add(edit link, :marked, "yes") }
+
+  // The direction comes early. A link may do without one, so a cut that lost it would go unnoticed.
+  if facing != :left { add(edit link, :direction, facing.name) }
+  add(edit link, :genes, cat.genes.formula().replace(" ", "-"))
+  add(edit link, :seed, "{cat.seed}")
+  add(edit link, :pose, pose.name)
+  add(edit link, :eyes, eyes.name)
+  add(edit link, :backdrop, backdrop.name)
+  add(edit link, :frame, frame.name)
+  add(edit link, :name, name)
+
+  // The markings come last, so that a cut in them costs nothing else.
+  if is_marked { add(edit link, :markings, written_markings(cat.markings)) }
+  link
 }
 
-// A field that's missing or damaged is as it is in the first portrait. But `genes` may name only
-// some of them, and the rest are then a plain black cat's.
-pub fn linked_portrait(field: fn(Str) -> Text) -> Portrait {
+fn add(edit link: Href, field: Field, value: Str) {
+  link = web.with_query_param(link, field.name, value)
+}
+
+// What a link opens. `damaged` has the fields that had to be filled in, wholly or partly, or left
+// out, in the order that the notice names them.
+pub data Reading { portrait: Portrait, name: Text, damaged: List<Field> }
+
+// A field that's missing or damaged is as it is in the first portrait. But the genes may name only
+// some of the nine, and the rest are then a plain black cat's.
+pub fn read_link(query: fn(Str) -> Text?) -> Reading {
+  var reader = Reader { given: Map.of(Field.all, field => (field, query(field.name))) }
   first = Portrait {}
-  genes = if field("genes").is_blank() {
-    none
-  } else {
-    Genes.parse(field("genes").replace("-", " "))
-  }
+  genes = reader.genes() else first.cat.genes
+  seed = reader.parsed(:seed, parse_seed) else first.cat.seed
+  pose = reader.parsed(:pose, Pose.from_name) else first.pose
+  eyes = reader.parsed(:eyes, Eyes.from_name) else first.eyes
+  backdrop = reader.parsed(:backdrop, Backdrop.from_name) else first.backdrop
+  frame = reader.parsed(:frame, Frame.from_name) else first.frame
 
-  Portrait {
-    cat: Cat {
-      genes: genes else first.cat.genes,
-      seed: parse_seed(field("seed")) else first.cat.seed,
-      markings: parse_markings(field("markings")) else [],
-    },
-    pose: Pose.from_name(field("pose")) else first.pose,
-    facing: Facing.from_name(field("direction")) else first.facing,
-    eyes: Eyes.from_name(field("eyes")) else first.eyes,
-    backdrop: Backdrop.from_name(field("backdrop")) else first.backdrop,
-    frame: Frame.from_name(field("frame")) else first.frame,
+  // Only a turned cat's link needs a direction, and only a marked cat's needs markings.
+  facing = if reader.has(:direction) { reader.parsed(:direction, Facing.from_name) } else { none }
+  is_marked = reader.has(:marked) or reader.has(:markings)
+  markings = if is_marked { reader.parsed(:markings, parse_markings) } else { none }
+
+  // An address with no field but a name isn't a link to a cat, so it lacks nothing.
+  is_link = Field.all.any(field => field != :name and reader.has(field))
+  cat = Cat { genes, seed, markings: markings else [] }
+  Reading {
+    portrait: Portrait { cat, pose, facing: facing else first.facing, eyes, backdrop, frame },
+    name: fitted_name(reader.text(:name)),
+    damaged: if is_link { reader.damaged } else { [] },
   }
 }
 
-// The fields that `linked_portrait` has to fill in, wholly or partly. An address that has none of
-// them isn't a link to a cat, so it lacks nothing.
-pub fn filled_in(field: fn(Str) -> Text?) -> List<Text> {
-  var checks: List<(Text, Bool)> = [
-    ("genes", names_each_gene(field("genes") else "")),
-    ("seed", parse_seed(field("seed") else "") is not none),
-    ("pose", Pose.from_name(field("pose") else "") is not none),
-    ("eyes", Eyes.from_name(field("eyes") else "") is not none),
-    ("backdrop", Backdrop.from_name(field("backdrop") else "") is not none),
-    ("frame", Frame.from_name(field("frame") else "") is not none),
-  ]
+// It notes a field as damaged just as it fails to read it, so the notice always fits the cat.
+type Reader { given: Map<Field, Text?>, damaged: List<Field> = [] }
 
-  // Only a turned cat's link needs a direction.
-  if field("direction") is some(written) {
-    checks.push(("direction", Facing.from_name(written) is not none))
-  }
+fn Reader.has(self, field: Field) -> Bool { @given[field] is not none }
 
-  if field("marked") is not none or field("markings") is not none {
-    checks.push(("markings", parse_markings(field("markings") else "") is not none))
-  } else if checks.all(((name, _)) => field(name) is none) {
-    return []
-  }
+fn Reader.text(self, field: Field) -> Text { @given[field] else "" }
 
-  checks.filter(((_, is_whole)) => not is_whole).map(((name, _)) => name)
+fn Reader.parsed<T: Owned>(edit self, field: Field, parse: fn(Str) -> T?) -> T? {
+  value = parse(@text(field))
+  if value is none { @damaged.push(field) }
+  value
 }
 
-// Each of the nine has to be there just once, in any order.
-fn names_each_gene(written: Str) -> Bool {
-  formula = written.replace("-", " ")
-  genes = Genes.parse(formula) else return false
-  formula.words().list().sorted() == genes.formula().words().list().sorted()
+fn Reader.genes(edit self) -> Genes? {
+  formula = @text(:genes).replace("-", " ")
+  genes =
+    try @parsed(:genes, written => if written.is_blank() { none } else { Genes.parse(formula) })
+
+  // Each of the nine has to be there just once, in any order.
+  if formula.words().list().sorted() != genes.formula().words().list().sorted() {
+    @damaged.push(:genes)
+  }
+
+  genes
 }
 
 // Any digits could be a marking, so only the checksum at the end shows that some are wrong or lost.

@@ -3,29 +3,12 @@ import web
 import ./helpers { dab, fill, marked, scribbles }
 import ./marking { max_markings }
 
-fn fields_of(link: Href) -> Map<Text, Text> { Map.of(web.query_pairs("{link}"), pair => pair) }
+fn fields_of(link: Str) -> Map<Text, Text> { Map.of(web.query_pairs(link), pair => pair) }
 
-test "any portrait's link reads back as the same portrait and name, with nothing filled in" (
-  portrait: Portrait,
-  name: Text,
-) {
-  fields = fields_of(link_to(portrait, name))
-  expect linked_portrait(field => fields.get(field) else "") == portrait
-  expect fields.get("name") == name and filled_in(field => fields.get(field)) == []
-}
-
-test names_each_gene {
-  "oY-bb-dd-Aa-mcmc-Spsp-Ss-ww-ll"    => true
-  "ll-ww-Ss-Spsp-mcmc-Aa-dd-bb-oY"    => true
-  "oY-bb-dd-Aa-mcmc-Spsp-Ss-ww"       => false
-  "oY-bb-dd-Aa-mcmc-Spsp-Ss-ww-ww"    => false
-  "oY-bb-dd-Aa-mcmc-Spsp-Ss-ww-ll-LL" => false
-  ""                                  => false
-}
-
-fn opened(query: Str) -> (Portrait, List<Text>) {
-  fields = Map.of(web.query_pairs(query), pair => pair)
-  (linked_portrait(field => fields.get(field) else ""), filled_in(field => fields.get(field)))
+fn opened(link: Str) -> (Portrait, List<Field>) {
+  fields = fields_of(link)
+  Reading { portrait, damaged, .. } = read_link(field => fields.get(field))
+  (portrait, damaged)
 }
 
 fn scribbled(count: Int) -> Portrait {
@@ -35,6 +18,31 @@ fn scribbled(count: Int) -> Portrait {
     backdrop: :midnight,
     pose: :sleeping,
   }
+}
+
+test "any portrait's link reads back as the same portrait and name, with nothing filled in" (
+  portrait: Portrait,
+  name: Text,
+) {
+  link = "{link_to(portrait, name)}"
+  expect opened(link) == (portrait, []) and fields_of(link).get("name") == name
+}
+
+test "a name is escaped as it is in any other address" (drawn: Text) {
+  name = each(drawn, List.filled_by(128, i => "{Char(u8(i))}").join(""), "é三 🐈")
+  ending: Href = "?name={name}"
+  expect "{link_to(Portrait {}, name)}".ends_with("&{"{ending}"[1..]}")
+}
+
+fn has_whole_genes(written: Str) -> Bool { not opened("?genes={written}").1.has(:genes) }
+
+test has_whole_genes {
+  "oY-bb-dd-Aa-mcmc-Spsp-Ss-ww-ll"    => true
+  "ll-ww-Ss-Spsp-mcmc-Aa-dd-bb-oY"    => true
+  "oY-bb-dd-Aa-mcmc-Spsp-Ss-ww"       => false
+  "oY-bb-dd-Aa-mcmc-Spsp-Ss-ww-ww"    => false
+  "oY-bb-dd-Aa-mcmc-Spsp-Ss-ww-ll-LL" => false
+  ""                                  => false
 }
 
 test "a link holds 60 markings in under 2,000 characters" {
@@ -47,8 +55,8 @@ test "wherever a marked cat's link is cut, it opens with no markings, and they'r
   link = "{link_to(scribbled(3), "Miso")}"
   for size in "?marked".size..link.size {
     (portrait, named) = opened(link[..size])
-    expect portrait.cat.markings == [] and named.has("markings")
-    if link[..size].contains("&name") { expect (portrait, named) == (scribbled(0), ["markings"]) }
+    expect portrait.cat.markings == [] and named.has(:markings)
+    if link[..size].contains("&name") { expect (portrait, named) == (scribbled(0), [:markings]) }
   }
 }
 
@@ -59,7 +67,7 @@ test "whichever character of the markings is changed or dropped, they open as no
   for i in 0..whole.size {
     for other in ["", "0", "1", "-", "_", "x", "é"].filter(other => other != whole[i..i + 1]) {
       expect opened("{rest}&markings={whole[..i]}{other}{whole[i + 1..]}")
-        == (scribbled(0), ["markings"])
+        == (scribbled(0), [:markings])
     }
   }
 }
@@ -109,7 +117,7 @@ test "a garbled direction opens unturned, and is named alone" {
   unturned = scribbled(each(0, 3))
   link = "{link_to(Portrait { ..unturned, facing: :right }, "Soot")}"
   garbled = link.replace("direction=right", "direction={each("", "righ", "rightx", "Right", "1")}")
-  expect opened(garbled) == (unturned, ["direction"])
+  expect opened(garbled) == (unturned, [:direction])
 }
 
 test "wherever a turned cat's link is cut, it opens turned, or the direction is named" {
@@ -118,6 +126,6 @@ test "wherever a turned cat's link is cut, it opens turned, or the direction is 
   expect before is "?" | "?marked=yes&"
   for size in before.size + "direction".size..=link.size {
     (portrait, named) = opened(link[..size])
-    expect (portrait.facing == :right) != named.has("direction")
+    expect (portrait.facing == :right) != named.has(:direction)
   }
 }

@@ -3,6 +3,7 @@ import icons { Icon }
 import ./cat { Seed, parse_seed, seed_count }
 import ./easel { Easel }
 import ./facing { Facing }
+import ./link { Field }
 import ./markings_panel
 import ./portrait { Portrait }
 import ./pose { Pose }
@@ -33,7 +34,7 @@ pub view Stage(portrait: Portrait, is_painting: Bool) {
         </div>
       }
     </div>
-    if not studio.guessed_fields.is_empty() { <LinkNotice fields={studio.guessed_fields}/> }
+    if not studio.damaged_fields.is_empty() { <LinkNotice fields={studio.damaged_fields}/> }
     <section class="placard" aria-label="Coat description" aria-live="polite">
       if studio.guest is some(guest) { <small>"Your cat's {guest.relation}"</small> }
       <h2>{@description.title}</h2>
@@ -43,16 +44,16 @@ pub view Stage(portrait: Portrait, is_painting: Bool) {
   </div>
 }
 
-view LinkNotice(fields: [Text]) {
+view LinkNotice(fields: [Field]) {
   <div class="notice alert warning" role="status">
     <p>"This link was incomplete or damaged, so the page {repairs(fields)}."</p>
     <button class="ghost small" on.click={studio.dismiss_notice()}>"Dismiss"</button>
   </div>
 }
 
-fn repairs(fields: [Text]) -> Text {
-  parts = listed(fields.filter(field => field != "markings").map(field => "the {field}"))
-  if not fields.has("markings") { return "filled in {parts}" }
+fn repairs(fields: [Field]) -> Text {
+  parts = listed(fields.filter(field => field != :markings).map(field => "the {field.name}"))
+  if not fields.has(:markings) { return "filled in {parts}" }
   "{if parts.is_empty() { "" } else { "filled in {parts}, and " }}left out the markings"
 }
 

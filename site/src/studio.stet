@@ -1,23 +1,24 @@
 // The portrait that's being worked on.
-import router
 import ./album { Album }
 import ./cat { Cat, Seed, seed_count }
 import ./genes { Genes, Sex }
-import ./history { addressed_name, addressed_portrait }
-import ./link { filled_in }
+import ./history { read_address }
 import ./marking { Markings }
 import ./portrait { Portrait, fitted_name }
 
-pub var album = Album(addressed_portrait(), addressed_name())
+// What the address held when the page opened.
+var opening = read_address()
+
+pub var album = Album(@opening.portrait, @opening.name)
 pub live portrait = @album.draft.portrait
 pub live name = @album.draft.name
 
 pub fn rename(typed: Str) { @album.rename(typed) }
 
 // What a damaged link left the page to fill in, for as long as there's a notice about it.
-pub var guessed_fields = filled_in(field => router.query(field))
+pub var damaged_fields = @opening.damaged
 
-pub fn dismiss_notice() { @guessed_fields = [] }
+pub fn dismiss_notice() { @damaged_fields = [] }
 
 task end_notice {
   opened = @portrait.cat
