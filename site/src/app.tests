@@ -32,7 +32,7 @@ fn is_clear(cat: Cat, spot: Spot, pose: Pose) -> Bool {
   center = pose.shape(spot.part).at(spot.along, spot.across)
   patch = patch_at(cat.coat(), cat.seed, spot)
   [Point(16, 0), Point(-16, 0), Point(0, 16), Point(0, -16)].all(step => {
-    near = pose.spot_at(center.plus(step)) else return false
+    near = pose.spot_at(center.plus(step), :shorthair, :left) else return false
     near.part == spot.part and patch_at(cat.coat(), cat.seed, near) == patch
   })
 }
@@ -79,7 +79,7 @@ fn fur_seen(tab: BrowserTab, pose: Pose, length: Length) -> List<Patch?> {
   let_fur_grow(tab)
   List
     .filled_by(900, i => Point(16.0 + 33.0 * F64(i % 30), 16.0 + 33.0 * F64(i / 30)))
-    .filter(point => pose.spot_at(point, length: length) is not none)
+    .filter(point => pose.spot_at(point, length, :left) is not none)
     .map(point => patch_seen(tab, point))
 }
 

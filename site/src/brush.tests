@@ -2,7 +2,9 @@ import ./cat { Cat }
 import ./helpers { genes_like }
 import ./pose { Layer, Pose }
 
-fn layers(pose: Pose) -> List<Layer> { pose.dress(Cat { genes: genes_like("Oo Ss"), seed: 7 }, 20) }
+fn layers(pose: Pose) -> List<Layer> {
+  pose.dress(Cat { genes: genes_like("Oo Ss"), seed: 7 }, 20, :left)
+}
 
 test "a longhair's every hair is longer" {
   for layer in layers(each(Pose.all)) {

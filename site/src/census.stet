@@ -39,7 +39,9 @@ const covering_opacity = 0.2
 // well past their roots, so the parts' shapes alone would count some fur that's covered.
 fn take_census(pose: Pose, length: Length) -> Census {
   var top: List<Spot?> = List.filled(side * side, none)
-  for layer in pose.dress(Cat { genes: Genes {}, seed: 0 }, spacing) {
+
+  // A turned cat's hairs lie in the mirrored places, so she needs no census of her own.
+  for layer in pose.dress(Cat { genes: Genes {}, seed: 0 }, spacing, :left) {
     hairs = layer.hairs.filter(hair => hair.spot.opacity() >= covering_opacity)
     for hair in hairs {
       place = layer.shape.at(hair.spot.along, hair.spot.across)

@@ -30,7 +30,7 @@ test "the census finds as much white as the canvas has, for a cat that's scribbl
   })
 
   cat = marked(formula, markings)
-  skin = skin_of(as_shown(cat, facing: facing))
+  skin = skin_of(as_shown(cat, facing))
   census = census_of(pose, skin.coat.length)
   white = census.fur.count(spot => skin.patch(facing.spot(spot)) == :white)
   counted = F64(white) / F64(census.fur.size)
@@ -39,7 +39,7 @@ test "the census finds as much white as the canvas has, for a cat that's scribbl
   let_fur_grow(tab)
   fur = List
     .filled_by(1600, i => Point(12.0 + 25.0 * F64(i % 40), 12.0 + 25.0 * F64(i / 40)))
-    .filter(point => pose.spot_at(point, length: skin.coat.length, facing: facing) is not none)
+    .filter(point => pose.spot_at(point, skin.coat.length, facing) is not none)
     .map(point => color_at(tab, point))
     .filter(is_fur)
   seen = F64(fur.count(color => color.r > 125)) / F64(fur.size)

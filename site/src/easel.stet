@@ -37,9 +37,9 @@ data Press { start: Point, is_finger: Bool }
 pub view Easel(portrait: Portrait, name: Str, is_painting: Bool, on.paint: Gesture) {
   var pointer: Point? = none
   var press: Press? = none
-  live shown_cat = as_shown(portrait.cat, facing: portrait.facing)
+  live shown_cat = as_shown(portrait.cat, portrait.facing)
   live pointed_spot = if @pointer is some(point) {
-    portrait.pose.spot_at(point, length: portrait.cat.coat().length, facing: portrait.facing)
+    portrait.pose.spot_at(point, portrait.cat.coat().length, portrait.facing)
   } else {
     none
   }

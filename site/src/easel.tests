@@ -51,9 +51,9 @@ test "a longhair's notes cover the fur that's painted, and little else" {
   let_fur_grow(tab)
   grid = List.filled_by(1600, i => Point(12.0 + 25.0 * F64(i % 40), 12.0 + 25.0 * F64(i / 40)))
 
-  // This is outside the skin, and below a sleeper's pale snores.
-  fringe = grid.filter(point => pose.spot_at(point) is none and point.y > 380.0)
-  noted = fringe.filter(point => pose.spot_at(point, length: :longhair) is not none)
+  // This is outside a shorthair's fur, and below a sleeper's pale snores.
+  fringe = grid.filter(point => pose.spot_at(point, :shorthair, :left) is none and point.y > 380.0)
+  noted = fringe.filter(point => pose.spot_at(point, :longhair, :left) is not none)
   painted = fringe.filter(point => is_pale(color_at(tab, point)))
   both = noted.count(point => painted.has(point))
 
@@ -113,8 +113,9 @@ fn marked_point(tab: BrowserTab) -> Point {
 fn point_inside(pose: Pose, part: Part) -> Point {
   grid = List.filled_by(2500, i => Point(20.0 * F64(i % 50), 20.0 * F64(i / 50)))
   around = [Point(3, 3), Point(-3, 3), Point(3, -3), Point(-3, -3)]
-  found =
-    grid.first_where(point => around.all(step => pose.spot_at(point.plus(step))?.part == part))
+  found = grid.first_where(
+    point => around.all(step => pose.spot_at(point.plus(step), :shorthair, :left)?.part == part)
+  )
   found else panic("this pose hides a whole body part")
 }
 

@@ -33,7 +33,7 @@ pub fn paint_face(pen: Pen, portrait: Portrait, is_blinking: Bool = false) {
     pen.restore()
   }
 
-  paint_nose(pen, nose_color(as_shown(portrait.cat, facing: portrait.facing)))
+  paint_nose(pen, nose_color(as_shown(portrait.cat, portrait.facing)))
   pen.restore()
 }
 

@@ -16,14 +16,14 @@ test "a turned cat has its tail on the left, and still has its left ear and paw 
     ("Hind paw", Point(400, 880), Point(475, 675)),
     ("Tail", Point(140, 650), Point(350, 770)),
   ] {
-    expect Pose.sitting.spot_at(sitting, facing: :right)?.part.label == part
-    expect Pose.sleeping.spot_at(sleeping, facing: :right)?.part.label == part
+    expect Pose.sitting.spot_at(sitting, :shorthair, :right)?.part.label == part
+    expect Pose.sleeping.spot_at(sleeping, :shorthair, :right)?.part.label == part
   }
 }
 
 // Where each white hair of a cat is seen in the picture.
 fn white_places(cat: Cat, pose: Pose, facing: Facing) -> List<Point> {
-  pose.dress(cat, 8, facing: facing).flat_map(layer => {
+  pose.dress(cat, 8, facing).flat_map(layer => {
     layer.hairs
       .filter(hair => hair.patch == :white)
       .map(hair => facing.point(layer.shape.at(hair.spot.along, hair.spot.across)))
@@ -54,13 +54,14 @@ test "a spot on the left of the face, the chest, an ear or a paw stays on the vi
 
 test "a streak on a turned cat is where it's dragged, and is on the same paw once the cat turns back" {
   (from, to) = (Point(830, 700), Point(790, 715))
-  streak = Gesture { from, to }.marking(:sleeping, :shorthair, :white, :small, facing: :right)
+  streak = Gesture { from, to }.marking(:sleeping, :shorthair, :white, :small, :right)
   cat = marked("Ss", Part.all.map(part => fill(part, :dark)) + [streak else panic("it missed")])
   seen = white_places(cat, :sleeping, :right)
   expect seen.all(place => place.distance_to_line(from, to) < 23.0)
   expect [from, to].all(end => seen.any(place => place.distance(end) < 8.0))
   for pose in Pose.all {
-    expect pose.spot_at(middle(white_places(cat, pose, :left)))?.part == :left_leg
+    expect pose.spot_at(middle(white_places(cat, pose, :left)), :shorthair, :left)?.part
+      == :left_leg
   }
 }
 
@@ -68,8 +69,8 @@ test "the side, the haunch, the hind paw and the tail have the same hairs from e
   cat: Cat,
   pose: Pose,
 ) {
-  turned = pose.dress(cat, 40, facing: :right)
-  for i, layer in pose.dress(cat, 40) {
+  turned = pose.dress(cat, 40, :right)
+  for i, layer in pose.dress(cat, 40, :left) {
     if layer.part is :flank | :haunch | :hind_paw | :tail { expect turned[i] == layer }
   }
 }
@@ -77,8 +78,8 @@ test "the side, the haunch, the hind paw and the tail have the same hairs from e
 // The census is only taken of unturned cats, and relies on this.
 test "every hair lies in the same place and the same order, whichever way the cat faces" {
   (cat, pose) = (marked(first_calico, []), each(Pose.all))
-  turned = pose.dress(cat, 12, facing: :right)
-  for i, layer in pose.dress(cat, 12) {
+  turned = pose.dress(cat, 12, :right)
+  for i, layer in pose.dress(cat, 12, :left) {
     expect turned[i].shape == layer.shape
     expect turned[i].hairs.map(hair => (hair.spot, hair.quirk))
       == layer.hairs.map(hair => (hair.spot, hair.quirk))

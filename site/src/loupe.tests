@@ -34,8 +34,8 @@ test "the tabby gene is named where it makes a hair clearly paler, and not where
   part: Part,
 ) {
   cat = Cat { ..drawn, genes: drawn.genes.switched(:all_white, each(Dose.zero, Dose.one)) }
-  solid = grow(Cat { ..cat, genes: cat.genes.switched(:tabby, :zero) }, part, 50)
-  for i, hair in grow(cat, part, 50) {
+  solid = grow(Cat { ..cat, genes: cat.genes.switched(:tabby, :zero) }, part, 50, :left)
+  for i, hair in grow(cat, part, 50, :left) {
     is_named = explain(cat, hair.spot).contains(" {cat.genes.letters(:tabby)} ")
     if hair.tint.green > solid[i].tint.green + 45.0 { expect is_named }
     if hair.tint.green < solid[i].tint.green + 10.0 { expect not is_named }

@@ -27,7 +27,7 @@ live color = if @lacking.has(@picked) {
   @picked
 }
 
-live rows = verdicts(studio.portrait.cat, facing: studio.portrait.facing)
+live rows = verdicts(studio.portrait.cat, studio.portrait.facing)
 
 pub fn paint(gesture: Gesture) {
   // Painting adds one marking after the others, and changes nothing else about the cat.
@@ -40,7 +40,7 @@ pub fn paint(gesture: Gesture) {
   }
 
   Portrait { cat, pose, facing, .. } = studio.portrait
-  marking = gesture.marking(pose, cat.coat().length, @color, @nib, facing: facing) else return
+  marking = gesture.marking(pose, cat.coat().length, @color, @nib, facing) else return
   markings = Markings.of(cat.markings + [marking]) else {
     toasts.show("A cat can have {max_markings} markings. Remove one to add another.", kind: :error)
     return

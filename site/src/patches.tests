@@ -48,7 +48,7 @@ test "every seed gives a tortoiseshell or a calico both of her colors" {
 fn spots_in_view(pose: Pose, length: Length) -> List<Spot> {
   List
     .filled_by(2500, i => Point(10.0 + 20.0 * F64(i % 50), 10.0 + 20.0 * F64(i / 50)))
-    .filter_map(point => pose.spot_at(point, length: length))
+    .filter_map(point => pose.spot_at(point, length, :left))
 }
 
 test "every seed shows a calico's three colors, and as much white as her description says" {

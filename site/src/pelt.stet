@@ -31,7 +31,7 @@ pub data Follicle { spot: Spot, quirk: F64 }
 // The hairs on one part's shape, about `spacing` apart. Each comes after the ones that its tip lies
 // over. They lie in the same places whichever way the cat faces, which only decides whose fur it
 // is.
-pub fn grow(cat: Cat, part: Part, spacing: F64, facing: Facing = :left) -> List<Hair> {
+pub fn grow(cat: Cat, part: Part, spacing: F64, facing: Facing) -> List<Hair> {
   claim not result.is_empty()
   claim every hair in result {
     hair.spot.part == part and hair.patch == skin_of(cat).patch(facing.spot(hair.spot))

@@ -3,7 +3,7 @@ import ./helpers { color_word, genes_like }
 import ./sighting { Sighting }
 
 fn flank(formula: Str) -> List<Hair> {
-  grow(Cat { genes: genes_like(formula), seed: 7 }, :flank, 12)
+  grow(Cat { genes: genes_like(formula), seed: 7 }, :flank, 12, :left)
 }
 
 fn is_one_color(hairs: [Hair]) -> Bool { hairs.all(hair => hair.tint == hairs[0].tint) }
@@ -50,7 +50,7 @@ test "each color has its own tint for a stripe, and for the ground between" {
 fn colors_grown(cat: Cat) -> Set<Text> {
   coat = cat.coat()
   var words = Set<Text>()
-  for hair in Part.all.flat_map(part => grow(cat, part, 20)) {
+  for hair in Part.all.flat_map(part => grow(cat, part, 20, :left)) {
     is_tabby = hair.patch == :ginger or (hair.patch == :dark and coat.striping == :all_over)
     if is_tabby
         and coat.pattern is some(pattern)

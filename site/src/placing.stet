@@ -16,21 +16,22 @@ pub fn Gesture.marking(
   length: Length,
   patch: Patch,
   nib: Nib,
-  facing: Facing = :left,
+  facing: Facing,
 ) -> Marking? {
   // Nothing is painted off the cat, and a marking is on the part where it began.
-  claim result?.part == pose.spot_at(@from, length: length, facing: facing)?.part
+  claim result?.part == pose.spot_at(@from, length, facing)?.part
 
-  part = (try pose.spot_at(@from, length: length, facing: facing)).part
+  part = (try pose.spot_at(@from, length, facing)).part
   drawn_on = facing.part(part)
   from = skin_under(facing.point(@from), drawn_on, pose, length)
   to = cut_at_edge(from, skin_under(facing.point(@to), drawn_on, pose, length))
   Marking { part, patch, nib, drawn_in: pose, drawn_facing: facing, from: pin(from), to: pin(to) }
 }
 
-// Fur may grow from skin that's some way from where it's seen.
+// Fur may grow from skin that's some way from where it's seen. The point and the part are already
+// those of an unturned picture, which is where a marking's pins go.
 fn skin_under(point: Point, part: Part, pose: Pose, length: Length) -> Point {
-  spot = pose.spot_at(point, length: length) else return point
+  spot = pose.spot_at(point, length, :left) else return point
   if spot.part == part { pose.shape(part).at(spot.along, spot.across) } else { point }
 }
 

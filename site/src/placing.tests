@@ -4,7 +4,7 @@ import ./helpers { address_of, chest, colors_round, dab, fill, let_fur_grow, mar
 import ./skin { skin_of }
 
 fn dragged(from: Point, to: Point) -> Marking? {
-  Gesture { from, to }.marking(:sitting, :shorthair, :white, :small)
+  Gesture { from, to }.marking(:sitting, :shorthair, :white, :small, :left)
 }
 
 test "a marking begins on the cat, and belongs to the part that's under the pointer there" {
@@ -26,9 +26,8 @@ test "wherever a spot is put, the fur that's pointed at there wears it" {
   (pose, length, facing) = (each(Pose.all), each(Length.all), each(Facing.all))
   for i in 0..900 {
     point = Point(16.0 + 33.0 * F64(i % 30), 16.0 + 33.0 * F64(i / 30))
-    spot = pose.spot_at(point, length: length, facing: facing) else continue
-    marking =
-      Gesture { from: point, to: point }.marking(pose, length, :white, :small, facing: facing)
+    spot = pose.spot_at(point, length, facing) else continue
+    marking = Gesture { from: point, to: point }.marking(pose, length, :white, :small, facing)
     expect marking is some(made)
       and not made.is_streak()
       and skin_of(marked("Ss", [made])).painted(spot) == :white
@@ -59,13 +58,7 @@ test "wherever parts meet, the canvas shows a Small spot under the pointer" with
   for _ in 0..3 {
     points = seams(edit rng, pose, facing, 80)
     spots = points.filter_map(point => {
-      Gesture { from: point, to: point }.marking(
-        pose,
-        black.coat().length,
-        :white,
-        :small,
-        facing: facing,
-      )
+      Gesture { from: point, to: point }.marking(pose, black.coat().length, :white, :small, facing)
     })
 
     cat = marked("oY Ss {hair}", black.markings + spots)
@@ -94,7 +87,7 @@ test "wherever parts meet, the fur that's pointed at has the color that the canv
     // Where the colors mingle, either will do.
     paleness = colors_round(tab, point, 3, 6).count(is_pale)
     if 1 < paleness < 8 { continue }
-    spot = pose.spot_at(point, length: cat.coat().length) else panic("this point is on the cat")
+    spot = pose.spot_at(point, cat.coat().length, :left) else panic("this point is on the cat")
     expect (point, white.has(spot.part)) == (point, paleness >= 8)
     plain += 1
   }

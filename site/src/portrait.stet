@@ -69,7 +69,9 @@ pub fn fitted_name(written: Str) -> Text {
 // The three lines under a saved picture, from the largest to the smallest. Turning changes none.
 pub fn Portrait.caption(self, name: Str) -> (Text, Text, Text) {
   heading = if name.is_empty() { "Portrait of a Cat" } else { name }
-  credit = if as_shown(@cat).markings.is_empty() { "" } else { " · marked by hand" }
+
+  // This asks about the unturned cat, so that a pair of portraits has one caption.
+  credit = if as_shown(@cat, :left).markings.is_empty() { "" } else { " · marked by hand" }
   (heading, @cat.description().title, "{@cat.genes.formula()} · seed {@cat.seed}{credit}")
 }
 

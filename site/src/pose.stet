@@ -21,7 +21,7 @@ pub table Pose | label: Str | head: Point     | head_tilt: F64 | ground: F64 {
 // afterward.
 pub data Layer { part: Part, shape: Tube, hairs: List<Hair> }
 
-pub fn Pose.dress(self, cat: Cat, spacing: F64, facing: Facing = :left) -> List<Layer> {
+pub fn Pose.dress(self, cat: Cat, spacing: F64, facing: Facing) -> List<Layer> {
   // No part is bald, and each wears this cat's patches.
   claim every part: Part {
     any layer in result {
@@ -33,11 +33,8 @@ pub fn Pose.dress(self, cat: Cat, spacing: F64, facing: Facing = :left) -> List<
     every hair in layer.hairs { hair.patch == skin_of(cat).patch(facing.spot(hair.spot)) }
   }
 
-  back_to_front(self).map(part => Layer {
-    part,
-    shape: @shape(part),
-    hairs: grow(cat, part, spacing, facing: facing),
-  })
+  back_to_front(self)
+    .map(part => Layer { part, shape: @shape(part), hairs: grow(cat, part, spacing, facing) })
 }
 
 pub proof fn a_pose_moves_no_patch(
@@ -48,25 +45,20 @@ pub proof fn a_pose_moves_no_patch(
   after: Pose,
 ) {
   // Each part is there in the other pose too, with the very same hairs.
-  claim every layer in before.dress(cat, spacing, facing: facing) {
-    any other in after.dress(cat, spacing, facing: facing) {
+  claim every layer in before.dress(cat, spacing, facing) {
+    any other in after.dress(cat, spacing, facing) {
       other.part == layer.part and identical(other.hairs, layer.hairs)
     }
   }
 
   // No hair is laid on the shape of another part.
-  claim every layer in after.dress(cat, spacing, facing: facing) {
+  claim every layer in after.dress(cat, spacing, facing) {
     every hair in layer.hairs { identical(layer.shape, after.shape(hair.spot.part)) }
   }
 }
 
 // The skin whose fur is seen at a point of the picture.
-pub fn Pose.spot_at(
-  self,
-  point: Point,
-  length: Length = :shorthair,
-  facing: Facing = :left,
-) -> Spot? {
+pub fn Pose.spot_at(self, point: Point, length: Length, facing: Facing) -> Spot? {
   front_to_back = back_to_front(self).reversed().map(part => (part, @shape(part)))
   facing.spot(try root_of_fur(facing.point(point), front_to_back, length))
 }

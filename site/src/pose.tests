@@ -26,8 +26,8 @@ test "each part is where it's seen in the picture" {
     ("Hind paw", Point(600, 880), Point(525, 675)),
     ("Tail", Point(860, 650), Point(650, 770)),
   ] {
-    expect Pose.sitting.spot_at(sitting)?.part.label == part
-    expect Pose.sleeping.spot_at(sleeping)?.part.label == part
+    expect Pose.sitting.spot_at(sitting, :shorthair, :left)?.part.label == part
+    expect Pose.sleeping.spot_at(sleeping, :shorthair, :left)?.part.label == part
   }
 }
 

@@ -42,10 +42,10 @@ pub fn paint_scene(portrait: Portrait, finish: Finish) -> Pen {
       and identical(
         layer.hairs,
         grow(
-          as_shown(portrait.cat, facing: portrait.facing),
+          as_shown(portrait.cat, portrait.facing),
           layer.part,
           finish.hair_spacing,
-          facing: portrait.facing,
+          portrait.facing,
         ),
       )
   }
@@ -57,11 +57,7 @@ pub fn paint_scene(portrait: Portrait, finish: Finish) -> Pen {
   // The control that was pressed gets to move first.
   await sleep(20ms)
   fur = new_sheet(pixels)
-  for layer in portrait.pose.dress(
-    as_shown(portrait.cat, facing: facing),
-    spacing,
-    facing: facing,
-  ) {
+  for layer in portrait.pose.dress(as_shown(portrait.cat, facing), spacing, facing) {
     if finish.pauses { await sleep(1ms) }
     paint_layer(fur, layer, portrait.cat.coat().length, spacing)
   }

@@ -34,14 +34,14 @@ test "a marking has the shade and the stripes of the fur that the genes would gr
     ("Oo bb Aa SS", Patch.dark, "bb Aa"),
   )
 
-  expect grow(marked(formula, [fill(:chest, patch)]), :chest, 12)
-    == grow(marked(plain, []), :chest, 12)
+  expect grow(marked(formula, [fill(:chest, patch)]), :chest, 12, :left)
+    == grow(marked(plain, []), :chest, 12, :left)
 }
 
 // Where a marking's hairs are, in the pose that it was drawn in.
 fn places(marking: Marking, seed: Seed = 7) -> List<Point> {
   shape = marking.drawn_in.shape(marking.part)
-  grow(Cat { ..marked("Ss", [fill(marking.part, :dark), marking]), seed }, marking.part, 4)
+  grow(Cat { ..marked("Ss", [fill(marking.part, :dark), marking]), seed }, marking.part, 4, :left)
     .filter(hair => hair.patch == :white)
     .map(hair => shape.at(hair.spot.along, hair.spot.across))
 }
@@ -70,8 +70,8 @@ test "a streak is straight where it's drawn, even across a bent part" {
 }
 
 test "a marking changes no hair of another part" (cat: Cat, marking: Marking, pose: Pose) {
-  painted = pose.dress(Cat { ..cat, markings: [marking] }, 40)
-  for i, layer in pose.dress(Cat { ..cat, markings: [] }, 40) {
+  painted = pose.dress(Cat { ..cat, markings: [marking] }, 40, :left)
+  for i, layer in pose.dress(Cat { ..cat, markings: [] }, 40, :left) {
     expect layer.part == marking.part or painted[i] == layer
   }
 }

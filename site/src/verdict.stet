@@ -12,20 +12,20 @@ pub type Absence = hidden | set_aside(Flaw) | until_turned_back(Flaw)
 pub data Verdict { marking: Marking, absence: Absence? }
 
 // The cat as it's painted, with only the markings that show.
-pub fn as_shown(cat: Cat, facing: Facing = :left) -> Cat {
+pub fn as_shown(cat: Cat, facing: Facing) -> Cat {
   claim result.genes == cat.genes and result.seed == cat.seed
 
   // Whatever is painted, a picture that suited its description still does.
   claim if suits(skin_of(Cat { ..cat, markings: [] }), facing) { suits(skin_of(result), facing) }
 
-  Cat { ..cat, markings: showing(verdicts(cat, facing: facing)) }
+  Cat { ..cat, markings: showing(verdicts(cat, facing)) }
 }
 
 fn showing(all: [Verdict]) -> List<Marking> {
   all.filter(verdict => verdict.absence is none).map(verdict => verdict.marking)
 }
 
-pub fn verdicts(cat: Cat, facing: Facing = :left) -> List<Verdict> {
+pub fn verdicts(cat: Cat, facing: Facing) -> List<Verdict> {
   // Every marking is listed, in order.
   claim result.map(verdict => verdict.marking) == cat.markings
   claim every verdict in result {
@@ -188,7 +188,9 @@ fn blaming_the_turn(unturned: [Verdict], turned: [Verdict]) -> List<Verdict> {
 
 // Turning changes no marking's verdict, unless the turned cat would belie its description.
 pub proof fn turning_keeps_the_markings_that_suit(cat: Cat) {
-  claim if suits(skin_of(as_shown(cat)), :right) { verdicts(cat, facing: :right) == verdicts(cat) }
+  claim if suits(skin_of(as_shown(cat, :left)), :right) {
+    verdicts(cat, :right) == verdicts(cat, :left)
+  }
 }
 
 // Painting never takes away a marking that shows, whichever way the cat faces.
@@ -196,8 +198,8 @@ pub proof fn painting_takes_no_marking_away(before: Cat, after: Cat, facing: Fac
   require after.genes == before.genes and after.seed == before.seed
   require after.markings.size == before.markings.size + 1
   require after.markings[..before.markings.size] == before.markings
-  claim every i, verdict in verdicts(before, facing: facing) {
-    if verdict.absence is none { verdicts(after, facing: facing)[i].absence is none }
+  claim every i, verdict in verdicts(before, facing) {
+    if verdict.absence is none { verdicts(after, facing)[i].absence is none }
   }
 
   // The cat has the same lists as before, and one more.
@@ -214,8 +216,8 @@ pub proof fn painting_takes_no_marking_away(before: Cat, after: Cat, facing: Fac
 
   prove later[..count] == earlier
   prove keeps_showing(latest(earlier), latest(later))
-  prove keeps_showing(verdicts(before, facing: facing), latest(earlier))
-  prove keeps_showing(latest(later), verdicts(after, facing: facing))
+  prove keeps_showing(verdicts(before, facing), latest(earlier))
+  prove keeps_showing(latest(later), verdicts(after, facing))
 }
 
 spec fn latest(lists: [List<Verdict>]) -> [Verdict] {

@@ -8,11 +8,11 @@ import ./patches { Patch }
 import ./pose { Pose }
 
 fn absences(formula: Str, markings: Markings) -> List<Absence?> {
-  verdicts(marked(formula, markings)).map(verdict => verdict.absence)
+  verdicts(marked(formula, markings), :left).map(verdict => verdict.absence)
 }
 
 fn all_show(formula: Str, markings: Markings) -> Bool {
-  as_shown(marked(formula, markings)).markings == markings
+  as_shown(marked(formula, markings), :left).markings == markings
 }
 
 test "an Ss cat can have a white front, but a white back as well needs SS" {
@@ -33,7 +33,7 @@ test "the fill that would cover the last white is set aside, until there's a whi
   (parts, last_with_white) =
     each((Part.all.map(part => part), Part.hind_paw), (Part.all.reversed(), Part.head))
   fills = parts.map(part => fill(part, :dark))
-  expect verdicts(marked("oY Ss", fills)).filter(verdict => verdict.absence is not none)
+  expect verdicts(marked("oY Ss", fills), :left).filter(verdict => verdict.absence is not none)
     == [Verdict { marking: fill(last_with_white, :dark), absence: :set_aside(:lacks(:white)) }]
   expect all_show("oY Ss", fills + [dab(:chest, :white, each(:large, :small), 420, 540)])
 }
@@ -57,7 +57,7 @@ test "ss hides white markings, and W hides all" {
 }
 
 fn turned_absences(formula: Str, markings: Markings) -> List<Absence?> {
-  verdicts(marked(formula, markings), facing: :right).map(verdict => verdict.absence)
+  verdicts(marked(formula, markings), :right).map(verdict => verdict.absence)
 }
 
 // A sleeper's right foreleg is mostly under its left, and it's the other way round once it's
@@ -129,11 +129,11 @@ test "whatever is painted, the markings that show are the model's, and the pictu
   for _ in 0..30 {
     markings = scribbles(edit rng, 1 + rng.below(max_markings))
     cat = Cat { genes: genes_like(formula), seed: rng.below(seed_count), markings }
-    expect verdicts(cat).map(verdict => verdict.marking) == markings
-    (unturned, turned) = (as_shown(cat), as_shown(cat, facing: :right))
+    expect verdicts(cat, :left).map(verdict => verdict.marking) == markings
+    (unturned, turned) = (as_shown(cat, :left), as_shown(cat, :right))
     expect (unturned.markings, turned.markings) == model_shown(cat)
     expect model_suits(unturned, :left) and model_suits(turned, :right)
-    set_aside += verdicts(cat).count(verdict => verdict.absence is some(:set_aside(_)))
+    set_aside += verdicts(cat, :left).count(verdict => verdict.absence is some(:set_aside(_)))
   }
 
   expect (set_aside > 0) == (formula is not "Aa" | "Oo Ss Ww")
@@ -158,7 +158,7 @@ test "on a cat at its limit, painting takes no marking away, though it brings so
         patch: if is_over and rng.chance(0.6) { antidote } else { too_much },
       })
 
-      painted = Facing.all.map(facing => verdicts(cat, facing: facing))
+      painted = Facing.all.map(facing => verdicts(cat, facing))
       for side, list in lists {
         for i, verdict in list {
           expect verdict.absence is not none or painted[side][i].absence is none
