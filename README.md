@@ -135,7 +135,7 @@ It's all in site/src. The scripts in test/ drive the built page in Chromium, for
 | Fur on the skin, with no pose | anatomy, noise, patches, skin, stripes, pelt, loupe |
 | Markings | marking, placing, census, sight, verdict, palette |
 | Posing and painting | geometry, pose, facing, pointing, brush, fur, face, scene, framing |
-| The state | portrait, link, album, studio, history |
+| The state | portrait, link, album, studio, painting, history |
 | The views | app, stage, easel, thumbnail, choices and the five panels |
 
 The build works out which hair is on top at each point of the measuring grid, so that the page doesn't have to. A turned cat's hairs lie in the mirrored places, so it needs no grid of its own. That takes a few seconds, and Stet prints four notes that those constants are slow.

@@ -4,7 +4,7 @@ import ./cat { Seed, parse_seed, seed_count }
 import ./easel { Easel }
 import ./facing { Facing }
 import ./link { Field }
-import ./markings_panel
+import ./painting
 import ./portrait { Portrait }
 import ./pose { Pose }
 import ./studio
@@ -18,7 +18,7 @@ pub view Stage(portrait: Portrait, is_painting: Bool) {
       portrait={portrait}
       name={studio.shown_name}
       is_painting={is_painting}
-      on.paint={markings_panel.paint(value)}
+      on.paint={painting.paint(value)}
     />
     <div class="tools">
       <div class="posing">
@@ -86,7 +86,7 @@ view TurnButton(facing: Facing) {
       aria-pressed={facing == :right}
       on.click={
         studio.change(Portrait { ..studio.portrait, facing: studio.portrait.facing.turned() })
-        markings_panel.warn_of_turn()
+        painting.warn_of_turn()
       }
     >
       "Turn around"
