@@ -132,7 +132,7 @@ It's all in site/src. The scripts in test/ drive the built page in Chromium, for
 |-|-|
 | The genetics | genes, coat, wording, cat, hiding, family |
 | Working backward | recipe, sighting |
-| Fur on the skin, with no pose | anatomy, noise, patches, skin, stripes, pelt, loupe |
+| Fur on the skin, with no pose | anatomy, noise, streams, patches, skin, stripes, pelt, loupe |
 | Markings | marking, placing, census, sight, verdict, palette |
 | Posing and painting | geometry, pose, facing, pointing, brush, fur, face, scene, framing |
 | The state | portrait, link, album, studio, painting, history |

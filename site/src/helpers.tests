@@ -1,6 +1,6 @@
 import random { Rng }
 import test_tabs { BrowserTab, TestColor, css, open_tab, wait }
-import ./anatomy { Part }
+import ./anatomy { Part, Spot }
 import ./cat { Cat }
 import ./facing { Facing }
 import ./genes { Genes }
@@ -43,6 +43,15 @@ pub fn scribbles(edit rng: Rng, count: Int) -> Markings {
       from,
       to: if rng.chance(0.5) { from } else { Pin { x: rng.below(1000), y: rng.below(1000) } },
     }
+  })
+}
+
+// A hundred spots, spread evenly over a part.
+pub fn skin_grid(part: Part) -> List<Spot> {
+  List.filled_by(100, i => Spot {
+    part,
+    along: (F64(i / 10) + 0.5) / 10.0,
+    across: (F64(i % 10) + 0.5) / 10.0,
   })
 }
 

@@ -1,9 +1,10 @@
 // Where a seed puts the white, the orange and the dark fur. Nothing here knows about poses.
 import ./anatomy { Spot }
-import ./cat { Seed, seed_count }
+import ./cat { Seed }
 import ./coat { Coat }
 import ./geometry { Point, mix, ramp }
 import ./noise { hills, scatter }
+import ./streams { Stream }
 
 pub type Patch = white | ginger | dark
 
@@ -18,13 +19,11 @@ pub fn patch_at(coat: Coat, seed: Seed, spot: Spot) -> Patch {
   if coat.is_tortoiseshell() and is_in_orange_patch(coat, seed, spot) { :ginger } else { :dark }
 }
 
-// Each use of a seed gets noise of its own, which no other seed shares.
-pub fn stream(seed: Seed, use: Int) -> Int { use * seed_count + seed }
-
 fn is_in_white_patch(coat: Coat, seed: Seed, spot: Spot) -> Bool {
   if coat.white == :no_patches { return false }
   point = spot.on_chart()
-  luck = 0.25 * hills(stream(seed, 0), point, 105) + 0.06 * hills(stream(seed, 1), point, 36)
+  luck = 0.25 * hills(Stream.white_patches.of(seed), point, 105)
+    + 0.06 * hills(Stream.white_edges.of(seed), point, 36)
   if coat.white == :little { return remoteness(spot) + luck > 0.74 }
   match spot.part {
     :left_ear | :right_ear => false
@@ -52,11 +51,14 @@ fn island_at(seed: Seed, spot: Spot) -> Int? {
   point = spot.on_chart()
 
   // This bends the islands out of their circles, and does little to their size.
-  bend = Point(hills(stream(seed, 12), point, 60), hills(stream(seed, 13), point, 60)).times(32)
+  bend = Point(
+    hills(Stream.island_bend_x.of(seed), point, 60),
+    hills(Stream.island_bend_y.of(seed), point, 60),
+  ).times(32)
   for i, (from, to) in islands {
     center = Point(
-      mix(from.x, to.x, scatter(stream(seed, 14), i, 0)),
-      mix(from.y, to.y, scatter(stream(seed, 14), i, 1)),
+      mix(from.x, to.x, scatter(Stream.island_centers.of(seed), i, 0)),
+      mix(from.y, to.y, scatter(Stream.island_centers.of(seed), i, 1)),
     )
 
     if point.plus(bend).distance(center) < island_radius { return i }
@@ -93,13 +95,15 @@ fn is_in_orange_patch(coat: Coat, seed: Seed, spot: Spot) -> Bool {
   }
 
   point = spot.on_chart()
-  flecks = hills(stream(seed, 2), point, 34) + 0.7 * hills(stream(seed, 3), point, 9)
-  hills(stream(seed, 4), point, 105) + mingling * flecks + face_split(seed, spot) > 0.0
+  flecks = hills(Stream.coarse_flecks.of(seed), point, 34)
+    + 0.7 * hills(Stream.fine_flecks.of(seed), point, 9)
+  hills(Stream.orange_patches.of(seed), point, 105) + mingling * flecks + face_split(seed, spot)
+    > 0.0
 }
 
 // The two sides of a face are colored separately, so they often meet in a line down the nose.
 fn face_split(seed: Seed, spot: Spot) -> F64 {
   if spot.part != :head { return 0.0 }
   x = spot.on_face().x
-  (2.0 * scatter(stream(seed, 5), 0, 0) - 1.0) * x.sign() * ramp(x.abs(), 160, 20)
+  (2.0 * scatter(Stream.face_split.of(seed), 0, 0) - 1.0) * x.sign() * ramp(x.abs(), 160, 20)
 }

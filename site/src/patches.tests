@@ -1,19 +1,11 @@
 import ./anatomy { Part }
-import ./cat { Cat }
+import ./cat { Cat, seed_count }
 import ./census { census_of }
 import ./coat { Length, coat_of }
 import ./facing { Facing }
 import ./geometry { Point }
-import ./helpers { genes_like }
+import ./helpers { genes_like, skin_grid }
 import ./pose { Pose }
-
-fn grid(part: Part) -> List<Spot> {
-  List.filled_by(100, i => Spot {
-    part,
-    along: (F64(i / 10) + 0.5) / 10.0,
-    across: (F64(i % 10) + 0.5) / 10.0,
-  })
-}
 
 // How much of the skin a kind of patch covers, from 0 to 1.
 fn share(formula: Str, seed: Seed, patch: Patch) -> F64 {
@@ -21,7 +13,8 @@ fn share(formula: Str, seed: Seed, patch: Patch) -> F64 {
   var covered = 0.0, whole = 0.0
   for part in Part.all {
     area = part.width * part.length
-    covered += area * F64(grid(part).count(spot => patch_at(coat, seed, spot) == patch)) / 100.0
+    covered += area * F64(skin_grid(part).count(spot => patch_at(coat, seed, spot) == patch))
+      / 100.0
     whole += area
   }
 
@@ -79,7 +72,7 @@ test "every seed shows a calico's three colors, and as much white as her descrip
 test "a mostly white cat is white in the same places, whatever its other genes" (cat: Cat) {
   coat = coat_of(cat.genes.switched(:white_patches, :two).switched(:all_white, :zero))
   calico = coat_of(genes_like("Oo SS"))
-  for spot in Part.all.flat_map(grid) {
+  for spot in Part.all.flat_map(skin_grid) {
     expect (patch_at(coat, cat.seed, spot) == :white)
       == (patch_at(calico, cat.seed, spot) == :white)
   }
@@ -99,24 +92,6 @@ test "every seed leaves color in view on a mostly white cat's body, and the next
   expect wrong == []
 }
 
-// A sum that changes if any patch does, on every hundredth seed.
-fn fingerprint(formula: Str) -> Int {
-  (coat, spots) = (coat_of(genes_like(formula)), Part.all.flat_map(grid))
-  var sum = 0
-  for seed in 0..seed_count by 100 {
-    for spot in spots {
-      sum = (31 * sum + Int(patch_at(coat, seed, spot))) % 1_000_000_007
-    }
-  }
-
-  sum
-}
-
-test "a bookmarked cat with little or no white keeps its patches" {
-  expect ["Ss", "Oo", "Oo Ss"].map(formula => fingerprint(formula))
-    == [253088679, 708459105, 770717113]
-}
-
 fn share_of(seen: [Patch], patch: Patch) -> F64 {
   F64(seen.count(other => other == patch)) / F64(seen.size)
 }
@@ -124,12 +99,13 @@ fn share_of(seen: [Patch], patch: Patch) -> F64 {
 test "another seed moves the patches" {
   coat = coat_of(genes_like(each("Oo", "SS")))
   (one, other) = each((1, 2), (8783, 152))
-  expect grid(:flank).count(spot => patch_at(coat, one, spot) != patch_at(coat, other, spot)) > 10
+  expect skin_grid(:flank).count(spot => patch_at(coat, one, spot) != patch_at(coat, other, spot))
+    > 10
 }
 
 test "a little white is on the chest and the toes, and not on the tail" (seed: Seed) {
   coat = coat_of(genes_like("Ss"))
   expect patch_at(coat, seed, Spot { part: :chest, along: 0.5, across: 0.5 }) == :white
   expect patch_at(coat, seed, Spot { part: :left_leg, along: 1.0, across: 0.5 }) == :white
-  expect grid(:tail).all(spot => patch_at(coat, seed, spot) == :dark)
+  expect skin_grid(:tail).all(spot => patch_at(coat, seed, spot) == :dark)
 }

@@ -5,16 +5,17 @@ import ./cat { Seed }
 import ./coat { Pattern }
 import ./geometry { Point, mix, ramp }
 import ./noise { cell, hills, scatter }
-import ./patches { stream }
+import ./streams { Stream }
 
 pub fn stripe_at(pattern: Pattern, seed: Seed, spot: Spot) -> F64 {
   point = spot.on_chart()
-  wobble = hills(stream(seed, 6), point, 70) + 0.35 * hills(stream(seed, 7), point, 24)
+  wobble = hills(Stream.broad_wobble.of(seed), point, 70)
+    + 0.35 * hills(Stream.fine_wobble.of(seed), point, 24)
 
   // A band sags in the middle, as a ring round a limb does when it's seen from above.
   level = point.y + 0.14 * spot.part.width * spot.off_center().powi(2) + 13.0 * wobble
-  boldness =
-    (if pattern == :classic { 0.1 } else { -0.25 }) + 0.6 * hills(stream(seed, 8), point, 45)
+  boldness = (if pattern == :classic { 0.1 } else { -0.25 })
+    + 0.6 * hills(Stream.stripe_boldness.of(seed), point, 45)
   match spot.part {
     :head => face_stripe(spot.on_face(), wobble, if pattern == :classic { 1.35 } else { 1.0 })
     :left_ear | :right_ear => 0.3 + 0.7 * spot.along
@@ -52,9 +53,10 @@ fn spots(seed: Seed, point: Point) -> F64 {
   row = cell(point.y / 44.0)
   place = Point(point.x / 50.0 + 0.5 * F64(row), point.y / 44.0)
   column = cell(place.x)
-  (right, down) = (scatter(stream(seed, 9), column, row), scatter(stream(seed, 10), column, row))
+  right = scatter(Stream.spot_x.of(seed), column, row)
+  down = scatter(Stream.spot_y.of(seed), column, row)
   center = Point(F64(column) + mix(0.32, 0.68, right), F64(row) + mix(0.32, 0.68, down))
-  radius = mix(0.22, 0.34, scatter(stream(seed, 11), column, row))
+  radius = mix(0.22, 0.34, scatter(Stream.spot_radius.of(seed), column, row))
   ramp(place.distance(center), radius + 0.05, radius - 0.05)
 }
 
