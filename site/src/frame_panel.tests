@@ -2,9 +2,10 @@ import test_tabs { BrowserTab, TestFile, css, open_tab, wait }
 import ./geometry { Point }
 import ./helpers {
   address_of, choose, color_at, color_word, copied_address, dab, fill, first_calico, is_turned,
-  let_fur_grow, marked, open_black_cat, tail_side,
+  let_fur_grow, marked, open_black_cat, shown_formula, tail_side, tail_tip,
 }
 import ./marking { Markings }
+import ./painting_helpers { drag, listing }
 import ./patches { Patch }
 import ./pose { Pose, scene_size }
 import ./raster { Raster, read_png }
@@ -68,6 +69,29 @@ test "a named portrait is saved as a PNG, in the frame that was chosen" {
   for (x, y) in [(756, 8), (1503, 850), (756, 1693), (8, 850)] {
     expect gold.at(x, y).r > gold.at(x, y).b + 80 and ebony.at(x, y).r < 90
   }
+}
+
+test "README.md's example goes from the first page to a saved portrait of Smokey" {
+  set_time_limit(300s)
+  tab = open_tab("/")
+  tab.click("Describe a cat")
+  choose(tab, "Color", "Gray (blue)")
+  choose(tab, "Stripes show", "Nowhere")
+  choose(tab, "White patches", "Less than half")
+  choose(tab, "Hair", "Long")
+  choose(tab, "Sex", "Male")
+  expect tab.texts(css(".matches h2")) == ["Found 1 coat, from 18 gene settings"]
+  tab.click("Try on Blue and white longhair")
+  expect shown_formula(tab) == "oY Bb dd aa Mcmc spsp Ss ww ll"
+  tab.click("Markings")
+  drag(tab, tail_tip, tail_tip)
+  expect listing(tab) == ["Tail White Large spot"]
+  tab.click("Frame it")
+  tab.type("Name", "Smokey")
+  choose(tab, "Eyes", "Gold")
+  file = saved(tab)
+  expect file.name == "smokey-portrait.png"
+  expect_same_as_easel(read_png(file.body), tab)
 }
 
 test "the saved picture is the one on the easel" {
