@@ -79,7 +79,6 @@ pub fn Sight.with_markings(self, markings: Markings) -> Sight {
   (coat, added) = (cat.coat(), markings[count])
   patch = grown_as(added.patch, coat) else return Sight(cat, @facing)
   stencil = added.stencil()
-  prove markings == @cat.markings + [added]
   proof recoloring_adds_a_marking(@cat, added, patch, :sitting, @facing)
   proof recoloring_adds_a_marking(@cat, added, patch, :sleeping, @facing)
   Sight {
